@@ -1,0 +1,3 @@
+# One Tile, Whole Wall
+
+A pattern toy for the terminal, which SPEC.md describes.
