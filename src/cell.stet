@@ -52,6 +52,11 @@ pub fn Cell.exit(self, entry: Side) -> Side? {
 
 pub fn Cell.touches(self, side: Side) -> Bool { @exit(side) is not none }
 
+// Whether the ribbon at this side is the lower one of a crossing.
+pub fn Cell.passes_under(self, side: Side) -> Bool {
+  (self, side) is (:across_over, :north | :south) | (:upright_over, :east | :west)
+}
+
 // A ribbon links two different sides, and can be followed from either, so it never forks.
 pub proof fn ribbons_run_both_ways(cell: Cell, entry: Side) {
   claim if cell.exit(entry) is some(exit) { exit != entry and cell.exit(exit) == entry }

@@ -1,5 +1,6 @@
 // The one tile that the painter edits.
 import ./cell { Cell }
+import ./pose { Pose, from_center, moved }
 
 pub const max_size = 8
 
@@ -26,8 +27,40 @@ pub fn Tile.at(self, x: Size, y: Size) -> Cell {
   @rows[y][x]
 }
 
+// Returns the cell at (x, y) in a copy of the tile that's turned or mirrored.
+pub fn Tile.posed_at(self, pose: Pose, x: Size, y: Size) -> Cell {
+  require x < @size() and y < @size()
+  claim every column in 0..@size(), row in 0..@size() {
+    if moved(pose, from_center(column, @size()), from_center(row, @size()))
+        == (from_center(x, @size()), from_center(y, @size())) {
+      result == pose.cell(@rows[row][column])
+    }
+  }
+
+  (source_x, source_y) = pose.source(x, y, @size())
+  pose.cell(@at(source_x, source_y))
+}
+
+pub fn Tile.posed(self, pose: Pose) -> Tile {
+  Tile { rows: List.filled_by(@size(), y => List.filled_by(@size(), x => @posed_at(pose, x, y))) }
+}
+
 // Returns a line of text for each row.
 pub fn Tile.sketch(self) -> List<Text> { @rows.map(row => row.map(cell => cell.sketch()).join("")) }
 
 expect Tile.of("╭╮ ╰╂").sketch() == ["╭─╮ ", "╰─╂─"]
 expect Tile.of("╭╮ ╰╂").at(1, 0) == :south_west
+
+test "a tile turns clockwise, and mirrors left to right" {
+  hook = Tile.of("─╮· ·┿· ···")
+  expect hook.posed(pose.quarter_turn) == Tile.of("··│ ·╂╯ ···")
+  expect hook.posed(pose.mirror) == Tile.of("·╭─ ·┿· ···")
+}
+
+test "two moves give the same tile as the pose that combines them" (
+  tile: Tile,
+  first: Pose,
+  second: Pose,
+) {
+  expect tile.posed(first).posed(second) == tile.posed(first.then(second))
+}
