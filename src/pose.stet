@@ -9,6 +9,11 @@ pub data Pose { is_mirrored: Bool = false, turns: Turns = 0 }
 pub const quarter_turn = Pose { turns: 1 }
 pub const mirror = Pose { is_mirrored: true }
 
+// The four that aren't mirrored come first.
+pub fn all() -> List<Pose> {
+  List.filled_by(8, i => Pose { is_mirrored: i >= 4, turns: i % 4 })
+}
+
 // Where a pose takes a point that's measured from the square's center. This is the geometry that
 // the claims hold the code to.
 pub spec fn moved(pose: Pose, x: Int, y: Int) -> (Int, Int) {
