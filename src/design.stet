@@ -40,6 +40,7 @@ proof fn place_in_repeat(at: Int, size: Int, tiles: Int) {
 
 pub fn Design.cell_in_repeat(self, x: Size, y: Size) -> Cell {
   require x < @repeat_width() and y < @repeat_height()
+  claim never panics
 
   size = @tile.size()
   @tile.posed_at(@layout.rows[y / size][x / size], x % size, y % size)

@@ -1,0 +1,100 @@
+// Follows one ribbon across the wall. Nothing here knows how much of the wall is on the screen.
+part proofs/trail
+
+import ./cell { Cell, Side }
+import ./design { Design }
+
+// A ribbon entering the wall's cell (x, y) by one of its sides.
+pub data Step { x: Int, y: Int, entry: Side }
+
+// An endless band is the same again after it has moved dx cells east and dy cells south.
+pub type Fate = closed | broken | endless(dx: Int, dy: Int)
+
+pub data Trail { steps: List<Step>, fate: Fate }
+
+// The claims are about a walk on the whole wall, which has no edge and never wraps around.
+spec data Place { x: Int, y: Int, entry: Side }
+
+spec fn place(step: Step) -> Place { Place { x: step.x, y: step.y, entry: step.entry } }
+
+// This is `Design.cell_at`, for numbers of any size.
+spec fn wall_cell(design: Design, x: Int, y: Int) -> Cell {
+  design.cell_in_repeat(x.floor_mod(design.repeat_width()), y.floor_mod(design.repeat_height()))
+}
+
+// A ribbon goes on only into the next cell, and only if a ribbon there ends at the shared side.
+spec fn onward(design: Design, from: Place) -> Place? {
+  exit = wall_cell(design, from.x, from.y).exit(from.entry) else return none
+  to = Place { x: from.x + exit.dx, y: from.y + exit.dy, entry: exit.opposite() }
+  if wall_cell(design, to.x, to.y).touches(to.entry) { to } else { none }
+}
+
+// Where a ribbon is after `count` steps, or none if it has stopped by then.
+spec fn walk(design: Design, start: Place, count: Int) -> Place? {
+  if count <= 0 { return start }
+  before = walk(design, start, count - 1) else return none
+  onward(design, before)
+}
+
+// Returns the ribbon's step into the next cell, or none if it stops here.
+pub fn next(design: Design, step: Step) -> Step? {
+  claim match result {
+    some(to) => onward(design, place(step)) == place(to)
+    none => onward(design, place(step)) is none
+  }
+
+  // Two ribbon ends that meet are joined, and no others are.
+  claim (result is not none)
+    == (design.cell_at(step.x, step.y).exit(step.entry) is some(exit)
+      and design.cell_at(step.x + exit.dx, step.y + exit.dy).touches(exit.opposite()))
+
+  exit = try design.cell_at(step.x, step.y).exit(step.entry)
+  to = Step { x: step.x + exit.dx, y: step.y + exit.dy, entry: exit.opposite() }
+  if design.cell_at(to.x, to.y).touches(to.entry) { to } else { none }
+}
+
+// Returns the step that passes through the same cell the other way.
+pub fn reversed(design: Design, step: Step) -> Step {
+  exit = design.cell_at(step.x, step.y).exit(step.entry) else panic("the step isn't on a ribbon")
+  Step { ..step, entry: exit }
+}
+
+// Follows a ribbon until it stops, or comes to the same place in some repeat. From there it can
+// only do the same again, so it's a loop if that's the repeat that it began in, and endless
+// otherwise.
+pub fn follow(design: Design, start: Step) -> Trail {
+  claim result.steps.size > 0
+  claim every i, step in result.steps { walk(design, place(start), i) == place(step) }
+  claim every i in 1..result.steps.size { result.steps[i] != start }
+  claim match result.fate {
+    :closed => walk(design, place(start), result.steps.size) == place(start)
+    :broken => walk(design, place(start), result.steps.size) is none
+
+    // However far it's followed, it never stops and never comes back.
+    :endless(_, _) => every count: Int {
+      if count > 0 {
+        walk(design, place(start), count) is some(far) and far != place(start)
+      }
+    }
+  }
+
+  width = design.repeat_width()
+  height = design.repeat_height()
+  var steps: List<Step> = [start], last = start
+  loop {
+    invariant steps.size > 0 and last == steps[steps.size - 1]
+    invariant every i, step in steps { walk(design, place(start), i) == place(step) }
+    invariant every i in 1..steps.size { not is_alike(design, place(steps[i]), place(start)) }
+
+    last = next(design, last) else return Trail { steps, fate: :broken }
+    if last == start { return Trail { steps, fate: :closed } }
+    if last.entry == start.entry
+        and last.x.floor_mod(width) == start.x.floor_mod(width)
+        and last.y.floor_mod(height) == start.y.floor_mod(height) {
+      proof never_comes_back(design, place(start), steps.size, place(last))
+      return Trail { steps, fate: :endless(last.x - start.x, last.y - start.y) }
+    }
+
+    steps.push(last)
+  }
+}
