@@ -63,6 +63,7 @@ pub fn reversed(design: Design, step: Step) -> Step {
 // only do the same again, so it's a loop if that's the repeat that it began in, and endless
 // otherwise.
 pub fn follow(design: Design, start: Step) -> Trail {
+  claim terminates
   claim result.steps.size > 0
   claim every i, step in result.steps { walk(design, place(start), i) == place(step) }
   claim every i in 1..result.steps.size { result.steps[i] != start }
@@ -85,6 +86,9 @@ pub fn follow(design: Design, start: Step) -> Trail {
     invariant steps.size > 0 and last == steps[steps.size - 1]
     invariant every i, step in steps { walk(design, place(start), i) == place(step) }
     invariant every i in 1..steps.size { not is_alike(design, place(steps[i]), place(start)) }
+    invariant steps.all_distinct(step => slot(design, place(step)))
+    invariant steps.size <= slot_count
+    decreases slot_count - steps.size
 
     last = next(design, last) else return Trail { steps, fate: :broken }
     if last == start { return Trail { steps, fate: :closed } }
@@ -95,6 +99,14 @@ pub fn follow(design: Design, start: Step) -> Trail {
       return Trail { steps, fate: :endless(last.x - start.x, last.y - start.y) }
     }
 
+    prove every i, step in steps { slot(design, place(step)) != slot(design, place(last)) } by {
+      slots_differ(design, place(step), place(last))
+      if i > 0 {
+        steps_back_alike(design, place(steps[i - 1]), place(steps[steps.size - 1]))
+      }
+    }
+
     steps.push(last)
+    proof pigeonhole_in_range(steps, step => slot(design, place(step)), 0, slot_count)
   }
 }

@@ -83,3 +83,35 @@ proof fn never_comes_back(design: Design, start: Place, lap: Int, end: Place) {
     if count > 0 { drifts(design, start, lap, end, count) }
   }
 }
+
+// The rest shows that `follow` ends. Ribbons never merge, so the first place in the repeat that a
+// walk comes to twice is its start, and the largest repeat has only this many places.
+const slot_count = 32 * 32 * 4
+
+spec fn slot(design: Design, at: Place) -> Int {
+  claim 0 <= result < slot_count
+
+  (at.y.floor_mod(design.repeat_height()) * 32 + at.x.floor_mod(design.repeat_width())) * 4
+    + Int(at.entry)
+}
+
+proof fn slots_differ(design: Design, a: Place, b: Place) {
+  claim (slot(design, a) == slot(design, b)) == is_alike(design, a, b)
+}
+
+proof fn steps_back_alike(design: Design, a: Place, b: Place) {
+  claim if onward(design, a) is some(next_a)
+      and onward(design, b) is some(next_b)
+      and is_alike(design, next_a, next_b) {
+    is_alike(design, a, b)
+  }
+
+  if onward(design, a) is some(next_a)
+      and onward(design, b) is some(next_b)
+      and is_alike(design, next_a, next_b) {
+    remainders_move_together(next_a.x, next_b.x, next_a.entry.dx, design.repeat_width())
+    remainders_move_together(next_a.y, next_b.y, next_a.entry.dy, design.repeat_height())
+    cell.ribbons_run_both_ways(wall_cell(design, a.x, a.y), a.entry)
+    cell.ribbons_run_both_ways(wall_cell(design, b.x, b.y), b.entry)
+  }
+}
