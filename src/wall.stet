@@ -1,0 +1,89 @@
+// A design with all of its ribbons followed.
+import ./cell { Side }
+import ./design { Design }
+import ./trail { Step, Trail }
+
+pub table Kind | one: Str        | many: Str {
+  closed       | "closed loop"   | "closed loops"
+  endless      | "endless band"  | "endless bands"
+  broken       | "broken ribbon" | "broken ribbons"
+}
+
+pub fn kind_of(trail: Trail) -> Kind {
+  match trail.fate {
+    :closed => :closed
+    :endless(_, _) => :endless
+    :broken => :broken
+  }
+}
+
+// One ribbon on the wall, which is a trail moved by whole repeats. Two places are on the same
+// ribbon exactly when their Ribbons are equal.
+pub data Ribbon { index: Size, dx: Int, dy: Int }
+
+// Says which trail covers one side of a cell in the repeat, and where on the wall it did so.
+data Mark { index: Size, x: Int, y: Int }
+
+pub type Wall {
+  pub readonly design: Design,
+  // Every ribbon on the wall is one of these, moved by whole repeats.
+  pub readonly trails: List<Trail>,
+  marks: List<Mark?>,
+}
+
+pub fn Wall.new(take design: Design) -> Wall {
+  width = design.repeat_width()
+  height = design.repeat_height()
+  var wall = Wall { design, trails: [], marks: List.filled(width * height * 4, none) }
+  for y in 0..height {
+    for x in 0..width {
+      for entry in Side.all {
+        if wall.design.cell_at(x, y).touches(entry) and wall.ribbon_at(x, y, entry) is none {
+          wall.add(whole_trail(wall.design, Step { x, y, entry }))
+        }
+      }
+    }
+  }
+
+  wall
+}
+
+// A broken ribbon may also reach back behind `start`, so it's followed again from its far end.
+fn whole_trail(design: Design, start: Step) -> Trail {
+  ahead = trail.follow(design, start)
+  if ahead.fate is not :broken { return ahead }
+  trail.follow(design, trail.reversed(design, ahead.steps[ahead.steps.size - 1]))
+}
+
+fn Wall.add(edit self, take found: Trail) {
+  for step in found.steps {
+    mark = Mark { index: @trails.size, x: step.x, y: step.y }
+    @marks[@slot(step.x, step.y, step.entry)] = mark
+    @marks[@slot(step.x, step.y, trail.reversed(@design, step).entry)] = mark
+  }
+
+  @trails.push(found)
+}
+
+fn Wall.slot(self, x: Int, y: Int, side: Side) -> Size {
+  width = @design.repeat_width()
+  (y.floor_mod(@design.repeat_height()) * width + x.floor_mod(width)) * 4 + Int(side)
+}
+
+// Returns the ribbon that touches one side of a cell, anywhere on the wall.
+pub fn Wall.ribbon_at(self, x: Int, y: Int, side: Side) -> Ribbon? {
+  mark = try @marks[@slot(x, y, side)]
+  ribbon = Ribbon { index: mark.index, dx: x - mark.x, dy: y - mark.y }
+  :endless(lap_x, lap_y) = @trails[mark.index].fate else return ribbon
+
+  // A band that's moved along itself is still the same band.
+  laps = if lap_x != 0 { ribbon.dx.floor_div(lap_x) } else { ribbon.dy.floor_div(lap_y) }
+  Ribbon { ..ribbon, dx: ribbon.dx - laps * lap_x, dy: ribbon.dy - laps * lap_y }
+}
+
+pub fn Wall.kind(self, ribbon: Ribbon) -> Kind { kind_of(@trails[ribbon.index]) }
+
+// Counts the ribbons of one kind in a repeat.
+pub fn Wall.count(self, kind: Kind) -> Size { @trails.count(each => kind_of(each) == kind) }
+
+pub fn Wall.count_text(self, kind: Kind) -> Text { @count(kind).with_noun(kind.one, kind.many) }
