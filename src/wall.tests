@@ -5,6 +5,9 @@ import ./samples { Sample }
 type Point = (Int, Int)
 type Strand = (Point, Point)
 
+// How many cells around a place the test compares.
+const reach = 6
+
 // Each strand's ends are measured from the middle of its cell.
 table strands_shown_by(symbol: Str) -> List<Strand> {
   "╭"        => [((0, 1), (1, 0))]
@@ -60,35 +63,34 @@ fn Model.neighbors(self, point: Point) -> List<Point> {
   ways.map(way => (point.0 + way.0, point.1 + way.1))
 }
 
-// Floods a ribbon on the unwrapped wall, and gives up once it's far longer than a repeat could
-// hold.
+// Floods a ribbon on the unwrapped wall. One that's laid out straight, with every strand of a
+// repeat, would be half as long as `horizon`, so any that gets that far is endless and won't be
+// back.
 fn Model.flood(self, start: Point) -> (Kind, Set<Point>) {
-  var points: List<Point> = [start], seen = Set.of([start]), done = 0
-  while done < points.size {
-    if done > 4 * @links.size { return (:endless, seen) }
-    for next in @neighbors(points[done]) {
-      if not seen.has(next) {
-        seen.add(next)
-        points.push(next)
-      }
+  horizon = 4 * @links.size + 4 * reach
+  var waiting: List<Point> = [start], seen = Set.of([start]), kind = Kind.closed
+  while waiting.pop() is some(point) {
+    if max((point.0 - start.0).abs(), (point.1 - start.1).abs()) > horizon {
+      kind = :endless
+      continue
     }
 
-    done += 1
+    neighbors = @neighbors(point)
+    if neighbors.size == 1 { kind = :broken }
+    for next in neighbors {
+      if not seen.has(next) {
+        seen.add(next)
+        waiting.push(next)
+      }
+    }
   }
 
-  (if points.all(point => @neighbors(point).size == 2) { :closed } else { :broken }, seen)
+  (kind, seen)
 }
 
 fn midpoint(x: Int, y: Int, side: Side) -> Point { (2 * x + 1 + side.dx, 2 * y + 1 + side.dy) }
 
-test "a ribbon's kind and extent match a flood of the unwrapped wall" (
-  sample: Sample,
-  x: i8,
-  y: i8,
-  side: Side,
-) {
-  wall = Wall.new(sample.design())
-  (start_x, start_y) = (Int(x), Int(y))
+fn compare_with_flood(wall: Wall, x: Int, y: Int, side: Side) {
   expect (wall.ribbon_at(x, y, side) is not none) == wall.design.cell_at(x, y).touches(side)
   ribbon = wall.ribbon_at(x, y, side) else return
 
@@ -98,16 +100,28 @@ test "a ribbon's kind and extent match a flood of the unwrapped wall" (
     expect wall.trails[ribbon.index].steps.size == points.size - if kind is :broken { 1 } else { 0 }
   }
 
-  // The flood of a band is cut short, so it's compared only close to where it began.
-  reach = if kind is :endless { wall.design.tile.size() / 2 } else { 6 }
-  for near_y in start_y - reach..=start_y + reach {
-    for near_x in start_x - reach..=start_x + reach {
+  for near_y in y - reach..=y + reach {
+    for near_x in x - reach..=x + reach {
       for each in Side.all {
         other = wall.ribbon_at(near_x, near_y, each) else continue
         expect (other == ribbon) == points.has(midpoint(near_x, near_y, each))
       }
     }
   }
+}
+
+test "a ribbon's kind and extent match a flood of the unwrapped wall" (
+  sample: Sample,
+  x: i8,
+  y: i8,
+  side: Side,
+) {
+  compare_with_flood(Wall.new(sample.design()), x, y, side)
+}
+
+test "a band that doubles back for several repeats is still one ribbon" {
+  sample = Sample { size: 6, width: 4, height: 2, damaged_cells: 0, seed: 3889 }
+  compare_with_flood(Wall.new(sample.design()), -103, -52, :north)
 }
 
 test "every strand of the repeat is in one trail" (sample: Sample) {
