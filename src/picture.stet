@@ -1,0 +1,74 @@
+// Chooses the colors of the wall, which are those of İznik ware.
+import extra/tui { Frame }
+import ./brush { Ink, Line, Patch, Rgb, Zoom, rgb }
+import ./cell { Side }
+import ./design { Design }
+import ./trail { Trail }
+import ./wall { Kind, Wall, kind_of }
+
+// Neighboring tiles have different grounds, so that the seams show.
+const grounds = [rgb(14, 24, 66), rgb(24, 40, 96)]
+const white = rgb(255, 255, 255)
+
+// Each kind has its own line too, for those who can't see the colors.
+pub table line_for(kind: Kind) -> Line {
+  :closed  => :round
+  :endless => :double
+  :broken  => :dashed
+}
+
+pub table shades(kind: Kind) -> List<Rgb> {
+  :closed  => [rgb(56, 208, 200), rgb(196, 228, 255), rgb(84, 148, 255), rgb(104, 216, 128)]
+  :endless => [rgb(255, 200, 64), rgb(255, 240, 168), rgb(208, 152, 48)]
+  :broken  => [rgb(226, 68, 60)]
+}
+
+// Returns a color for each trail. Those that are made alike share a shade, so that the wall keeps
+// its symmetry.
+fn trail_colors(wall: Wall) -> List<Rgb> {
+  var colors = List<Rgb>(), ranks = [Map<(Size, Size), Size>(); 3]
+  for each in wall.trails {
+    edit known = ranks[Int(kind_of(each))]
+    rank = known.get_or_insert((each.steps.size, first_strand(wall.design, each)), known.size)
+    choices = shades(kind_of(each))
+    colors.push(choices[rank % choices.size])
+  }
+
+  colors
+}
+
+// Numbers the edited tile's strands, and returns the lowest that this trail uses a copy of.
+fn first_strand(design: Design, trail: Trail) -> Size {
+  numbers = trail.steps.map(step => {
+    (x, y) = design.source_at(step.x, step.y)
+    is_lower = design.cell_at(step.x, step.y).passes_under(step.entry)
+    2 * (y * design.tile.size() + x) + if is_lower { 1 } else { 0 }
+  })
+
+  numbers.min() else panic("a trail has at least one step")
+}
+
+fn wall_patch(wall: Wall, colors: [Rgb], x: Int, y: Int) -> Patch {
+  (tile_x, tile_y) = wall.design.tile_at(x, y)
+  var patch = Patch {
+    cell: wall.design.cell_at(x, y),
+    ground: grounds[(tile_x + tile_y).floor_mod(2)],
+  }
+
+  for side in Side.all {
+    ribbon = wall.ribbon_at(x, y, side) else continue
+    color = colors[ribbon.index]
+    is_loose = not wall.design.cell_at(x + side.dx, y + side.dy).touches(side.opposite())
+    tip = if is_loose { color.halfway_to(white) } else { color }
+    patch.inks[Int(side)] = Ink { color, tip, line: line_for(wall.kind(ribbon)) }
+  }
+
+  patch
+}
+
+// Draws the wall with cell (0, 0) in the middle.
+pub fn draw_wall(edit frame: Frame, wall: Wall, zoom: Zoom) {
+  colors = trail_colors(wall)
+  origin = (frame.columns / 2, frame.rows / 2)
+  brush.paint(edit frame, zoom, origin, (x, y) => wall_patch(wall, colors, x, y))
+}
