@@ -1,12 +1,61 @@
 // What the painter is working on, and what she can do to it.
 import ./brush { Zoom }
+import ./cell { Cell, Side }
 import ./design { Design }
+import ./pose { Pose }
+import ./tile { Tile, TileSize }
 import ./wall { Wall }
 
 const opening_design = Design.of("╯│╭─ ─╂╯· ─╯╭─ ╮·│╭", "A↑,B↑ B↓,A↓")
 
-pub type App { pub readonly wall: Frozen<Wall>, pub readonly zoom: Zoom = :near }
+pub data Cursor { x: Size = 0, y: Size = 0 }
+
+// A cursor that leaves its grid comes back on the other side, as a ribbon does.
+fn Cursor.moved(self, side: Side, width: Size, height: Size) -> Cursor {
+  Cursor { x: (@x + side.dx).floor_mod(width), y: (@y + side.dy).floor_mod(height) }
+}
+
+fn Cursor.kept_within(self, width: Size, height: Size) -> Cursor {
+  Cursor { x: min(@x, width - 1), y: min(@y, height - 1) }
+}
+
+pub type App {
+  pub readonly wall: Frozen<Wall>,
+  pub readonly zoom: Zoom = :near,
+  pub readonly tile_cursor: Cursor = Cursor {},
+}
 
 pub fn App.new() -> App { App { wall: Frozen.of(Wall.new(opening_design)) } }
 
+pub fn App.design(self) -> read Design { @wall.design }
+
+// Every change to the design comes through here, so that the wall is never out of date.
+fn App.change(edit self, take design: Design) {
+  @tile_cursor = @tile_cursor.kept_within(design.tile.size(), design.tile.size())
+  @wall = Frozen.of(Wall.new(design))
+}
+
+fn App.change_tile(edit self, take tile: Tile) { @change(Design { ..@design(), tile }) }
+
 pub fn App.next_zoom(edit self) { @zoom = Zoom.all[(Int(@zoom) + 1) % Zoom.all.size] }
+
+pub fn App.move(edit self, side: Side) {
+  size = @design().tile.size()
+  @tile_cursor = @tile_cursor.moved(side, size, size)
+}
+
+pub fn App.paint(edit self, cell: Cell) {
+  @change_tile(@design().tile.with_cell(@tile_cursor.x, @tile_cursor.y, cell))
+}
+
+// Turns or mirrors the cell at the cursor.
+pub fn App.pose_cell(edit self, move: Pose) {
+  @paint(move.cell(@design().tile.at(@tile_cursor.x, @tile_cursor.y)))
+}
+
+pub fn App.grow_tile(edit self, cells: Int) {
+  size = TileSize.of(@design().tile.size() + cells) else return
+  @change_tile(@design().tile.resized(size))
+}
+
+pub fn App.clear_tile(edit self) { @change_tile(Tile.of("·").resized(@design().tile.size())) }

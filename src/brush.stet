@@ -27,6 +27,15 @@ pub data Ink { color: Rgb, tip: Rgb, line: Line }
 // `inks` is in Side's order, and has an ink for each side that the cell touches.
 pub data Patch { cell: Cell, ground: Rgb, inks: [Ink?; 4] = [none; 4] }
 
+pub fn Patch.in_one_ink(cell: Cell, ground: Rgb, ink: Ink) -> Patch {
+  var patch = Patch { cell, ground }
+  for side in Side.all {
+    if cell.touches(side) { patch.inks[Int(side)] = ink }
+  }
+
+  patch
+}
+
 fn Patch.ink(self, side: Side) -> Ink { @inks[Int(side)] else panic("no ribbon touches that side") }
 
 // Sizes are in pixels, each of which is a column wide and half a row high.

@@ -4,13 +4,7 @@ import ./tile { Tile }
 const white = rgb(255, 255, 255)
 
 fn plain(cell: Cell) -> Patch {
-  ink = Ink { color: white, tip: white, line: :round }
-  var patch = Patch { cell, ground: rgb(0, 0, 0) }
-  for side in Side.all {
-    if cell.touches(side) { patch.inks[Int(side)] = ink }
-  }
-
-  patch
+  Patch.in_one_ink(cell, rgb(0, 0, 0), Ink { color: white, tip: white, line: :round })
 }
 
 fn painted(picture: Str, zoom: Zoom) -> List<Text> {

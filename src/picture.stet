@@ -1,13 +1,16 @@
 // Chooses the colors of the wall, which are those of İznik ware.
 import extra/tui { Frame }
 import ./brush { Ink, Line, Patch, Rgb, Zoom, rgb }
-import ./cell { Side }
+import ./cell { Cell, Side }
 import ./design { Design }
+import ./tile { Tile }
 import ./trail { Trail }
 import ./wall { Kind, Wall, kind_of }
 
 // Neighboring tiles have different grounds, so that the seams show.
 const grounds = [rgb(14, 24, 66), rgb(24, 40, 96)]
+const cursor_ground = rgb(168, 72, 168)
+const copy_ground = rgb(62, 44, 118)
 const white = rgb(255, 255, 255)
 
 // Each kind has its own line too, for those who can't see the colors.
@@ -66,9 +69,25 @@ fn wall_patch(wall: Wall, colors: [Rgb], x: Int, y: Int) -> Patch {
   patch
 }
 
-// Draws the wall with cell (0, 0) in the middle.
-pub fn draw_wall(edit frame: Frame, wall: Wall, zoom: Zoom) {
+// Draws the wall with cell (0, 0) in the middle, and lights every copy of the tile's cell `lit`.
+pub fn draw_wall(edit frame: Frame, wall: Wall, zoom: Zoom, lit: (Size, Size)) {
   colors = trail_colors(wall)
   origin = (frame.columns / 2, frame.rows / 2)
-  brush.paint(edit frame, zoom, origin, (x, y) => wall_patch(wall, colors, x, y))
+  brush.paint(edit frame, zoom, origin, (x, y) => {
+    patch = wall_patch(wall, colors, x, y)
+    if wall.design.source_at(x, y) == lit { Patch { ..patch, ground: copy_ground } } else { patch }
+  })
+}
+
+// Draws the edited tile. Its ribbons are all white, since each copy of one may have its own fate.
+pub fn draw_tile(edit frame: Frame, tile: Tile, zoom: Zoom, cursor: (Size, Size)) {
+  ink = Ink { color: white, tip: white, line: :round }
+  brush.paint(edit frame, zoom, (0, 0), (x, y) => {
+    cell = if 0 <= x < tile.size() and 0 <= y < tile.size() { tile.at(x, y) } else { Cell.blank }
+    ground = if (x, y) == cursor { cursor_ground } else { grounds[(x + y).floor_mod(2)] }
+    Patch.in_one_ink(cell, ground, ink)
+  })
+
+  // The terminal's own cursor can be seen even without color.
+  frame.cursor = (cursor.0 * zoom.cell_size, cursor.1 * zoom.cell_size / 2)
 }

@@ -27,6 +27,23 @@ pub fn Tile.at(self, x: Size, y: Size) -> Cell {
   @rows[y][x]
 }
 
+pub fn Tile.with_cell(self, x: Size, y: Size, cell: Cell) -> Tile {
+  require x < @size() and y < @size()
+
+  var rows = @rows
+  rows[y][x] = cell
+  Tile { rows }
+}
+
+// Adds blank cells at the right and the bottom, or removes cells from there.
+pub fn Tile.resized(self, size: TileSize) -> Tile {
+  cell_rows = List.filled_by(size, y => {
+    List.filled_by(size, x => if x < @size() and y < @size() { @at(x, y) } else { Cell.blank })
+  })
+
+  Tile { rows: cell_rows }
+}
+
 // Returns the cell at (x, y) in a copy of the tile that's turned or mirrored.
 pub fn Tile.posed_at(self, pose: Pose, x: Size, y: Size) -> Cell {
   require x < @size() and y < @size()
@@ -50,6 +67,9 @@ pub fn Tile.sketch(self) -> List<Text> { @rows.map(row => row.map(cell => cell.s
 
 expect Tile.of("╭╮ ╰╂").sketch() == ["╭─╮ ", "╰─╂─"]
 expect Tile.of("╭╮ ╰╂").at(1, 0) == :south_west
+
+expect Tile.of("╭╮ ╰╂").resized(3) == Tile.of("╭╮· ╰╂· ···")
+expect Tile.of("╭╮ ╰╂").resized(1) == Tile.of("╭")
 
 test "a tile turns clockwise, and mirrors left to right" {
   hook = Tile.of("─╮· ·┿· ···")

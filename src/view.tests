@@ -1,3 +1,10 @@
+import ./tile { Tile }
+
+const up = "\x1b[A"
+const down = "\x1b[B"
+const right = "\x1b[C"
+const left = "\x1b[D"
+
 // A Session runs the view with no terminal.
 type Screen { app: App, session: ui.Session }
 
@@ -17,11 +24,32 @@ fn screen_after(keys: Str) -> Text {
 }
 
 test "the wall is glazed at first, and can be zoomed out to lines" {
-  expect screen_after("").contains("██") and not screen_after("zz").contains("██")
+  expect not screen_after("").contains("╔") and screen_after("zz").contains("╔")
   expect screen_after("zzz") == screen_after("")
 }
 
 test "the counts don't depend on how much of the wall fits" {
   var screen = Screen.new((80, each(4, 24, 100)))
   expect screen.press(each("", "z", "zz")).contains("0 broken ribbons")
+}
+
+test "painting a cell redraws the wall" {
+  var screen = Screen.new()
+  expect screen.press("x").contains("0 closed loops")
+  expect screen.press("1{right}2{down}4{left}").contains("4 broken ribbons")
+  expect screen.press("3").contains("4 closed loops")
+  expect screen.app.design().tile == Tile.of("╭╮·· ╰╯·· ···· ····")
+}
+
+test "a cell can be turned, mirrored and erased" {
+  var screen = Screen.new()
+  _ = screen.press("x--1t{right}3m{down}7t{left}5 ")
+  expect screen.app.design().tile == Tile.of("╮╯ ·╂")
+}
+
+test "the cursor wraps around, and stays on a tile that shrinks" {
+  var screen = Screen.new()
+  expect screen.press("{up}{left}------7").contains("Tile 1×1")
+  expect screen.app.design().tile == Tile.of("┿")
+  expect screen.press("++++++++++").contains("Tile 8×8")
 }
