@@ -2,11 +2,15 @@
 import ./brush { Zoom }
 import ./cell { Cell, Side }
 import ./design { Design }
+import ./layout { Layout, LayoutSize }
 import ./pose { Pose }
 import ./tile { Tile, TileSize }
 import ./wall { Wall }
 
 const opening_design = Design.of("╯│╭─ ─╂╯· ─╯╭─ ╮·│╭", "A↑,B↑ B↓,A↓")
+
+// The panel that the arrow keys move in.
+pub type Focus = tile | layout
 
 pub data Cursor { x: Size = 0, y: Size = 0 }
 
@@ -22,7 +26,9 @@ fn Cursor.kept_within(self, width: Size, height: Size) -> Cursor {
 pub type App {
   pub readonly wall: Frozen<Wall>,
   pub readonly zoom: Zoom = :near,
+  pub readonly focus: Focus = :tile,
   pub readonly tile_cursor: Cursor = Cursor {},
+  pub readonly layout_cursor: Cursor = Cursor {},
 }
 
 pub fn App.new() -> App { App { wall: Frozen.of(Wall.new(opening_design)) } }
@@ -32,16 +38,27 @@ pub fn App.design(self) -> read Design { @wall.design }
 // Every change to the design comes through here, so that the wall is never out of date.
 fn App.change(edit self, take design: Design) {
   @tile_cursor = @tile_cursor.kept_within(design.tile.size(), design.tile.size())
+  @layout_cursor = @layout_cursor.kept_within(design.layout.width(), design.layout.height())
   @wall = Frozen.of(Wall.new(design))
 }
 
 fn App.change_tile(edit self, take tile: Tile) { @change(Design { ..@design(), tile }) }
 
+fn App.change_layout(edit self, take layout: Layout) { @change(Design { ..@design(), layout }) }
+
+pub fn App.shift_focus(edit self, panels: Int) {
+  @focus = Focus.all[(Int(@focus) + panels).floor_mod(Focus.all.size)]
+}
+
 pub fn App.next_zoom(edit self) { @zoom = Zoom.all[(Int(@zoom) + 1) % Zoom.all.size] }
 
 pub fn App.move(edit self, side: Side) {
   size = @design().tile.size()
-  @tile_cursor = @tile_cursor.moved(side, size, size)
+  (width, height) = (@design().layout.width(), @design().layout.height())
+  match @focus {
+    :tile => @tile_cursor = @tile_cursor.moved(side, size, size)
+    :layout => @layout_cursor = @layout_cursor.moved(side, width, height)
+  }
 }
 
 pub fn App.paint(edit self, cell: Cell) {
@@ -59,3 +76,17 @@ pub fn App.grow_tile(edit self, cells: Int) {
 }
 
 pub fn App.clear_tile(edit self) { @change_tile(Tile.of("·").resized(@design().tile.size())) }
+
+// Turns or mirrors the table's tile at the cursor, from the way that it lies now.
+pub fn App.pose_tile(edit self, move: Pose) {
+  Cursor { x, y } = @layout_cursor
+  @change_layout(@design().layout.with_pose(x, y, @design().layout.rows[y][x].then(move)))
+}
+
+pub fn App.grow_layout(edit self, columns: Int, rows: Int) {
+  width = LayoutSize.of(@design().layout.width() + columns) else return
+  height = LayoutSize.of(@design().layout.height() + rows) else return
+  @change_layout(@design().layout.resized(width, height))
+}
+
+pub fn App.next_preset(edit self) { @change_layout(@design().layout.next_preset()) }

@@ -51,12 +51,17 @@ pub fn Design.tile_at(self, x: Int, y: Int) -> (Int, Int) {
   (x.floor_div(@tile.size()), y.floor_div(@tile.size()))
 }
 
+// Returns the column and row of the table's entry for the tile that covers a place on the wall.
+pub fn Design.entry_at(self, x: Int, y: Int) -> (Size, Size) {
+  (column, row) = @tile_at(x, y)
+  (column.floor_mod(@layout.width()), row.floor_mod(@layout.height()))
+}
+
 // Returns the column and row of the edited tile's cell that a place on the wall is a copy of.
 pub fn Design.source_at(self, x: Int, y: Int) -> (Size, Size) {
-  (column, row) = @tile_at(x, y)
+  (column, row) = @entry_at(x, y)
   size = @tile.size()
-  pose = @layout.rows[row.floor_mod(@layout.height())][column.floor_mod(@layout.width())]
-  pose.source(x.floor_mod(size), y.floor_mod(size), size)
+  @layout.rows[row][column].source(x.floor_mod(size), y.floor_mod(size), size)
 }
 
 // Makes a design from the pictures that `Tile.of` and `Layout.of` take.

@@ -19,7 +19,14 @@ pub fn handle(edit app: App) {
     if ui.is_pressed(arrow(side)) { app.move(side) }
   }
 
-  handle_tile(edit app)
+  match app.focus {
+    :tile => handle_tile(edit app)
+    :layout => handle_layout(edit app)
+  }
+
+  if ui.is_pressed(:tab, help: "panel") { app.shift_focus(1) }
+  if ui.is_pressed(:tab, mods: :shift) { app.shift_focus(-1) }
+  if is_typed('p', "preset") { app.next_preset() }
   if is_typed('z', "zoom") { app.next_zoom() }
   if is_typed('q', "quit") { ui.quit() }
 }
@@ -35,4 +42,13 @@ fn handle_tile(edit app: App) {
   if is_typed('+', "bigger") { app.grow_tile(1) }
   if is_typed('-', "smaller") { app.grow_tile(-1) }
   if is_typed('x', "clear") { app.clear_tile() }
+}
+
+fn handle_layout(edit app: App) {
+  if is_typed('t', "turn") { app.pose_tile(pose.quarter_turn) }
+  if is_typed('m', "mirror") { app.pose_tile(pose.mirror) }
+  if is_typed('+', "wider") { app.grow_layout(1, 0) }
+  if is_typed('-', "narrower") { app.grow_layout(-1, 0) }
+  if is_typed(']', "taller") { app.grow_layout(0, 1) }
+  if is_typed('[', "shorter") { app.grow_layout(0, -1) }
 }

@@ -22,4 +22,45 @@ fn pose_labeled(label: Str) -> Pose {
 pub fn Layout.width(self) -> LayoutSize { @rows[0].size }
 pub fn Layout.height(self) -> LayoutSize { @rows.size }
 
+pub fn Layout.with_pose(self, x: Size, y: Size, pose: Pose) -> Layout {
+  require x < @width() and y < @height()
+
+  var rows = @rows
+  rows[y][x] = pose
+  Layout { rows }
+}
+
+// New rows and columns carry on the pattern, and those that no longer fit are removed.
+pub fn Layout.resized(self, width: LayoutSize, height: LayoutSize) -> Layout {
+  Layout {
+    rows: List.filled_by(
+      height,
+      y => List.filled_by(width, x => @rows[y % @height()][x % @width()]),
+    ),
+  }
+}
+
+// The usual ways to set a tile.
+pub table Preset | picture: Str {
+  straight       | "A↑"
+  facing         | "A↑,B↑"
+  mirrored       | "A↑,B↑ B↓,A↓"
+  pinwheel       | "A↑,A→ A←,A↓"
+  tumbling       | "A↑,A↓ A↓,A↑"
+  footsteps      | "A↑,B↓"
+  whirlpools     | "A↑,A→,B←,B↑ A←,A↓,B↓,B→ B←,B↑,A↑,A→ B↓,B→,A←,A↓"
+}
+
+pub fn Layout.preset(self) -> Preset? {
+  Preset.all.first_where(each => Layout.of(each.picture) == self)
+}
+
+// Returns the preset after this one, or the first for a table that the painter made herself.
+pub fn Layout.next_preset(self) -> Layout {
+  index = if @preset() is some(current) { (Int(current) + 1) % Preset.all.size } else { 0 }
+  Layout.of(Preset.all[index].picture)
+}
+
+expect Layout.of("A↑,B→").resized(3, 2) == Layout.of("A↑,B→,A↑ A↑,B→,A↑")
+expect Layout.of("A↑,B→ A↓,A←").resized(1, 1) == Layout.of("A↑")
 expect Layout.of("A↑,B→").rows == [[Pose {}, Pose { is_mirrored: true, turns: 1 }]]

@@ -10,7 +10,7 @@ import ./wall { Kind, Wall, kind_of }
 // Neighboring tiles have different grounds, so that the seams show.
 const grounds = [rgb(14, 24, 66), rgb(24, 40, 96)]
 const cursor_ground = rgb(168, 72, 168)
-const copy_ground = rgb(62, 44, 118)
+const glow = rgb(104, 56, 152)
 const white = rgb(255, 255, 255)
 
 // Each kind has its own line too, for those who can't see the colors.
@@ -69,25 +69,36 @@ fn wall_patch(wall: Wall, colors: [Rgb], x: Int, y: Int) -> Patch {
   patch
 }
 
-// Draws the wall with cell (0, 0) in the middle, and lights every copy of the tile's cell `lit`.
-pub fn draw_wall(edit frame: Frame, wall: Wall, zoom: Zoom, lit: (Size, Size)) {
+// What the wall lights up: every copy of one of the tile's cells, or of one of the table's entries.
+pub type Spotlight = cell(x: Size, y: Size) | entry(x: Size, y: Size)
+
+fn Spotlight.falls_on(self, design: Design, x: Int, y: Int) -> Bool {
+  match self {
+    :cell(column, row) => design.source_at(x, y) == (column, row)
+    :entry(column, row) => design.entry_at(x, y) == (column, row)
+  }
+}
+
+// Draws the wall with cell (0, 0) in the middle.
+pub fn draw_wall(edit frame: Frame, wall: Wall, zoom: Zoom, spotlight: Spotlight) {
   colors = trail_colors(wall)
   origin = (frame.columns / 2, frame.rows / 2)
   brush.paint(edit frame, zoom, origin, (x, y) => {
-    patch = wall_patch(wall, colors, x, y)
-    if wall.design.source_at(x, y) == lit { Patch { ..patch, ground: copy_ground } } else { patch }
+    var patch = wall_patch(wall, colors, x, y)
+    if spotlight.falls_on(wall.design, x, y) { patch.ground = patch.ground.halfway_to(glow) }
+    patch
   })
 }
 
 // Draws the edited tile. Its ribbons are all white, since each copy of one may have its own fate.
-pub fn draw_tile(edit frame: Frame, tile: Tile, zoom: Zoom, cursor: (Size, Size)) {
+pub fn draw_tile(edit frame: Frame, tile: Tile, zoom: Zoom, cursor: (Size, Size)?) {
   ink = Ink { color: white, tip: white, line: :round }
   brush.paint(edit frame, zoom, (0, 0), (x, y) => {
     cell = if 0 <= x < tile.size() and 0 <= y < tile.size() { tile.at(x, y) } else { Cell.blank }
-    ground = if (x, y) == cursor { cursor_ground } else { grounds[(x + y).floor_mod(2)] }
+    ground = if cursor == (x, y) { cursor_ground } else { grounds[(x + y).floor_mod(2)] }
     Patch.in_one_ink(cell, ground, ink)
   })
 
   // The terminal's own cursor can be seen even without color.
-  frame.cursor = (cursor.0 * zoom.cell_size, cursor.1 * zoom.cell_size / 2)
+  if cursor is some((x, y)) { frame.cursor = (x * zoom.cell_size, y * zoom.cell_size / 2) }
 }

@@ -1,11 +1,11 @@
 // What the screen shows.
 import extra/term_ui as ui
 import extra/tui { Run, Style }
-import ./app { App }
+import ./app { App, Cursor, Focus }
 import ./brush { Zoom }
 import ./cell { Cell }
 import ./keys
-import ./picture
+import ./picture { Spotlight }
 import ./wall { Kind, Wall }
 
 const muted = Style { dim: true }
@@ -13,8 +13,8 @@ const muted = Style { dim: true }
 // The palette is the narrowest that the editor can be.
 const palette_columns = 18
 
-// The palette and the panel's border.
-const rows_beside_tile = 4
+// The palette, and the borders of the tile and the table.
+const editor_trim_rows = 6
 
 pub fn show(edit app: App) {
   ui.with_size((columns, rows) => ui.row(height: :fill, () => {
@@ -31,21 +31,28 @@ pub fn show(edit app: App) {
 fn editor(app: App, columns: Size, rows: Size) {
   size = app.design().tile.size()
   glazed_columns = size * Zoom.near.cell_size
-  fits = glazed_columns <= columns / 2 and glazed_columns / 2 <= rows - rows_beside_tile
+  spare_rows = rows - editor_trim_rows - app.design().layout.height()
+  fits = glazed_columns <= columns / 2 and glazed_columns / 2 <= spare_rows
   zoom = if fits { Zoom.near } else { Zoom.lines }
   ui.column(width: :fixed(max(size * zoom.cell_size, palette_columns) + 2), () => {
     tile_panel(app, zoom)
+    layout_panel(app)
   })
+}
+
+fn border(app: App, panel: Focus) -> Style {
+  if app.focus == panel { ui.theme().focus } else { muted }
 }
 
 fn tile_panel(app: App, zoom: Zoom) {
   tile = app.design().tile
   columns = tile.size() * zoom.cell_size
-  ui.panel("Tile {tile.size()}×{tile.size()}", () => {
+  cursor = if app.focus is :tile { (app.tile_cursor.x, app.tile_cursor.y) } else { none }
+  ui.panel("Tile {tile.size()}×{tile.size()}", border_style: border(app, :tile), () => {
     ui.row(() => {
       ui.spacer()
       ui.canvas(width: :fixed(columns), height: :fixed(columns / 2), (edit frame) => {
-        picture.draw_tile(edit frame, tile, zoom, (app.tile_cursor.x, app.tile_cursor.y))
+        picture.draw_tile(edit frame, tile, zoom, cursor)
       })
 
       ui.spacer()
@@ -56,9 +63,32 @@ fn tile_panel(app: App, zoom: Zoom) {
   })
 }
 
+fn layout_panel(app: App) {
+  layout = app.design().layout
+  name = layout.preset()?.name else "your own"
+  ui.panel(
+    "Table {name}",
+    border_style: border(app, :layout),
+    () => for y, row in layout.rows {
+      var runs = List<Run>()
+      for x, pose in row {
+        is_chosen = app.focus is :layout and app.layout_cursor == Cursor { x, y }
+        runs.push(Run { text: " {pose.label()} ", style: Style { reverse: is_chosen } })
+      }
+
+      ui.styled_text(runs, wraps: false, align: :center)
+    },
+  )
+}
+
 fn wall_panel(app: App) {
+  spotlight: Spotlight = match app.focus {
+    :tile => :cell(app.tile_cursor.x, app.tile_cursor.y)
+    :layout => :entry(app.layout_cursor.x, app.layout_cursor.y)
+  }
+
   ui.panel("Wall", width: :fill, () => ui.canvas((edit frame) => {
-    picture.draw_wall(edit frame, app.wall, app.zoom, (app.tile_cursor.x, app.tile_cursor.y))
+    picture.draw_wall(edit frame, app.wall, app.zoom, spotlight)
   }))
 }
 

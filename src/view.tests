@@ -1,3 +1,4 @@
+import ./layout { Layout, Preset }
 import ./tile { Tile }
 
 const up = "\x1b[A"
@@ -52,4 +53,22 @@ test "the cursor wraps around, and stays on a tile that shrinks" {
   expect screen.press("{up}{left}------7").contains("Tile 1×1")
   expect screen.app.design().tile == Tile.of("┿")
   expect screen.press("++++++++++").contains("Tile 8×8")
+}
+
+test "the table's tiles can be turned and mirrored, and the table resized" {
+  var screen = Screen.new()
+  expect screen.press("\tt{right}m{down}tm").contains("Table your own")
+  expect screen.app.design().layout == Layout.of("A→,A↑ B↓,B→")
+  expect screen.press("+[").contains("A→  A↑  A→")
+  _ = screen.press("----[[t")
+  expect screen.app.design().layout == Layout.of("A↓")
+  _ = screen.press("+++++]]]]]")
+  expect screen.app.design().layout.rows.map(row => row.size) == [4, 4, 4, 4]
+}
+
+test "p goes through every preset" {
+  var screen = Screen.new()
+  _ = screen.press("\tt")
+  for preset in Preset.all { expect screen.press("p").contains("Table {preset.name}") }
+  expect screen.press("p").contains("Table straight")
 }
