@@ -29,6 +29,9 @@ pub type App {
   pub readonly focus: Focus = :tile,
   pub readonly tile_cursor: Cursor = Cursor {},
   pub readonly layout_cursor: Cursor = Cursor {},
+  // The whole App is copied for each key, so the designs in its history are shared.
+  earlier: List<Frozen<Design>> = [],
+  undone: List<Frozen<Design>> = [],
 }
 
 pub fn App.new() -> App { App { wall: Frozen.of(Wall.new(opening_design)) } }
@@ -36,10 +39,29 @@ pub fn App.new() -> App { App { wall: Frozen.of(Wall.new(opening_design)) } }
 pub fn App.design(self) -> read Design { @wall.design }
 
 // Every change to the design comes through here, so that the wall is never out of date.
-fn App.change(edit self, take design: Design) {
+fn App.show(edit self, take design: Design) {
   @tile_cursor = @tile_cursor.kept_within(design.tile.size(), design.tile.size())
   @layout_cursor = @layout_cursor.kept_within(design.layout.width(), design.layout.height())
   @wall = Frozen.of(Wall.new(design))
+}
+
+fn App.change(edit self, take design: Design) {
+  if design == @design() { return }
+  @earlier.push(Frozen.of(@design()))
+  @undone.clear()
+  @show(design)
+}
+
+pub fn App.undo(edit self) {
+  design = @earlier.pop() else return
+  @undone.push(Frozen.of(@design()))
+  @show(design.value)
+}
+
+pub fn App.redo(edit self) {
+  design = @undone.pop() else return
+  @earlier.push(Frozen.of(@design()))
+  @show(design.value)
 }
 
 fn App.change_tile(edit self, take tile: Tile) { @change(Design { ..@design(), tile }) }

@@ -1,3 +1,4 @@
+import ./design { Design }
 import ./layout { Layout, Preset }
 import ./tile { Tile }
 
@@ -71,4 +72,36 @@ test "p goes through every preset" {
   _ = screen.press("\tt")
   for preset in Preset.all { expect screen.press("p").contains("Table {preset.name}") }
   expect screen.press("p").contains("Table straight")
+}
+
+test "a key that changes nothing isn't a step to undo, and a new change ends redo" {
+  var screen = Screen.new()
+  _ = screen.press("x---177u")
+  expect screen.app.design().tile == Tile.of("╭")
+  _ = screen.press("5r")
+  expect screen.app.design().tile == Tile.of("─")
+}
+
+test "whatever is typed, undo goes back through every design and redo returns" (
+  choices: List<u8>,
+  columns: u8,
+  rows: u8,
+) {
+  var screen = Screen.new((columns % 100, rows % 30))
+  keys = "0 1 4 5 7 8 t m + + - x ] [ p z \t".split(' ').list() + [up, down, left, right]
+  var history: List<Design> = [screen.app.design()]
+  for choice in choices.first_items(20) {
+    _ = screen.press(keys[choice % keys.size])
+    if history.last() != screen.app.design() { history.push(screen.app.design()) }
+  }
+
+  for design in history.reversed() {
+    expect screen.app.design() == design
+    _ = screen.press("u")
+  }
+
+  for design in history {
+    expect screen.app.design() == design
+    _ = screen.press("r")
+  }
 }
