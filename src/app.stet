@@ -5,12 +5,13 @@ import ./design { Design }
 import ./layout { Layout, LayoutSize }
 import ./pose { Pose }
 import ./tile { Tile, TileSize }
-import ./wall { Wall }
+import ./trail { Step }
+import ./wall { Ribbon, Wall }
 
 const opening_design = Design.of("╯│╭─ ─╂╯· ─╯╭─ ╮·│╭", "A↑,B↑ B↓,A↓")
 
 // The panel that the arrow keys move in.
-pub type Focus = tile | layout
+pub type Focus = tile | layout | wall
 
 pub data Cursor { x: Size = 0, y: Size = 0 }
 
@@ -29,6 +30,8 @@ pub type App {
   pub readonly focus: Focus = :tile,
   pub readonly tile_cursor: Cursor = Cursor {},
   pub readonly layout_cursor: Cursor = Cursor {},
+  // The cell in the middle of the screen, and the side by which the marker came into it.
+  pub readonly marker: Step = Step { x: 0, y: 0, entry: :west },
   // The whole App is copied for each key, so the designs in its history are shared.
   earlier: List<Frozen<Design>> = [],
   undone: List<Frozen<Design>> = [],
@@ -80,7 +83,30 @@ pub fn App.move(edit self, side: Side) {
   match @focus {
     :tile => @tile_cursor = @tile_cursor.moved(side, size, size)
     :layout => @layout_cursor = @layout_cursor.moved(side, width, height)
+    :wall => @marker = Step {
+      x: @marker.x + side.dx,
+      y: @marker.y + side.dy,
+      entry: side.opposite(),
+    }
   }
+}
+
+// At a crossing, the marker is on the ribbon that runs the way that it was moving.
+fn App.marked_step(self) -> Step? {
+  cell = @design().cell_at(@marker.x, @marker.y)
+  if cell.touches(@marker.entry) { return @marker }
+  Step { ..@marker, entry: try Side.all.first_where(side => cell.touches(side)) }
+}
+
+pub fn App.marked_ribbon(self) -> Ribbon? {
+  step = try @marked_step()
+  @wall.ribbon_at(step.x, step.y, step.entry)
+}
+
+// Moves the marker one cell along its ribbon, or turns it around at a loose end.
+pub fn App.ride(edit self) {
+  step = @marked_step() else return
+  @marker = trail.next(@design(), step) else trail.reversed(@design(), step)
 }
 
 pub fn App.paint(edit self, cell: Cell) {

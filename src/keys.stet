@@ -22,6 +22,7 @@ pub fn handle(edit app: App) {
   match app.focus {
     :tile => handle_tile(edit app)
     :layout => handle_layout(edit app)
+    :wall => if is_typed(' ', "ride the ribbon") { app.ride() }
   }
 
   if ui.is_pressed(:tab, help: "panel") { app.shift_focus(1) }

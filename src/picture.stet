@@ -5,7 +5,7 @@ import ./cell { Cell, Side }
 import ./design { Design }
 import ./tile { Tile }
 import ./trail { Trail }
-import ./wall { Kind, Wall, kind_of }
+import ./wall { Kind, Ribbon, Wall, kind_of }
 
 // Neighboring tiles have different grounds, so that the seams show.
 const grounds = [rgb(14, 24, 66), rgb(24, 40, 96)]
@@ -23,7 +23,7 @@ pub table line_for(kind: Kind) -> Line {
 pub table shades(kind: Kind) -> List<Rgb> {
   :closed  => [rgb(56, 208, 200), rgb(196, 228, 255), rgb(84, 148, 255), rgb(104, 216, 128)]
   :endless => [rgb(255, 200, 64), rgb(255, 240, 168), rgb(208, 152, 48)]
-  :broken  => [rgb(226, 68, 60)]
+  :broken  => [rgb(226, 68, 60), rgb(255, 120, 112), rgb(200, 48, 104)]
 }
 
 // Returns a color for each trail. Those that are made alike share a shade, so that the wall keeps
@@ -69,25 +69,53 @@ fn wall_patch(wall: Wall, colors: [Rgb], x: Int, y: Int) -> Patch {
   patch
 }
 
-// What the wall lights up: every copy of one of the tile's cells, or of one of the table's entries.
-pub type Spotlight = cell(x: Size, y: Size) | entry(x: Size, y: Size)
+// What the wall lights up: every copy of one of the tile's cells or of one of the table's entries,
+// or the marker in the middle and the ribbon that it's on.
+pub type Spotlight = cell(x: Size, y: Size) | entry(x: Size, y: Size) | marker(Ribbon?)
 
-fn Spotlight.falls_on(self, design: Design, x: Int, y: Int) -> Bool {
-  match self {
-    :cell(column, row) => design.source_at(x, y) == (column, row)
-    :entry(column, row) => design.entry_at(x, y) == (column, row)
+// Fades every ribbon but one, which gets a heavy line.
+fn single_out(edit patch: Patch, wall: Wall, x: Int, y: Int, ribbon: Ribbon) {
+  for side in Side.all {
+    ink = patch.inks[Int(side)] else continue
+    patch.inks[Int(side)] = if wall.ribbon_at(x, y, side) == ribbon {
+      Ink { ..ink, line: :heavy }
+    } else {
+      Ink { ..ink, color: faded(ink.color), tip: faded(ink.tip) }
+    }
   }
 }
 
-// Draws the wall with cell (0, 0) in the middle.
-pub fn draw_wall(edit frame: Frame, wall: Wall, zoom: Zoom, spotlight: Spotlight) {
+fn faded(color: Rgb) -> Rgb {
+  color.halfway_to(color.halfway_to(grounds[0])).halfway_to(grounds[0])
+}
+
+// Draws the wall with the cell `middle` in the middle.
+pub fn draw_wall(
+  edit frame: Frame,
+  wall: Wall,
+  zoom: Zoom,
+  middle: (Int, Int),
+  spotlight: Spotlight,
+) {
   colors = trail_colors(wall)
-  origin = (frame.columns / 2, frame.rows / 2)
+  (column, row) = (frame.columns / 2, frame.rows / 2)
+  origin = (column - middle.0 * zoom.cell_size, row - middle.1 * zoom.cell_size / 2)
   brush.paint(edit frame, zoom, origin, (x, y) => {
     var patch = wall_patch(wall, colors, x, y)
-    if spotlight.falls_on(wall.design, x, y) { patch.ground = patch.ground.halfway_to(glow) }
+    lit = patch.ground.halfway_to(glow)
+    match spotlight {
+      :cell(at_x, at_y) => if wall.design.source_at(x, y) == (at_x, at_y) { patch.ground = lit }
+      :entry(at_x, at_y) => if wall.design.entry_at(x, y) == (at_x, at_y) { patch.ground = lit }
+      :marker(marked) => {
+        if (x, y) == middle { patch.ground = cursor_ground }
+        if marked is some(ribbon) { single_out(edit patch, wall, x, y, ribbon) }
+      }
+    }
+
     patch
   })
+
+  if spotlight is :marker(_) { frame.cursor = (column, row) }
 }
 
 // Draws the edited tile. Its ribbons are all white, since each copy of one may have its own fate.

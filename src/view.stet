@@ -23,6 +23,7 @@ pub fn show(edit app: App) {
   }))
 
   legend(app.wall)
+  ui.label(hint(app))
   keys.handle(edit app)
   ui.key_help()
 }
@@ -85,11 +86,23 @@ fn wall_panel(app: App) {
   spotlight: Spotlight = match app.focus {
     :tile => :cell(app.tile_cursor.x, app.tile_cursor.y)
     :layout => :entry(app.layout_cursor.x, app.layout_cursor.y)
+    :wall => :marker(app.marked_ribbon())
   }
 
-  ui.panel("Wall", width: :fill, () => ui.canvas((edit frame) => {
-    picture.draw_wall(edit frame, app.wall, app.zoom, spotlight)
+  ui.panel("Wall", width: :fill, border_style: border(app, :wall), () => ui.canvas((edit frame) => {
+    picture.draw_wall(edit frame, app.wall, app.zoom, (app.marker.x, app.marker.y), spotlight)
   }))
+}
+
+fn hint(app: App) -> Text {
+  match app.focus {
+    :tile => "Move with the arrows, and paint a cell with 0 to 8."
+    :layout => "A is your tile and B its mirror image. The arrow shows where its top goes."
+    :wall => {
+      ribbon = app.marked_ribbon() else return "Move onto a ribbon to follow it."
+      app.wall.describe(app.wall.trails[ribbon.index])
+    }
+  }
 }
 
 fn legend(wall: Wall) {

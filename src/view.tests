@@ -105,3 +105,28 @@ test "whatever is typed, undo goes back through every design and redo returns" (
     _ = screen.press("r")
   }
 }
+
+test "the marker names the ribbon that it's on, and singles out just that one" {
+  var screen = Screen.new()
+  text = screen.press("x4zz\t\t")
+  expect text.contains("A closed loop, 4 cells long, on 4 tiles")
+  expect text.count("┏") == 1 and text.count("╭─╮") > 1
+  expect screen.press(right).contains("Move onto a ribbon")
+}
+
+test "at a crossing, the marker takes the ribbon that runs its way" {
+  var screen = Screen.new()
+  expect screen.press("---7\t\t{right}").contains("runs sideways and repeats after 2 cells")
+  expect screen.press(down).contains("runs up and down")
+}
+
+test "riding goes around a loop, and turns back at a loose end" {
+  var screen = Screen.new()
+  _ = screen.press("x4\t\t  ")
+  expect (screen.app.marker.x, screen.app.marker.y) == (-1, -1)
+  _ = screen.press("  ")
+  expect (screen.app.marker.x, screen.app.marker.y) == (0, 0)
+
+  expect screen.press("\t5\t\t  ").contains("A broken ribbon, 2 cells from end to end, on 2 tiles")
+  expect (screen.app.marker.x, screen.app.marker.y) == (-1, 0)
+}

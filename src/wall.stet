@@ -87,3 +87,23 @@ pub fn Wall.kind(self, ribbon: Ribbon) -> Kind { kind_of(@trails[ribbon.index]) 
 pub fn Wall.count(self, kind: Kind) -> Size { @trails.count(each => kind_of(each) == kind) }
 
 pub fn Wall.count_text(self, kind: Kind) -> Text { @count(kind).with_noun(kind.one, kind.many) }
+
+// Counts the tiles of the wall that a trail passes through.
+pub fn Wall.tile_count(self, trail: Trail) -> Size {
+  Set.of(trail.steps.map(step => @design.tile_at(step.x, step.y))).size
+}
+
+pub fn Wall.describe(self, trail: Trail) -> Text {
+  length = trail.steps.size.with_noun("cell", "cells")
+  tiles = @tile_count(trail).with_noun("tile", "tiles")
+  match trail.fate {
+    :closed => "A closed loop, {length} long, on {tiles}"
+    :broken => "A broken ribbon, {length} from end to end, on {tiles}"
+    :endless(dx, dy) => "An endless band, which runs {heading(dx, dy)} and repeats after {length}"
+  }
+}
+
+fn heading(dx: Int, dy: Int) -> Str {
+  if dy == 0 { return "sideways" }
+  if dx == 0 { "up and down" } else { "on a slant" }
+}
