@@ -1,6 +1,7 @@
 // What the painter is working on, and what she can do to it.
 import ./brush { Zoom }
 import ./cell { Cell, Side }
+import ./challenge { Challenge }
 import ./design { Design }
 import ./layout { Layout, LayoutSize }
 import ./pose { Pose }
@@ -12,6 +13,8 @@ const opening_design = Design.of("╯│╭─ ─╂╯· ─╯╭─ ╮·│
 
 // The panel that the arrow keys move in.
 pub type Focus = tile | layout | wall
+
+pub type Dialog = closed | challenges(selected: Size)
 
 pub data Cursor { x: Size = 0, y: Size = 0 }
 
@@ -32,6 +35,9 @@ pub type App {
   pub readonly layout_cursor: Cursor = Cursor {},
   // The cell in the middle of the screen, and the side by which the marker came into it.
   pub readonly marker: Step = Step { x: 0, y: 0, entry: :west },
+  pub dialog: Dialog = :closed,
+  pub readonly challenge: Challenge? = none,
+  pub readonly won: Set<Challenge> = Set(),
   // The whole App is copied for each key, so the designs in its history are shared.
   earlier: List<Frozen<Design>> = [],
   undone: List<Frozen<Design>> = [],
@@ -46,6 +52,7 @@ fn App.show(edit self, take design: Design) {
   @tile_cursor = @tile_cursor.kept_within(design.tile.size(), design.tile.size())
   @layout_cursor = @layout_cursor.kept_within(design.layout.width(), design.layout.height())
   @wall = Frozen.of(Wall.new(design))
+  @check_challenge()
 }
 
 fn App.change(edit self, take design: Design) {
@@ -138,3 +145,17 @@ pub fn App.grow_layout(edit self, columns: Int, rows: Int) {
 }
 
 pub fn App.next_preset(edit self) { @change_layout(@design().layout.next_preset()) }
+
+pub fn App.list_challenges(edit self) {
+  @dialog = :challenges(if @challenge is some(current) { Int(current) + 1 } else { 1 })
+}
+
+pub fn App.choose_challenge(edit self, challenge: Challenge?) {
+  @challenge = challenge
+  @dialog = :closed
+  @check_challenge()
+}
+
+fn App.check_challenge(edit self) {
+  if @challenge is some(current) and current.is_met(@wall) { @won.add(current) }
+}

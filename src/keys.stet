@@ -28,6 +28,7 @@ pub fn handle(edit app: App) {
   if ui.is_pressed(:tab, help: "panel") { app.shift_focus(1) }
   if ui.is_pressed(:tab, mods: :shift) { app.shift_focus(-1) }
   if is_typed('p', "preset") { app.next_preset() }
+  if is_typed('c', "challenge") { app.list_challenges() }
   if is_typed('u', "undo") { app.undo() }
   if is_typed('r', "redo") { app.redo() }
   if is_typed('z', "zoom") { app.next_zoom() }

@@ -4,6 +4,8 @@ import extra/tui { Run, Style }
 import ./app { App, Cursor, Focus }
 import ./brush { Zoom }
 import ./cell { Cell }
+import ./challenge { Challenge }
+import ./dialogs
 import ./keys
 import ./picture { Spotlight }
 import ./wall { Kind, Wall }
@@ -26,6 +28,7 @@ pub fn show(edit app: App) {
   ui.label(hint(app))
   keys.handle(edit app)
   ui.key_help()
+  dialogs.show(edit app)
 }
 
 // The tile is glazed if that fits in half of the screen, and otherwise it's drawn in lines.
@@ -89,9 +92,21 @@ fn wall_panel(app: App) {
     :wall => :marker(app.marked_ribbon())
   }
 
-  ui.panel("Wall", width: :fill, border_style: border(app, :wall), () => ui.canvas((edit frame) => {
-    picture.draw_wall(edit frame, app.wall, app.zoom, (app.marker.x, app.marker.y), spotlight)
-  }))
+  ui.panel("Wall", width: :fill, border_style: border(app, :wall), () => {
+    if app.challenge is some(challenge) { challenge_line(challenge, app.wall) }
+    ui.canvas((edit frame) => {
+      picture.draw_wall(edit frame, app.wall, app.zoom, (app.marker.x, app.marker.y), spotlight)
+    })
+  })
+}
+
+fn challenge_line(challenge: Challenge, wall: Wall) {
+  if challenge.is_met(wall) {
+    style = Style { color: :green, bold: true, reverse: true }
+    ui.text(" ✓ {challenge.title} is met. Aferin! Press c for another. ", style: style)
+  } else {
+    ui.text(challenge.goal, style: Style { color: :yellow })
+  }
 }
 
 fn hint(app: App) -> Text {

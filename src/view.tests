@@ -130,3 +130,22 @@ test "riding goes around a loop, and turns back at a loose end" {
   expect screen.press("\t5\t\t  ").contains("A broken ribbon, 2 cells from end to end, on 2 tiles")
   expect (screen.app.marker.x, screen.app.marker.y) == (-1, 0)
 }
+
+test "a challenge is met only while the wall has its loop, and stays ticked in the list" {
+  var screen = Screen.new()
+  expect screen.press("xc\r1{right}2{down}4{left}").contains("Close a loop inside one tile.")
+  expect screen.press("3").contains("Ring is met")
+  expect not screen.press("u").contains("is met")
+  expect screen.press("c").contains("✓ Ring")
+  expect not screen.press("{up}\r").contains("Close a loop")
+}
+
+test "the opening design leaves every challenge to do" {
+  expect not each(Challenge.all).is_met(App.new().wall)
+}
+
+test "keys don't reach the tile while a dialog is open" {
+  var screen = Screen.new()
+  _ = screen.press("cx7p")
+  expect screen.app.design() == App.new().design()
+}
