@@ -5,7 +5,7 @@ import ./cell { Cell, Side }
 import ./design { Design }
 import ./tile { Tile }
 import ./trail { Trail }
-import ./wall { Kind, Ribbon, Wall, kind_of }
+import ./wall { Heading, Kind, Ribbon, Wall, heading_of, kind_of }
 
 // Neighboring tiles have different grounds, so that the seams show.
 const grounds = [rgb(14, 24, 66), rgb(24, 40, 96)]
@@ -27,12 +27,13 @@ pub table shades(kind: Kind) -> List<Rgb> {
 }
 
 // Returns a color for each trail. Those that are made alike share a shade, so that the wall keeps
-// its symmetry.
+// its symmetry. Bands that run different ways cross each other, so they don't.
 fn trail_colors(wall: Wall) -> List<Rgb> {
-  var colors = List<Rgb>(), ranks = [Map<(Size, Size), Size>(); 3]
+  var colors = List<Rgb>(), ranks = [Map<(Size, Size, Heading?), Size>(); 3]
   for each in wall.trails {
     edit known = ranks[Int(kind_of(each))]
-    rank = known.get_or_insert((each.steps.size, first_strand(wall.design, each)), known.size)
+    make = (each.steps.size, first_strand(wall.design, each), heading_of(each))
+    rank = known.get_or_insert(make, known.size)
     choices = shades(kind_of(each))
     colors.push(choices[rank % choices.size])
   }

@@ -25,3 +25,8 @@ test "a ribbon keeps one color across cells and seams, and the color tells its k
     }
   }
 }
+
+test "bands that run different ways get different shades" {
+  weave = Wall.new(Design.of("┿", "A↑,A→ A→,A↑"))
+  expect Set.of(trail_colors(weave)).size == 2
+}

@@ -17,6 +17,21 @@ pub fn kind_of(trail: Trail) -> Kind {
   }
 }
 
+pub table Heading | text: Str {
+  sideways        | "sideways"
+  vertical        | "up and down"
+  rising          | "up to the right"
+  falling         | "down to the right"
+}
+
+// Returns which way a band runs, or none for any other ribbon.
+pub fn heading_of(trail: Trail) -> Heading? {
+  :endless(dx, dy) = trail.fate else return none
+  if dy == 0 { return :sideways }
+  if dx == 0 { return :vertical }
+  if (dx > 0) == (dy > 0) { :falling } else { :rising }
+}
+
 // One ribbon on the wall, which is a trail moved by whole repeats. Two places are on the same
 // ribbon exactly when their Ribbons are equal.
 pub data Ribbon { index: Size, dx: Int, dy: Int }
@@ -96,14 +111,10 @@ pub fn Wall.tile_count(self, trail: Trail) -> Size {
 pub fn Wall.describe(self, trail: Trail) -> Text {
   length = trail.steps.size.with_noun("cell", "cells")
   tiles = @tile_count(trail).with_noun("tile", "tiles")
-  match trail.fate {
-    :closed => "A closed loop, {length} long, on {tiles}"
-    :broken => "A broken ribbon, {length} from end to end, on {tiles}"
-    :endless(dx, dy) => "An endless band, which runs {heading(dx, dy)} and repeats after {length}"
+  if heading_of(trail) is some(heading) {
+    return "An endless band, which runs {heading.text} and repeats after {length}"
   }
-}
 
-fn heading(dx: Int, dy: Int) -> Str {
-  if dy == 0 { return "sideways" }
-  if dx == 0 { "up and down" } else { "on a slant" }
+  if trail.fate is :closed { return "A closed loop, {length} long, on {tiles}" }
+  "A broken ribbon, {length} from end to end, on {tiles}"
 }

@@ -144,3 +144,11 @@ test "ribbons are counted once for each repeat" {
     == ["1 closed loop", "1 endless band", "1 broken ribbon"]
   expect Wall.new(Design.of("·", "A↑")).trails.is_empty()
 }
+
+test "a slanting band is described by the way that it slants" {
+  rising = Wall.new(Design.of("╯", "A↑,A↓ A↓,A↑"))
+  expect rising.describe(rising.trails[0])
+    .contains("runs up to the right and repeats after 4 cells")
+  falling = Wall.new(Design.of("╮", "A↑,A↓ A↓,A↑"))
+  expect falling.describe(falling.trails[0]).contains("runs down to the right")
+}
