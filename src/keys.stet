@@ -1,9 +1,18 @@
 // What each key does. The view runs many times for each key, and only one of those sees it pressed.
 import extra/term_ui as ui
 import extra/tui { Key }
-import ./app { App }
+import ./app { App, Focus }
 import ./cell { Cell, Side }
 import ./pose
+
+// In a line of help, commas separate the keys, and a colon follows each key's name.
+pub const common_help = "tab:panel,p:preset,z:zoom,u:undo,r:redo,c:challenge,q:quit"
+
+pub table panel_help(focus: Focus) -> Str {
+  :tile   => "arrows:move,0-8:paint,t:turn,m:mirror,+:bigger,-:smaller,x:clear tile"
+  :layout => "arrows:move,t:turn,m:mirror,+:wider,-:narrower,]:taller,[:shorter"
+  :wall   => "arrows:move,space:ride along the ribbon"
+}
 
 table arrow(side: Side) -> Key {
   :north => :up
@@ -12,7 +21,7 @@ table arrow(side: Side) -> Key {
   :west  => :left
 }
 
-fn is_typed(letter: Char, help: Str = "") -> Bool { ui.is_pressed(:char(letter), help: help) }
+fn is_typed(letter: Char) -> Bool { ui.is_pressed(:char(letter)) }
 
 pub fn handle(edit app: App) {
   for side in Side.all {
@@ -22,17 +31,17 @@ pub fn handle(edit app: App) {
   match app.focus {
     :tile => handle_tile(edit app)
     :layout => handle_layout(edit app)
-    :wall => if is_typed(' ', "ride the ribbon") { app.ride() }
+    :wall => if is_typed(' ') { app.ride() }
   }
 
-  if ui.is_pressed(:tab, help: "panel") { app.shift_focus(1) }
+  if ui.is_pressed(:tab) { app.shift_focus(1) }
   if ui.is_pressed(:tab, mods: :shift) { app.shift_focus(-1) }
-  if is_typed('p', "preset") { app.next_preset() }
-  if is_typed('c', "challenge") { app.list_challenges() }
-  if is_typed('u', "undo") { app.undo() }
-  if is_typed('r', "redo") { app.redo() }
-  if is_typed('z', "zoom") { app.next_zoom() }
-  if is_typed('q', "quit") { ui.quit() }
+  if is_typed('p') { app.next_preset() }
+  if is_typed('c') { app.list_challenges() }
+  if is_typed('u') { app.undo() }
+  if is_typed('r') { app.redo() }
+  if is_typed('z') { app.next_zoom() }
+  if is_typed('q') { ui.quit() }
 }
 
 fn handle_tile(edit app: App) {
@@ -41,18 +50,18 @@ fn handle_tile(edit app: App) {
   }
 
   if is_typed(' ') or ui.is_pressed(:backspace) or ui.is_pressed(:delete) { app.paint(:blank) }
-  if is_typed('t', "turn") { app.pose_cell(pose.quarter_turn) }
-  if is_typed('m', "mirror") { app.pose_cell(pose.mirror) }
-  if is_typed('+', "bigger") { app.grow_tile(1) }
-  if is_typed('-', "smaller") { app.grow_tile(-1) }
-  if is_typed('x', "clear") { app.clear_tile() }
+  if is_typed('t') { app.pose_cell(pose.quarter_turn) }
+  if is_typed('m') { app.pose_cell(pose.mirror) }
+  if is_typed('+') { app.grow_tile(1) }
+  if is_typed('-') { app.grow_tile(-1) }
+  if is_typed('x') { app.clear_tile() }
 }
 
 fn handle_layout(edit app: App) {
-  if is_typed('t', "turn") { app.pose_tile(pose.quarter_turn) }
-  if is_typed('m', "mirror") { app.pose_tile(pose.mirror) }
-  if is_typed('+', "wider") { app.grow_layout(1, 0) }
-  if is_typed('-', "narrower") { app.grow_layout(-1, 0) }
-  if is_typed(']', "taller") { app.grow_layout(0, 1) }
-  if is_typed('[', "shorter") { app.grow_layout(0, -1) }
+  if is_typed('t') { app.pose_tile(pose.quarter_turn) }
+  if is_typed('m') { app.pose_tile(pose.mirror) }
+  if is_typed('+') { app.grow_layout(1, 0) }
+  if is_typed('-') { app.grow_layout(-1, 0) }
+  if is_typed(']') { app.grow_layout(0, 1) }
+  if is_typed('[') { app.grow_layout(0, -1) }
 }

@@ -1,6 +1,6 @@
 // What the screen shows.
 import extra/term_ui as ui
-import extra/tui { Run, Style }
+import extra/tui { Frame, Run, Style }
 import ./app { App, Cursor, Focus }
 import ./brush { Zoom }
 import ./cell { Cell }
@@ -26,8 +26,9 @@ pub fn show(edit app: App) {
 
   legend(app.wall)
   ui.label(hint(app))
+  help_line(keys.panel_help(app.focus))
+  help_line(keys.common_help)
   keys.handle(edit app)
-  ui.key_help()
   dialogs.show(edit app)
 }
 
@@ -57,6 +58,7 @@ fn tile_panel(app: App, zoom: Zoom) {
       ui.spacer()
       ui.canvas(width: :fixed(columns), height: :fixed(columns / 2), (edit frame) => {
         picture.draw_tile(edit frame, tile, zoom, cursor)
+        keep_even_behind_dialog(edit frame, app)
       })
 
       ui.spacer()
@@ -96,8 +98,19 @@ fn wall_panel(app: App) {
     if app.challenge is some(challenge) { challenge_line(challenge, app.wall) }
     ui.canvas((edit frame) => {
       picture.draw_wall(edit frame, app.wall, app.zoom, (app.marker.x, app.marker.y), spotlight)
+      keep_even_behind_dialog(edit frame, app)
     })
   })
+}
+
+// A dialog dims the full blocks behind it but not the half blocks, which would mottle the ribbons.
+// A full block's background is its own color, so a half block can stand in for it.
+fn keep_even_behind_dialog(edit frame: Frame, app: App) {
+  if app.dialog is :closed { return }
+  frame.cursor = none
+  for y, row in frame.runs() {
+    frame.put_row(0, y, row.map(run => Run { ..run, text: run.text.replace("█", "▀") }))
+  }
 }
 
 fn challenge_line(challenge: Challenge, wall: Wall) {
@@ -111,7 +124,7 @@ fn challenge_line(challenge: Challenge, wall: Wall) {
 
 fn hint(app: App) -> Text {
   match app.focus {
-    :tile => "Move with the arrows, and paint a cell with 0 to 8."
+    :tile => "A ribbon that reaches the edge may join the next tile. This cell's copies glow."
     :layout => "A is your tile and B its mirror image. The arrow shows where its top goes."
     :wall => {
       ribbon = app.marked_ribbon() else return "Move onto a ribbon to follow it."
@@ -126,6 +139,21 @@ fn legend(wall: Wall) {
     swatch = picture.line_for(kind).symbols[4].repeat(2)
     runs.push(Run { text: "  {swatch} ", style: Style { color: picture.shades(kind)[0].color() } })
     runs.push(Run { text: wall.count_text(kind), style: Style { dim: wall.count(kind) == 0 } })
+  }
+
+  ui.styled_text(runs, wraps: false)
+}
+
+fn help_line(help: Str) {
+  var runs = List<Run>()
+  for entry in help.split(',') {
+    (key, some(action)) = entry.cut(':') else panic("a key has no help")
+    runs.push(Run {
+      text: if runs.is_empty() { "{key}" } else { "  {key}" },
+      style: Style { bold: true },
+    })
+
+    runs.push(Run { text: " {action}", style: muted })
   }
 
   ui.styled_text(runs, wraps: false)

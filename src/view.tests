@@ -149,3 +149,8 @@ test "keys don't reach the tile while a dialog is open" {
   _ = screen.press("cx7p")
   expect screen.app.design() == App.new().design()
 }
+
+test "nothing is cut off on a terminal of 80 by 24, even with the largest design" {
+  expect not screen_after("++++ppppc{down.repeat(8)}" + each("", "\r", "\r\t", "\r\t\t"))
+    .contains("…")
+}
