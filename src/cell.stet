@@ -62,11 +62,6 @@ pub proof fn ribbons_run_both_ways(cell: Cell, entry: Side) {
   claim if cell.exit(entry) is some(exit) { exit != entry and cell.exit(exit) == entry }
 }
 
-// Returns the cell as two characters, which are about square on a terminal.
-pub fn Cell.sketch(self) -> Text {
-  @symbol + if @touches(:east) { "─" } else { " " }
-}
-
 test "each cell touches the sides that its symbol shows" {
   touching = Side.all.map(side => Cell.all.filter(cell => cell.touches(side)))
   symbols = touching.map(cells => cells.map(cell => cell.symbol).join(""))

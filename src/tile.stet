@@ -62,10 +62,6 @@ pub fn Tile.posed(self, pose: Pose) -> Tile {
   Tile { rows: List.filled_by(@size(), y => List.filled_by(@size(), x => @posed_at(pose, x, y))) }
 }
 
-// Returns a line of text for each row.
-pub fn Tile.sketch(self) -> List<Text> { @rows.map(row => row.map(cell => cell.sketch()).join("")) }
-
-expect Tile.of("╭╮ ╰╂").sketch() == ["╭─╮ ", "╰─╂─"]
 expect Tile.of("╭╮ ╰╂").at(1, 0) == :south_west
 
 expect Tile.of("╭╮ ╰╂").resized(3) == Tile.of("╭╮· ╰╂· ···")

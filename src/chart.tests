@@ -1,0 +1,69 @@
+import ./design { Design }
+import ./samples { Sample }
+
+// A setter knows nothing but the chart. He reads a tile's symbols, and turns it by hand.
+type Picture = List<List<Char>>
+
+fn turned_by_hand(picture: Picture) -> Picture {
+  (before, after) = ("·╭╮╯╰─│┿╂".char_list(), "·╮╯╰╭│─╂┿".char_list())
+  List.filled_by(picture.size, y => List.filled_by(picture.size, x => {
+    after[before.find(picture[picture.size - 1 - x][y]) else panic("it isn't a symbol")]
+  }))
+}
+
+// Reads the picture in the frame whose top edge is at this line, `index` frames from the left.
+fn read_frame(lines: [Str], top: Size, index: Size) -> Picture {
+  size = lines[top + 1..].find_where(line => line.starts_with("+")) else panic("it has no bottom")
+  List.filled_by(size, y => {
+    List.filled_by(size, x => lines[top + 1 + y].char_list()[index * (2 * size + 4) + 2 + 2 * x])
+  })
+}
+
+test "a setter who follows the chart lays the wall, and has no tile left over" (sample: Sample) {
+  design = sample.design()
+  chart = write("test", Wall.new(design))
+  lines = chart.lines()
+  expect lines.all(line => line.char_count() <= 80)
+
+  var faces = Map<Char, Picture>(), stock = Map<Char, Int>(), laid = List<List<Picture>>()
+  for at, line in lines {
+    if line.strip_prefix("Tile ") is some(rest) {
+      face = rest.char_list()[0]
+      faces[face] = read_frame(lines, at + 2, 0)
+      stock[face] = rest.words().filter_map(word => word.to_int())[0]
+    } else if line.chars.any(char => char is '↑' | '→' | '↓' | '←') {
+      var row = List<Picture>()
+      for index, label in line.words().map(word => word.char_list()) {
+        var picture = faces.get(label[0]) else panic("the chart doesn't show that tile")
+        turns = "↑→↓←".char_list().find(label[1]) else panic("it isn't an arrow")
+        for _ in 0..turns { picture = turned_by_hand(picture) }
+        expect picture == read_frame(lines, at + 1, index)
+        stock.get_or_insert(label[0], 0) -= 1
+        row.push(picture)
+      }
+
+      laid.push(row)
+    }
+  }
+
+  expect stock.values().all(left => left == 0)
+  size = laid[0][0].size
+  for y in 0..2 * design.repeat_height() {
+    for x in 0..2 * design.repeat_width() {
+      picture = laid[y / size % laid.size][x / size % laid[0].size]
+      expect "{picture[y % size][x % size]}" == design.cell_at(x, y).symbol
+    }
+  }
+}
+
+test "a mirror image is only painted if no turn would do" {
+  expect write("hook", Wall.new(Design.of("─╮ ··", "A↑,B↑"))).contains("mirror image: 1 in each")
+  bend = write("bend", Wall.new(Design.of("╯", "A↑,B↑")))
+  expect bend.contains("Tile A: 2 in each") and bend.contains("A→") and not bend.contains("Tile B")
+}
+
+test "the chart ends with whole repeats of the wall" {
+  chart = write("rings", Wall.new(Design.of("╭╮· ╰╯· ···", "A↑")))
+  expect chart.contains("Each repeat has 1 closed loop, 0 endless bands, 0 broken ribbons.")
+  expect chart.count(" ╭─╮  ".repeat(10).trim_end() + "\n") == 5
+}
