@@ -1,10 +1,12 @@
 // A tile and its table, which together cover a wall with no edge. The *repeat* is the block of
 // tiles that the table describes. Cell (0, 0) of the wall is the top left of a repeat.
+import json { Json }
 import ./cell { Cell }
 import ./layout { Layout }
 import ./tile { Tile }
 
 pub data Design { tile: Tile, layout: Layout }
+pub Design is Json { is_saved = true }
 
 pub type RepeatSize = Int where 1 <= it <= tile.max_size * layout.max_size
 

@@ -1,4 +1,5 @@
 // The table that says how neighboring tiles are turned or mirrored.
+import json { Json }
 import ./pose { Pose }
 
 pub const max_size = 4
@@ -9,6 +10,8 @@ pub type Layout { pub readonly rows: List<List<Pose>> }
   where 1 <= rows.size <= max_size
       and 1 <= rows[0].size <= max_size
       and rows.all(row => row.size == rows[0].size), "a table is a rectangle of 1 to 4 tiles a side"
+
+pub Layout is Json
 
 // Makes a table from a picture such as "A↑,B↑ B↓,A↓", which has a word of labels for each row.
 pub fn Layout.of(picture: Str) -> Layout {

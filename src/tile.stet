@@ -1,4 +1,5 @@
 // The one tile that the painter edits.
+import json { Json }
 import ./cell { Cell }
 import ./pose { Pose, from_center, moved }
 
@@ -9,6 +10,8 @@ pub type TileSize = Int where 1 <= it <= max_size
 pub type Tile { pub readonly rows: List<List<Cell>> }
   where 1 <= rows.size <= max_size and rows.all(row => row.size == rows.size),
     "a tile is a square of 1 to 8 cells a side"
+
+pub Tile is Json
 
 // Makes a tile from a picture such as "╭╮ ╰╯", which has a word of symbols for each row.
 pub fn Tile.of(picture: Str) -> Tile {

@@ -1,0 +1,67 @@
+// The folder of saved designs. Each is a file NAME.json, with its chart beside it in
+// NAME.chart.txt.
+import io
+import json
+import ./chart
+import ./design { Design }
+import ./wall { Wall }
+
+pub type Name = Text where is_name(it)
+
+fn is_name(text: Str) -> Bool {
+  not text.is_empty()
+    and not text.starts_with(".")
+    and not text.chars.any(char => char is '/' | '\\' or char.is_unsafe_to_print())
+}
+
+// What a save may overwrite. `only` holds the design that this window last opened or saved.
+pub type Replacing = nothing | only(Design) | anything
+
+// The name already holds something that the painter hasn't agreed to replace.
+pub data Taken {}
+
+// The screen is frozen while a save waits for another window's.
+const max_lock_wait = 5s
+
+fn design_path(folder: Path, name: Name) -> Path { "{folder}/{name}.json" }
+fn chart_path(folder: Path, name: Name) -> Path { "{folder}/{name}.chart.txt" }
+
+fn encode(design: Design) -> Text {
+  claim json.try_decode<Design>(result) == design
+
+  json.encode(design)
+}
+
+pub fn names(folder: Path) -> List<Name> {
+  files = io.list_names(folder) catch io.Error { reason: :missing, .. } { return [] }
+  files.filter_map(file => Name.of(try file.strip_suffix(".json")))
+}
+
+pub fn load(folder: Path, name: Name) -> Design {
+  json.decode_saved<Design>(io.read(design_path(folder, name)))
+}
+
+pub fn save(folder: Path, name: Name, wall: Wall, replacing: Replacing) {
+  claim before io.save(_, _) { may_write returned true }
+  claim before io.remove(_, _) { may_write returned true }
+
+  io.make_folders(folder)
+  _lock = io.lock("{folder}/", wait: max_lock_wait)
+  if not may_write(folder, name, wall.design, replacing) { fail Taken {} }
+
+  // The old chart goes first, so that a crash can't leave it beside a design that it doesn't show.
+  io.remove(chart_path(folder, name))
+  io.save(design_path(folder, name), encode(wall.design))
+  io.save(chart_path(folder, name), chart.write(name, wall))
+}
+
+fn may_write(folder: Path, name: Name, design: Design, replacing: Replacing) -> Bool {
+  if replacing is :anything { return true }
+  bytes = io.read(design_path(folder, name)) catch io.Error { reason: :missing, .. } {
+    return replacing is :only(_) or not io.exists(chart_path(folder, name))
+  }
+
+  // The file already has this design if an earlier try got that far and then failed.
+  found = json.decode_saved<Design>(bytes) catch _ { return false }
+  found == design or (replacing is :only(known) and found == known)
+}

@@ -1,0 +1,94 @@
+import sim
+import system { FakeDisk, FakeLog }
+import tasks
+import ./samples { Sample }
+
+with Fs, Disk, FileInfo, FileControl = FakeDisk.new(), Log = FakeLog.new()
+
+fn rings() -> Wall { Wall.new(Design.of("╭╮ ╰╯", "A↑")) }
+fn weave() -> Wall { Wall.new(Design.of("┿", "A↑,A→")) }
+fn stripes() -> Wall { Wall.new(Design.of("─", "B↓")) }
+
+test "a design comes back as it was saved, and has its chart" (sample: Sample) {
+  wall = Wall.new(sample.design())
+  save("shelf", "lâle 1", wall, :nothing)
+  expect names("shelf") == ["lâle 1"]
+  expect load("shelf", "lâle 1") == wall.design
+  expect io.read_text("shelf/lâle 1.chart.txt") == chart.write("lâle 1", wall)
+}
+
+test "a name can't leave the folder, hide a file or upset the terminal" {
+  expect Name.of(each("", "..", ".a", "a/b", "a\\b", "a\x1b[2J", "a\n")) is none
+}
+
+test "a save replaces only what the painter has agreed to" {
+  expect names("shelf").is_empty()
+  save("shelf", "a", rings(), :nothing)
+  expect save("shelf", "a", weave(), :nothing) fails Taken {}
+  expect save("shelf", "a", weave(), :only(stripes().design)) fails Taken {}
+  expect load("shelf", "a") == rings().design
+
+  save("shelf", "a", weave(), :only(rings().design))
+  save("shelf", "a", stripes(), :anything)
+  expect load("shelf", "a") == stripes().design
+}
+
+test "a file that isn't a design is refused, and left alone" {
+  text = each(
+    "shopping list",
+    `{"tile":{"rows":[]},"layout":{"rows":[[{}]]}}`,
+    `{"tile":{"rows":[["blank","blank"]]},"layout":{"rows":[[{}]]}}`,
+    `{"tile":{"rows":[["blank"]]},"layout":{"rows":[]}}`,
+    `{"tile":{"rows":[["blank"]]},"layout":{"rows":[[{}],[]]}}`,
+    `{"tile":{"rows":[["blank"]]},"layout":{"rows":[[{"turns":4}]]}}`,
+    `{"tile":{"rows":[["blank"]]},"layout":{"rows":[[{}]]},"glaze":"blue"}`,
+  )
+  io.make_folders("shelf")
+  io.save("shelf/a.json", text)
+  expect load("shelf", "a") fails json.Error { .. }
+  expect save("shelf", "a", rings(), :nothing) fails Taken {}
+  expect io.read_text("shelf/a.json") == text
+}
+
+test "a chart whose design is gone isn't replaced without asking" {
+  save("shelf", "a", rings(), :nothing)
+  io.remove("shelf/a.json")
+  expect save("shelf", "a", weave(), :nothing) fails Taken {}
+}
+
+// Whether the design is whole and is one of these, and any chart beside it is its own.
+fn holds_one_of(walls: [Wall]) -> Bool {
+  saved = Fs.files.get("shelf/a.json") else return false
+  wall = walls.first_where(each => saved == encode(each.design)) else return false
+  found = Fs.files.get("shelf/a.chart.txt") else return true
+  found == chart.write("a", wall)
+}
+
+test "whatever fails, the design is the old one or the new one, and never has the wrong chart" {
+  save("shelf", "a", rings(), :nothing)
+  always(
+    () => holds_one_of([rings(), weave()]),
+    () => {
+      simulate(() => sim.with_crashes(() => {
+        save("shelf", "a", weave(), :only(rings().design)) catch _ {}
+      }))
+
+      Disk.restart(Sim.below(9))
+    },
+  )
+}
+
+fn is_saved_over_rings(wall: Wall) -> Bool {
+  save("shelf", "a", wall, :only(rings().design)) catch _ { return false }
+  true
+}
+
+test "of two windows that save over the same design at once, only one does" {
+  save("shelf", "a", rings(), :nothing)
+  walls = [weave(), stripes()]
+  saved = simulate(() => tasks.map(walls, wall => is_saved_over_rings(wall)))
+  expect not (saved[0] and saved[1])
+  for i, wall in walls {
+    if saved[i] { expect holds_one_of([wall]) }
+  }
+}
