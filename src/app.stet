@@ -1,10 +1,13 @@
 // What the painter is working on, and what she can do to it.
+import io
+import unicode
 import ./brush { Zoom }
 import ./cell { Cell, Side }
 import ./challenge { Challenge }
 import ./design { Design }
 import ./layout { Layout, LayoutSize }
 import ./pose { Pose }
+import ./shelf { Name, Replacing }
 import ./tile { Tile, TileSize }
 import ./trail { Step }
 import ./wall { Ribbon, Wall }
@@ -14,7 +17,16 @@ const opening_design = Design.of("╯│╭─ ─╂╯· ─╯╭─ ╮·│
 // The panel that the arrow keys move in.
 pub type Focus = tile | layout | wall
 
-pub type Dialog = closed | challenges(selected: Size)
+pub type Dialog =
+  | closed
+  | challenges(selected: Size)
+  | save(typed: Text)
+  | replace(name: Name)
+  | open(names: List<Name>, selected: Size)
+
+pub data Saved { name: Name, design: Design }
+
+pub data Notice { text: Text, is_error: Bool = false }
 
 pub data Cursor { x: Size = 0, y: Size = 0 }
 
@@ -36,6 +48,9 @@ pub type App {
   // The cell in the middle of the screen, and the side by which the marker came into it.
   pub readonly marker: Step = Step { x: 0, y: 0, entry: :west },
   pub dialog: Dialog = :closed,
+  pub notice: Notice? = none,
+  // What was last opened or saved.
+  pub readonly saved: Saved? = none,
   pub readonly challenge: Challenge? = none,
   pub readonly won: Set<Challenge> = Set(),
   // The whole App is copied for each key, so the designs in its history are shared.
@@ -159,3 +174,56 @@ pub fn App.choose_challenge(edit self, challenge: Challenge?) {
 fn App.check_challenge(edit self) {
   if @challenge is some(current) and current.is_met(@wall) { @won.add(current) }
 }
+
+pub fn App.has_unsaved_changes(self) -> Bool { @design() != (@saved?.design else opening_design) }
+
+pub fn App.ask_for_name(edit self) { @dialog = :save(@saved?.name else "") }
+
+// Saves under a name that's free, or that holds what this window last saw there. Otherwise it asks.
+pub fn App.save_as(edit self, folder: Path, typed: Str) {
+  name = Name.of(unicode.trim(typed))
+    else return @complain("A name can't be empty, begin with a dot or have a slash.")
+
+  is_same_file = @saved?.name == name
+  @save(
+    folder,
+    name,
+    if is_same_file and @saved is some(last) { :only(last.design) } else { :nothing },
+  )
+}
+
+pub fn App.save(edit self, folder: Path, name: Name, replacing: Replacing) {
+  shelf.save(folder, name, @wall, replacing) catch e {
+    match e {
+      shelf.Taken(_) => @dialog = :replace(name)
+      io.Error(reason) => @complain("Not saved: {reason.unquoted()}")
+    }
+
+    return
+  }
+
+  @saved = Saved { name, design: @design() }
+  @notice = Notice { text: "Saved {name}.json and {name}.chart.txt in {folder.display()}" }
+  @dialog = :closed
+}
+
+pub fn App.list_designs(edit self, folder: Path) {
+  @dialog = :closed
+  names = shelf.names(folder) catch e { return @complain("Can't list the designs: {e.unquoted()}") }
+  if names.is_empty() {
+    return @complain("No designs are saved in {folder.display()} yet.")
+  }
+
+  @dialog = :open(names, 0)
+}
+
+pub fn App.open(edit self, folder: Path, name: Name) {
+  design = shelf.load(folder, name) catch e { return @complain("Can't open {name}: {e}") }
+  @saved = Saved { name, design }
+  @earlier.clear()
+  @undone.clear()
+  @show(design)
+  @dialog = :closed
+}
+
+fn App.complain(edit self, text: Str) { @notice = Notice { text, is_error: true } }

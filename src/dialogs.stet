@@ -3,15 +3,21 @@ import extra/term_ui as ui
 import extra/tui { Style }
 import ./app { App }
 import ./challenge { Challenge }
+import ./shelf { Name }
 
-pub fn show(edit app: App) {
+pub fn show(edit app: App, folder: Path) {
   match app.dialog {
     :closed => {}
     :challenges(selected) => challenges(edit app, selected)
+    :save(typed) => save(edit app, folder, typed)
+    :replace(name) => confirm_replace(edit app, folder, name)
+    :open(names, selected) => open(edit app, folder, names, selected)
   }
 }
 
-fn close_at_escape(edit app: App) {
+// Ends every dialog with what went wrong in it, its keys and a way out.
+fn footer(edit app: App) {
+  if app.notice is some(notice) { ui.text(notice.text, style: ui.theme().error) }
   if ui.is_pressed(:escape, help: "back") { app.dialog = :closed }
   ui.key_help()
 }
@@ -29,6 +35,34 @@ fn challenges(edit app: App, selected: Size) {
 
     app.dialog = :challenges(row)
     if ui.is_pressed(:enter, help: "choose") { app.choose_challenge(Challenge.all.get(row - 1)) }
-    close_at_escape(edit app)
+    footer(edit app)
+  })
+}
+
+fn save(edit app: App, folder: Path, typed: Str) {
+  ui.dialog("save", "Save the design and its chart as", () => {
+    var name: Text = typed
+    is_entered = ui.text_input("name", edit name, placeholder: "type a name, and press Enter")
+    app.dialog = :save(name)
+    if is_entered { app.save_as(folder, name) }
+    footer(edit app)
+  })
+}
+
+fn confirm_replace(edit app: App, folder: Path, name: Name) {
+  ui.dialog("replace", "Replace it?", () => {
+    ui.text("Something else is saved as {name}.")
+    if ui.is_pressed(:char('y'), help: "replace") { app.save(folder, name, :anything) }
+    if ui.is_pressed(:char('n'), help: "rename") { app.dialog = :save(name) }
+    footer(edit app)
+  })
+}
+
+fn open(edit app: App, folder: Path, names: [Name], selected: Size) {
+  ui.dialog("open", "Open a design", () => {
+    row = ui.list("designs", names.size, selected, height: :at_most(12), i => ui.label(names[i]))
+    app.dialog = :open(names, row)
+    if ui.is_pressed(:enter, help: "open") { app.open(folder, names[row]) }
+    footer(edit app)
   })
 }

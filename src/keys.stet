@@ -6,7 +6,7 @@ import ./cell { Cell, Side }
 import ./pose
 
 // In a line of help, commas separate the keys, and a colon follows each key's name.
-pub const common_help = "tab:panel,p:preset,z:zoom,u:undo,r:redo,c:challenge,q:quit"
+pub const common_help = "tab:panel,p:preset,z:zoom,u:undo,r:redo,c:challenge,s:save,o:open,q:quit"
 
 pub table panel_help(focus: Focus) -> Str {
   :tile   => "arrows:move,0-8:paint,t:turn,m:mirror,+:bigger,-:smaller,x:clear tile"
@@ -23,7 +23,13 @@ table arrow(side: Side) -> Key {
 
 fn is_typed(letter: Char) -> Bool { ui.is_pressed(:char(letter)) }
 
-pub fn handle(edit app: App) {
+pub fn handle(edit app: App, folder: Path) {
+  // A notice stays until the next key, which then does what it always does.
+  ui.intercept_keys(_ => {
+    app.notice = none
+    false
+  })
+
   for side in Side.all {
     if ui.is_pressed(arrow(side)) { app.move(side) }
   }
@@ -41,6 +47,8 @@ pub fn handle(edit app: App) {
   if is_typed('u') { app.undo() }
   if is_typed('r') { app.redo() }
   if is_typed('z') { app.next_zoom() }
+  if is_typed('s') { app.ask_for_name() }
+  if is_typed('o') { app.list_designs(folder) }
   if is_typed('q') { ui.quit() }
 }
 

@@ -1,4 +1,4 @@
-// onetile
+// onetile [FOLDER]
 //
 // Runs the pattern toy on the terminal until the painter quits.
 import cli
@@ -10,17 +10,23 @@ import ./app { App }
 import ./view
 
 // Shows what one tile becomes when it covers a wall.
-data Options is cli.Cli {}
+data Options {
+  folder: cli.File?,  // where designs and their charts are kept, if not in ./designs
+}
+
+Options is cli.Cli { folder as "FOLDER" }
 
 // How long the program has to finish after a signal such as SIGTERM.
 const time_to_stop = 5s
 
 // Takes over the terminal, runs the view until it ends, and then puts the terminal back.
-fn run_on_screen(edit app: App) -> ui.Ending {
+fn run_on_screen(edit app: App, folder: Path) -> ui.Ending {
   (ending, received) = terminal.full_screen(time_to_stop, screen => with ScreenIo = screen.io() {
-    ui.run(edit app, (edit draft, edit provider) => with ui.View = edit provider {
-      view.show(edit draft)
-    })
+    ui.run(
+      edit app,
+      ui.Options { uses_mouse: false },
+      (edit draft, edit provider) => with ui.View = edit provider { view.show(edit draft, folder) },
+    )
   })
 
   // If a signal stopped the program, it exits by that signal once main has returned.
@@ -29,9 +35,10 @@ fn run_on_screen(edit app: App) -> ui.Ending {
 }
 
 fn main() -> u8 {
-  _ = cli.read<Options>("onetile") catch e { return cli.report(e) }
+  options = cli.read<Options>("onetile") catch e { return cli.report(e) }
+  folder: Path = if options.folder is some(named) { named.path() } else { "designs" }
   var app = App.new()
-  ending = run_on_screen(edit app) catch e {
+  ending = run_on_screen(edit app, folder) catch e {
     return io.report(1, "onetile: can't use the terminal: {e}")
   }
 

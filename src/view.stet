@@ -18,18 +18,18 @@ const palette_columns = 18
 // The palette, and the borders of the tile and the table.
 const editor_trim_rows = 6
 
-pub fn show(edit app: App) {
+pub fn show(edit app: App, folder: Path) {
   ui.with_size((columns, rows) => ui.row(height: :fill, () => {
     editor(app, columns, rows)
     wall_panel(app)
   }))
 
   legend(app.wall)
-  ui.label(hint(app))
+  status_line(app)
   help_line(keys.panel_help(app.focus))
   help_line(keys.common_help)
-  keys.handle(edit app)
-  dialogs.show(edit app)
+  keys.handle(edit app, folder)
+  dialogs.show(edit app, folder)
 }
 
 // The tile is glazed if that fits in half of the screen, and otherwise it's drawn in lines.
@@ -94,7 +94,9 @@ fn wall_panel(app: App) {
     :wall => :marker(app.marked_ribbon())
   }
 
-  ui.panel("Wall", width: :fill, border_style: border(app, :wall), () => {
+  name = if app.saved is some(saved) { ": {saved.name}" } else { "" }
+  title = "Wall{name}{if app.has_unsaved_changes() { " (not saved)" } else { "" }}"
+  ui.panel(title, width: :fill, border_style: border(app, :wall), () => {
     if app.challenge is some(challenge) { challenge_line(challenge, app.wall) }
     ui.canvas((edit frame) => {
       picture.draw_wall(edit frame, app.wall, app.zoom, (app.marker.x, app.marker.y), spotlight)
@@ -119,6 +121,18 @@ fn challenge_line(challenge: Challenge, wall: Wall) {
     ui.text(" ✓ {challenge.title} is met. Aferin! Press c for another. ", style: style)
   } else {
     ui.text(challenge.goal, style: Style { color: :yellow })
+  }
+}
+
+fn status_line(app: App) {
+  // A dialog shows its own notice.
+  if app.dialog is :closed and app.notice is some(notice) {
+    ui.text(
+      notice.text,
+      style: if notice.is_error { ui.theme().error } else { Style { color: :green } },
+    )
+  } else {
+    ui.label(hint(app))
   }
 }
 

@@ -1,6 +1,11 @@
+import io
+import system { FakeDisk, FakeLog }
 import ./design { Design }
 import ./layout { Layout, Preset }
 import ./tile { Tile }
+import ./shelf
+
+with Fs, Disk, FileInfo, FileControl = FakeDisk.new(), Log = FakeLog.new()
 
 const up = "\x1b[A"
 const down = "\x1b[B"
@@ -17,7 +22,9 @@ fn Screen.new(size: (Int, Int) = (80, 24)) -> Screen {
 // Returns the text on the screen after these keys are typed.
 fn Screen.press(edit self, keys: Str) -> Text {
   @session.send_keys(keys, uses_alt: false)
-  @session.render((edit provider) => with ui.View = edit provider { show(edit @app) }).text()
+  @session
+    .render((edit provider) => with ui.View = edit provider { show(edit @app, "shelf") })
+    .text()
 }
 
 fn screen_after(keys: Str) -> Text {
@@ -153,4 +160,40 @@ test "keys don't reach the tile while a dialog is open" {
 test "nothing is cut off on a terminal of 80 by 24, even with the largest design" {
   expect not screen_after("++++ppppc{down.repeat(8)}" + each("", "\r", "\r\t", "\r\t\t"))
     .contains("…")
+}
+
+test "a design is saved under a name, and opens in another window" {
+  var first = Screen.new(), second = Screen.new()
+  expect second.press("o").contains("No designs are saved in shelf yet")
+  expect first.press("7p").contains("Wall (not saved)")
+  expect first.press("s çini \r").contains("Saved çini.json and çini.chart.txt in shelf")
+  expect not first.press(right).contains("aved")
+
+  expect second.press("o\r").contains("Wall: çini")
+  _ = second.press("u")
+  expect second.app.design() == first.app.design()
+}
+
+test "saving again doesn't ask, unless another window has saved there since" {
+  var first = Screen.new(), second = Screen.new()
+  expect first.press("1sa\r2s\r").contains("Saved a.json")
+  expect second.press("3sa\r").contains("Something else is saved as a")
+  expect second.press("y").contains("Saved a.json")
+  expect first.press("5s\r").contains("Something else is saved as a")
+  expect first.press("n2\r").contains("Saved a2.json")
+  expect shelf.load("shelf", "a") == second.app.design()
+}
+
+test "a bad name, a full disk or a damaged file is explained, and the work stays" {
+  var screen = Screen.new()
+  expect screen.press("1s../a\r").contains("A name can't")
+  Fs.free_bytes = 0
+  text = screen.press("\x15a\r")
+  expect text.contains("Not saved:") and screen.app.has_unsaved_changes()
+
+  Fs.free_bytes = 1_000_000
+  expect screen.press("\r").contains("Saved a.json")
+  io.save("shelf/a.json", "[")
+  expect screen.press("o\r").contains("Can't open a")
+  expect screen.app.design().tile.at(0, 0) == :south_east
 }
