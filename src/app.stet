@@ -17,9 +17,13 @@ const opening_design = Design.of("╯│╭─ ─╂╯· ─╯╭─ ╮·│
 // The panel that the arrow keys move in.
 pub type Focus = tile | layout | wall
 
+// The two ways to leave a design behind.
+pub type Leaving = to_open | to_quit
+
 pub type Dialog =
   | closed
   | challenges(selected: Size)
+  | unsaved(leaving: Leaving)
   | save(typed: Text)
   | replace(name: Name)
   | open(names: List<Name>, selected: Size)
@@ -51,6 +55,9 @@ pub type App {
   pub notice: Notice? = none,
   // What was last opened or saved.
   pub readonly saved: Saved? = none,
+  // What to do once the save that's being asked about has succeeded.
+  after_save: Leaving? = none,
+  pub readonly has_quit: Bool = false,
   pub readonly challenge: Challenge? = none,
   pub readonly won: Set<Challenge> = Set(),
   // The whole App is copied for each key, so the designs in its history are shared.
@@ -177,7 +184,21 @@ fn App.check_challenge(edit self) {
 
 pub fn App.has_unsaved_changes(self) -> Bool { @design() != (@saved?.design else opening_design) }
 
-pub fn App.ask_for_name(edit self) { @dialog = :save(@saved?.name else "") }
+pub fn App.ask_to_leave(edit self, folder: Path, leaving: Leaving) {
+  if @has_unsaved_changes() { @dialog = :unsaved(leaving) } else { @leave(folder, leaving) }
+}
+
+pub fn App.leave(edit self, folder: Path, leaving: Leaving) {
+  match leaving {
+    :to_open => @list_designs(folder)
+    :to_quit => @has_quit = true
+  }
+}
+
+pub fn App.ask_for_name(edit self, after_save: Leaving? = none) {
+  @after_save = after_save
+  @dialog = :save(@saved?.name else "")
+}
 
 // Saves under a name that's free, or that holds what this window last saw there. Otherwise it asks.
 pub fn App.save_as(edit self, folder: Path, typed: Str) {
@@ -205,9 +226,10 @@ pub fn App.save(edit self, folder: Path, name: Name, replacing: Replacing) {
   @saved = Saved { name, design: @design() }
   @notice = Notice { text: "Saved {name}.json and {name}.chart.txt in {folder.display()}" }
   @dialog = :closed
+  if @after_save.take() is some(leaving) { @leave(folder, leaving) }
 }
 
-pub fn App.list_designs(edit self, folder: Path) {
+fn App.list_designs(edit self, folder: Path) {
   @dialog = :closed
   names = shelf.names(folder) catch e { return @complain("Can't list the designs: {e.unquoted()}") }
   if names.is_empty() {

@@ -1,7 +1,7 @@
 // The boxes that open over the wall. While one is open, it takes every key.
 import extra/term_ui as ui
 import extra/tui { Style }
-import ./app { App }
+import ./app { App, Leaving, Notice }
 import ./challenge { Challenge }
 import ./shelf { Name }
 
@@ -9,15 +9,20 @@ pub fn show(edit app: App, folder: Path) {
   match app.dialog {
     :closed => {}
     :challenges(selected) => challenges(edit app, selected)
+    :unsaved(leaving) => unsaved(edit app, folder, leaving)
     :save(typed) => save(edit app, folder, typed)
     :replace(name) => confirm_replace(edit app, folder, name)
     :open(names, selected) => open(edit app, folder, names, selected)
   }
 }
 
-// Ends every dialog with what went wrong in it, its keys and a way out.
+pub fn show_notice(notice: Notice) {
+  ui.text(notice.text, style: Style { color: if notice.is_error { :red } else { :green } })
+}
+
+// Ends every dialog with any notice, its keys and a way out.
 fn footer(edit app: App) {
-  if app.notice is some(notice) { ui.text(notice.text, style: ui.theme().error) }
+  if app.notice is some(notice) { show_notice(notice) }
   if ui.is_pressed(:escape, help: "back") { app.dialog = :closed }
   ui.key_help()
 }
@@ -35,6 +40,15 @@ fn challenges(edit app: App, selected: Size) {
 
     app.dialog = :challenges(row)
     if ui.is_pressed(:enter, help: "choose") { app.choose_challenge(Challenge.all.get(row - 1)) }
+    footer(edit app)
+  })
+}
+
+fn unsaved(edit app: App, folder: Path, leaving: Leaving) {
+  ui.dialog("unsaved", "Save first?", () => {
+    ui.text("This design has changes that aren't saved.")
+    if ui.is_pressed(:char('s'), help: "save") { app.ask_for_name(leaving) }
+    if ui.is_pressed(:char('d'), help: "discard") { app.leave(folder, leaving) }
     footer(edit app)
   })
 }

@@ -48,8 +48,8 @@ pub fn handle(edit app: App, folder: Path) {
   if is_typed('r') { app.redo() }
   if is_typed('z') { app.next_zoom() }
   if is_typed('s') { app.ask_for_name() }
-  if is_typed('o') { app.list_designs(folder) }
-  if is_typed('q') { ui.quit() }
+  if is_typed('o') { app.ask_to_leave(folder, :to_open) }
+  if is_typed('q') { app.ask_to_leave(folder, :to_quit) }
 }
 
 fn handle_tile(edit app: App) {

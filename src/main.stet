@@ -7,6 +7,7 @@ import screen_io { ScreenIo }
 import terminal
 import extra/term_ui as ui
 import ./app { App }
+import ./shelf
 import ./view
 
 // Shows what one tile becomes when it covers a wall.
@@ -34,17 +35,29 @@ fn run_on_screen(edit app: App, folder: Path) -> ui.Ending {
   ending
 }
 
+// Keeps the work of a painter who was never asked about it. Returns whether it was saved.
+fn rescue(app: App, folder: Path) -> Bool {
+  name = shelf.rescue(folder, app.wall) catch e {
+    Log.line("onetile: can't save your changes, so the design is printed here: {e}")
+    Console.print(shelf.encode(app.design()))
+    return false
+  }
+
+  Log.line("onetile: your changes are saved as {name}")
+  true
+}
+
 fn main() -> u8 {
   options = cli.read<Options>("onetile") catch e { return cli.report(e) }
   folder: Path = if options.folder is some(named) { named.path() } else { "designs" }
   var app = App.new()
-  ending = run_on_screen(edit app, folder) catch e {
-    return io.report(1, "onetile: can't use the terminal: {e}")
-  }
-
-  // Save the user's work however it ended, but act on what they chose only after a quit.
-  match ending {
+  exit_code: u8 = match run_on_screen(edit app, folder) {
     :quit => 0
     :interrupted => 130  // as a shell reports Ctrl-C
+  } catch e {
+    io.report(1, "onetile: can't use the terminal: {e}")
   }
+
+  if app.has_unsaved_changes() and not app.has_quit and not rescue(app, folder) { return 1 }
+  exit_code
 }

@@ -1,9 +1,10 @@
 // These tests run the real main on a fake terminal. Time is simulated, so waiting takes no time.
 import sockets { FakeSignals }
-import system { FakeEnv, FakeLog, FakeStdin, FakeStdout }
+import system { FakeDisk, FakeEnv, FakeLog, FakeStdin, FakeStdout }
 import unix { FakeTerminal }
 
 with Env = FakeEnv.new(),
+  Fs, Disk, FileInfo, FileControl = FakeDisk.new(),
   Log = FakeLog.new(),
   Signals = FakeSignals.new(),
   Stdin = FakeStdin { input: [], stays_open: true },
@@ -34,4 +35,30 @@ test "the terminal is put back after SIGTERM" {
 test "it says so if there's no terminal" {
   Terminal.attached = false
   expect main() == 1 and Log.lines.any(line => line.contains("can't use the terminal"))
+}
+
+fn first_cell(name: shelf.Name) -> Text { shelf.load("designs", name).tile.at(0, 0).symbol }
+
+test "work that's interrupted is saved under a new name each time" {
+  run_as_written()
+  Stdin.after(1s, "1\x03")
+  expect main() == 130 and Log.lines.any(line => line.contains("saved as unsaved"))
+
+  Stdin.after(1s, "2")
+  Signals.after(2s, :hup)
+  _ = main()
+  expect first_cell("unsaved") == "╭" and first_cell("unsaved-2") == "╮"
+}
+
+test "work that can't be saved is printed" {
+  run_as_written()
+  Fs.free_bytes = 0
+  Stdin.after(1s, "7\x03")
+  expect main() == 1 and Stdout.out.contains(`[["across_over",`)
+}
+
+test "work that's discarded isn't saved" {
+  run_as_written()
+  Stdin.after(1s, "1qd")
+  expect main() == 0 and shelf.names("designs").is_empty()
 }

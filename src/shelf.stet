@@ -26,7 +26,7 @@ const max_lock_wait = 5s
 fn design_path(folder: Path, name: Name) -> Path { "{folder}/{name}.json" }
 fn chart_path(folder: Path, name: Name) -> Path { "{folder}/{name}.chart.txt" }
 
-fn encode(design: Design) -> Text {
+pub fn encode(design: Design) -> Text {
   claim json.try_decode<Design>(result) == design
 
   json.encode(design)
@@ -53,6 +53,17 @@ pub fn save(folder: Path, name: Name, wall: Wall, replacing: Replacing) {
   io.remove(chart_path(folder, name))
   io.save(design_path(folder, name), encode(wall.design))
   io.save(chart_path(folder, name), chart.write(name, wall))
+}
+
+// Saves under the first free name of unsaved, unsaved-2 and so on, and returns that name.
+pub fn rescue(folder: Path, wall: Wall) -> Name {
+  var number = 1
+  loop {
+    name: Name = if number == 1 { "unsaved" } else { "unsaved-{number}" }
+    number += 1
+    save(folder, name, wall, :nothing) catch Taken {} { continue }
+    return name
+  }
 }
 
 fn may_write(folder: Path, name: Name, design: Design, replacing: Replacing) -> Bool {

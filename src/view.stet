@@ -30,6 +30,7 @@ pub fn show(edit app: App, folder: Path) {
   help_line(keys.common_help)
   keys.handle(edit app, folder)
   dialogs.show(edit app, folder)
+  if app.has_quit { ui.quit() }
 }
 
 // The tile is glazed if that fits in half of the screen, and otherwise it's drawn in lines.
@@ -127,10 +128,7 @@ fn challenge_line(challenge: Challenge, wall: Wall) {
 fn status_line(app: App) {
   // A dialog shows its own notice.
   if app.dialog is :closed and app.notice is some(notice) {
-    ui.text(
-      notice.text,
-      style: if notice.is_error { ui.theme().error } else { Style { color: :green } },
-    )
+    dialogs.show_notice(notice)
   } else {
     ui.label(hint(app))
   }

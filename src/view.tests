@@ -197,3 +197,44 @@ test "a bad name, a full disk or a damaged file is explained, and the work stays
   expect screen.press("o\r").contains("Can't open a")
   expect screen.app.design().tile.at(0, 0) == :south_east
 }
+
+test "quitting asks about unsaved changes, and waits for the save to succeed" {
+  var screen = Screen.new()
+  expect screen.press("1q").contains("Save first?") and not screen.session.has_quit()
+  Fs.free_bytes = 0
+  expect screen.press("sa\r").contains("Not saved:") and not screen.session.has_quit()
+  Fs.free_bytes = 1_000_000
+  _ = screen.press("\r")
+  expect screen.session.has_quit() and shelf.load("shelf", "a") == screen.app.design()
+}
+
+test "a quit that was called off doesn't follow a later save" {
+  var screen = Screen.new()
+  _ = screen.press("1qs")
+  screen.session.send_event(:key(:escape, :plain))
+  expect screen.press("sa\r").contains("Saved a.json") and not screen.session.has_quit()
+}
+
+test "opening asks about unsaved changes" {
+  var screen = Screen.new()
+  expect screen.press("1sa\r2o").contains("Save first?")
+  _ = screen.press("d\r")
+  expect screen.app.design().tile.at(0, 0) == :south_east
+}
+
+test "no run of keys panics, or quits with unsaved work that wasn't discarded" (choices: List<u8>) {
+  var screen = Screen.new((40, 12))
+  _ = screen.press("1")
+  for choice in choices.first_items(40) {
+    events = screen.session.active_events() + [:key(:enter, :plain), :key(:char('a'), :plain)]
+    event = events[choice % events.size]
+    screen.session.send_event(event)
+    _ = screen.press("")
+    if screen.session.has_quit() {
+      expect event == :key(:char('d'), :plain)
+        or screen.app.design() == App.new().design()
+        or shelf.names("shelf").any(name => shelf.load("shelf", name) == screen.app.design())
+      return
+    }
+  }
+}
