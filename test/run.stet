@@ -1,7 +1,7 @@
-// Types into the built program, PROGRAM, on a terminal of its own, and checks what it draws.
-//
-// Keep this to starting, a key or two and quitting. Test whole screens with a ui.Session.
+// Types the largest design into the built program, PROGRAM, on a large terminal of its own, and
+// checks what it draws and saves.
 import exec
+import io
 import net
 import settings
 import tasks
@@ -20,16 +20,29 @@ fn main() {
   options = exec.Start {
     input: :terminal,
     output: :terminal,
-    rows: 24,
-    columns: 80,
+    rows: 70,
+    columns: 240,
     input_permit: exec.any_input(),
   }
 
-  // To pass arguments, write "{program} ARG" in place of `program`.
   :started(child) = exec.start(program, options) else panic("it didn't start")
   terminal = Exec.stream(child, :input) else panic("it has no terminal")
-  var screen = tui.Pane.new(80, 24, 0)
-  wait_for(terminal, edit screen, "Tile")
+  var screen = tui.Pane.new(240, 70, 0)
+  wait_for(terminal, edit screen, "Tile 4×4")
+
+  // A tile of 8 by 8 crossings, in a table of 4 by 4, has a band along every row and column.
+  row = "7\x1b[C8\x1b[C".repeat(4) + "\x1b[B"
+  terminal.add("++++pppp{row.repeat(8)}".bytes)
+  wait_for(terminal, edit screen, "64 endless bands")
+  terminal.add("sweave\r".bytes)
+  wait_for(terminal, edit screen, "Saved weave.json")
+  chart = io.read_text("designs/weave.chart.txt")
+  if not chart.contains("0 closed loops, 64 endless bands") { panic("the chart is wrong: {chart}") }
+
+  terminal.add("x".bytes)
+  wait_for(terminal, edit screen, "0 endless bands")
+  terminal.add("od\r".bytes)
+  wait_for(terminal, edit screen, "64 endless bands")
   terminal.add("q".bytes)
 
   // Read to the end, since it can't end while the terminal's buffer is full.
