@@ -12,3 +12,19 @@
 5. A challenge is met when the wall has the loop that it asks for, and only then.
 6. A design that I saved comes back as I left it, and I never lose work without being asked.
 7. A setter who follows the chart lays the wall that I saved.
+
+## Other rules
+- A pose mirrors the tile left to right first, and then turns it clockwise. In the table, `t` and `m` move a tile from the way that it lies now.
+- Ribbons are counted for one repeat, which is the block of tiles that the table describes. Copies of a ribbon that differ by whole repeats count once.
+- A ribbon's length is the number of cells that it passes through. A cell where it crosses itself counts twice.
+- A copy of a loop elsewhere on the wall is another ribbon, so crossing it isn't crossing itself.
+- Each kind has a few shades, which ribbons may share. Zoomed out, each kind also has its own line, which works without color.
+- A tile grows and shrinks at its right and bottom. A table that grows carries on its pattern.
+- A tile that's too large to be glazed in the editor is drawn there in lines.
+- Only the chosen challenge is judged. Ticks for challenges that were met last until the program ends, and aren't saved.
+- The chart asks for mirrored tiles only if no turn of the tile looks the same. Otherwise it gives that turn.
+- A name can't be empty, begin with a dot, or hold a slash, a backslash or a control character. Spaces around it are dropped.
+- A save asks before it replaces anything but the design that this window last opened or saved under that name.
+- A save that fails partway may leave a design with no chart. Saving again writes it.
+- Quitting or opening asks about unsaved changes. Opening a design ends the undo history.
+- After Ctrl-C, a hangup or SIGTERM, unsaved changes are saved as `unsaved`, or `unsaved-2` and so on. If that fails, the design's JSON is printed.
