@@ -34,10 +34,7 @@ pub fn Design.cell_at(self, x: Int, y: Int) -> Cell {
 proof fn place_in_repeat(at: Int, size: Int, tiles: Int) {
   require 1 <= size <= tile.max_size and 1 <= tiles <= layout.max_size
   claim at.floor_mod(size * tiles) / size == at.floor_div(size).floor_mod(tiles)
-      and at.floor_mod(size * tiles) % size == at.floor_mod(size) by {
-    cases size
-    cases tiles
-  }
+    and at.floor_mod(size * tiles) % size == at.floor_mod(size)
 }
 
 pub fn Design.cell_in_repeat(self, x: Size, y: Size) -> Cell {

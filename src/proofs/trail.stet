@@ -15,7 +15,7 @@ spec fn is_shifted(design: Design, a: Place, b: Place, from: Place, to: Place) -
 
 proof fn remainders_move_together(a: Int, b: Int, distance: Int, period: Int) {
   require 1 <= period <= 32 and a.floor_mod(period) == b.floor_mod(period)
-  claim (a + distance).floor_mod(period) == (b + distance).floor_mod(period) by { cases period }
+  claim (a + distance).floor_mod(period) == (b + distance).floor_mod(period)
 }
 
 proof fn steps_alike(design: Design, a: Place, b: Place) {
