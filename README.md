@@ -18,7 +18,7 @@ Tab moves among the three panels, and the arrows move inside one.
 | Wall | The marker singles out the ribbon under it, and says what it is. Space rides along that ribbon. |
 | Any | `p` tries the next usual table, `z` zooms, `u` undoes, `r` redoes, `c` lists the challenges, `s` saves, `o` opens and `q` quits. |
 
-To begin, press `x` and then `4`. One bend becomes a ring where four tiles meet. Press `p` a few times to set the same tile in other ways.
+To begin, press `-` three times, which leaves a tile of one bend and a wall of rings. Then press `p` twice, and the same tile makes endless bands.
 
 Saving as `lale` writes `lale.json`, and `lale.chart.txt` for the tile setter. The chart shows which tiles to paint and how many, how to turn each one, and the finished wall. Print it in a fixed-width font.
 
