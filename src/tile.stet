@@ -62,6 +62,9 @@ pub fn Tile.posed_at(self, pose: Pose, x: Size, y: Size) -> Cell {
 }
 
 pub fn Tile.posed(self, pose: Pose) -> Tile {
+  claim result.size() == @size()
+  claim every x in 0..@size(), y in 0..@size() { result.rows[y][x] == @posed_at(pose, x, y) }
+
   Tile { rows: List.filled_by(@size(), y => List.filled_by(@size(), x => @posed_at(pose, x, y))) }
 }
 
