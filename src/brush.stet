@@ -106,6 +106,20 @@ fn paint_glazed(edit frame: Frame, column: Int, row: Int, patch: Patch, zoom: Zo
 
 // Returns the color of the ribbon at one of a cell's pixels, or none where the ground shows.
 fn pixel(patch: Patch, zoom: Zoom, x: Int, y: Int) -> Rgb? {
+  // The upper ribbon of a crossing is seen all the way through the cell, in its own ink.
+  spec last = zoom.cell_size - 1
+  claim if patch.cell is :across_over
+      and 0 < x < last
+      and (2 * y - last).abs() < zoom.ribbon_width {
+    result == patch.inks[Int(if 2 * x < last { Side.west } else { Side.east })]?.color
+  }
+
+  claim if patch.cell is :upright_over
+      and 0 < y < last
+      and (2 * x - last).abs() < zoom.ribbon_width {
+    result == patch.inks[Int(if 2 * y < last { Side.north } else { Side.south })]?.color
+  }
+
   // Distances are in half pixels, so that the cell's center is at a whole number.
   size = zoom.cell_size
   (east, south) = (2 * x + 1 - size, 2 * y + 1 - size)

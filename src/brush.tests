@@ -1,4 +1,5 @@
 import ./pose { Pose }
+import ./readback
 import ./tile { Tile }
 
 const white = rgb(255, 255, 255)
@@ -47,4 +48,55 @@ test "glaze reaches the middle of each side that a cell touches, and no other si
     is_middle = (2 * along - last).abs() < zoom.ribbon_width
     expect (pixel(plain(cell), zoom, x, y) is not none) == (is_middle and cell.touches(side))
   }
+}
+
+const red = rgb(200, 0, 0)
+const blue = rgb(0, 0, 200)
+const black = rgb(0, 0, 0)
+
+// The ribbon that runs across is red, and the upright one is blue. Both have white tips.
+fn two_colored(cell: Cell, zoom: Zoom) -> Frame {
+  across = Ink { color: red, tip: white, line: :round }
+  upright = Ink { color: blue, tip: white, line: :double }
+  var frame = Frame.new((zoom.cell_size, zoom.cell_size / 2))
+  paint(edit frame, zoom, (0, 0), (_, _) => {
+    Patch { cell, ground: black, inks: [upright, across, upright, across] }
+  })
+
+  frame
+}
+
+// Returns a word for each row of pixels. A small letter is a ribbon in shadow, o is a tip, and *
+// is a tip in shadow.
+fn glaze(cell: Cell, zoom: Zoom) -> Text {
+  letters = Map.of_pairs([
+    (red.color(), "R"),
+    (rgb(100, 0, 0).color(), "r"),
+    (blue.color(), "B"),
+    (rgb(0, 0, 100).color(), "b"),
+    (white.color(), "o"),
+    (rgb(127, 127, 127).color(), "*"),
+    (black.color(), "."),
+  ])
+
+  rows = readback.pixels(two_colored(cell, zoom))
+  rows.map(row => row.map(color => letters.get(color) else "?").join("")).join(" ")
+}
+
+test "glaze shows a crossing's upper ribbon whole, and shades the lower one beside it" {
+  expect glaze(:across_over, :near) == ".**. oRRo oRRo .**."
+  expect glaze(:upright_over, :near) == ".oo. *BB* *BB* .oo."
+  expect glaze(:across_over, :close)
+    == "..oooo.. ..bbbb.. oRRRRRRo oRRRRRRo oRRRRRRo oRRRRRRo ..bbbb.. ..oooo.."
+  expect glaze(:upright_over, :close)
+    == "..oooo.. ..BBBB.. orBBBBro orBBBBro orBBBBro orBBBBro ..BBBB.. ..oooo.."
+}
+
+test "lines draw each ribbon of a crossing in its own ink" {
+  (cell, expected) = each(
+    (Cell.across_over, [('┿', red.color()), ('─', red.color())]),
+    (Cell.upright_over, [('║', blue.color()), ('─', red.color())]),
+  )
+  row = readback.glyphs(two_colored(cell, :lines))[0]
+  expect row.map(((char, style)) => (char, style.color)) == expected
 }
