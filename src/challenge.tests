@@ -1,5 +1,6 @@
 import ./design { Design }
 import ./samples { Sample }
+import ./wall { Kind }
 
 const mirrored = "A↑,B↑ B↓,A↓"
 
@@ -37,9 +38,51 @@ test "every challenge can be met, but not by a near miss or a blank wall" {
   expect not challenge.is_met(wall_of(("·", "A↑")))
 }
 
+fn loops_of(wall: Wall) -> List<Trail> { wall.trails.filter(each => each.fate is :closed) }
+
+test "Caravan needs 12 tiles, and takes more" {
+  (tiles, pictures) = each(
+    (11, ("╯·╰ ╭─╮ ╂┿╂", "A→,B→ B↑,A→ B←,B↓")),
+    (12, ("┿╮╰ ││· ╂╯╭", "B←,B↑,B↓ B→,B↓,A←")),
+    (13, ("╂─╂ ╰─╯ ╮·╭", "A→,A↓ A↓,A↑ B←,A↓")),
+  )
+  wall = wall_of(pictures)
+  expect loops_of(wall).map(each => wall.tile_count(each)).max() == tiles
+  expect Challenge.caravan.is_met(wall) == (tiles != 11)
+}
+
+// A loop's length is always even.
+test "Little giant needs 50 cells, and a tile of just 3 by 3" {
+  (cells, is_met, pictures) = each(
+    (48, false, ("┿╮╰ ╰╂╮ ╮╰┿", "A→,A↓ B←,A← A↓,A↑")),
+    (50, true, ("╯╭╂ ·││ ╮╰┿", "A↓,B↓ B↑,A↓ B↓,B←")),
+    (52, true, ("┿╮╰ ││· ╂╯╭", "A→,B↑,A→ B↑,B↑,B↓ B↑,B↓,B→")),
+    (50, false, ("╯││╰ ─╯╰─ ──╮╭ ╮╭┿┿", "A→ B↓ B→")),
+  )
+  wall = wall_of(pictures)
+  expect loops_of(wall).map(each => each.steps.size).max() == cells
+  expect Challenge.little_giant.is_met(wall) == is_met
+}
+
+test "Chain mail is spoiled by a loop that crosses no other, by a band or by a broken ribbon" {
+  (counts, pictures) = each(
+    ([2, 0, 0], ("╯╭┿ ·││ ╮╰╂", "B↓,A→ B→,B↑")),
+    ([1, 3, 0], ("╂─╂ │╭╯ ┿╯╭", "A→,A↓ A↑,B↑")),
+    ([1, 0, 1], ("··· ╭─╮ ╰┿╯", "B↓")),
+  )
+  wall = wall_of(pictures)
+  expect Kind.all.map(kind => wall.count(kind)) == counts
+  expect not Challenge.chain_mail.is_met(wall)
+}
+
+test "Plait counts only a loop's own crossings, and wants just three" {
+  expect Challenge.plait.is_met(wall_of(("┿╂┿╂ ╯╰╯╰ ──╮╭ ╮╭╂╂", "A↑,B→,A↓")))
+  expect not Challenge.plait.is_met(wall_of(("╭╮···· ╰┿╮··· ·╰┿╮·· ··╰┿╮· ···╰┿╮ ····╰╯", "A↑")))
+}
+
 test "a loop crosses itself only where both ribbons are the very same one" (sample: Sample) {
   wall = Wall.new(sample.design())
-  for closed in wall.trails.filter(each => each.fate is :closed) {
+  for closed in loops_of(wall) {
     crossings = closed.steps.filter(step => wall.design.cell_at(step.x, step.y).is_crossing())
     own_passes = crossings.count(step => {
       wall.ribbon_at(step.x, step.y, :north) == wall.ribbon_at(step.x, step.y, :east)
