@@ -1,6 +1,7 @@
 // Optional challenges, each of which asks for a particular loop.
-import ./trail { Trail }
-import ./wall { Wall }
+import ./design { Design }
+import ./trail { Step, Trail, wall_cell }
+import ./wall { Wall, tiles_under }
 
 pub table Challenge | title: Str     | goal: Str {
   ring              | "Ring"         | "Close a loop inside one tile."
@@ -14,6 +15,51 @@ pub table Challenge | title: Str     | goal: Str {
   plait             | "Plait"        | "Make a loop cross itself 3 times, over and under by turns."
 }
 
+// The goals again, in terms of the cells that one loop passes through.
+spec fn is_asked_for(challenge: Challenge, design: Design, closed: Trail) -> Bool {
+  match challenge {
+    :ring => tiles_under(design, closed) == 1
+    :handshake => tiles_under(design, closed) == 2
+    :fourteen => closed.steps.size == 14
+    :figure_eight => own_passes(design, closed).size / 2 == 1
+    :trio => tiles_under(design, closed) == 3
+    :chain_mail => meets_another(design, closed)
+    :caravan => tiles_under(design, closed) >= 12
+    :little_giant => design.tile.rows.size == 3 and closed.steps.size >= 50
+    :plait =>
+      own_passes(design, closed).size / 2 == 3 and weaves(design, own_passes(design, closed))
+  }
+}
+
+spec fn is_at_crossing(design: Design, step: Step) -> Bool {
+  wall_cell(design, step.x, step.y) is :across_over | :upright_over
+}
+
+spec fn passes_twice(closed: Trail, step: Step) -> Bool {
+  closed.steps.count(other => other.x == step.x and other.y == step.y) == 2
+}
+
+// The steps at which a loop crosses itself, in order. There are two for each such crossing.
+spec fn own_passes(design: Design, closed: Trail) -> [Step] {
+  closed.steps
+    .filter(step => is_at_crossing(design, step))
+    .filter(step => passes_twice(closed, step))
+}
+
+spec fn meets_another(design: Design, closed: Trail) -> Bool {
+  closed.steps.any(step => is_at_crossing(design, step) and not passes_twice(closed, step))
+}
+
+spec fn is_on_top(design: Design, step: Step) -> Bool {
+  (wall_cell(design, step.x, step.y) is :across_over) == (step.entry is :east | :west)
+}
+
+spec fn weaves(design: Design, passes: [Step]) -> Bool {
+  every i in 1..passes.size {
+    is_on_top(design, passes[i]) != is_on_top(design, passes[i - 1])
+  }
+}
+
 // What a challenge may ask about a closed loop. Its length counts a crossing each time it's passed.
 data Loop {
   length: Size,
@@ -25,14 +71,35 @@ data Loop {
 }
 
 fn measure(wall: Wall, closed: Trail) -> Loop {
+  spec design = wall.design
+  claim result.length == closed.steps.size and result.tiles == tiles_under(design, closed)
+  claim result.own_crossings == own_passes(design, closed).size / 2
+  claim result.crosses_another == meets_another(design, closed)
+  claim result.is_woven == weaves(design, own_passes(design, closed))
+
   // These are places on the whole wall, so a copy of the loop in another repeat is another ribbon.
   var visits = Map<(Int, Int), Int>()
-  for step in closed.steps { visits.increment((step.x, step.y)) }
+  for at, step in closed.steps {
+    invariant every x: Int, y: Int {
+      (visits.get((x, y)) else 0)
+        == closed.steps[..at].count(other => other.x == x and other.y == y)
+    }
+
+    visits.increment((step.x, step.y))
+  }
+
+  prove every step: Step {
+    (visits.get((step.x, step.y)) == 2) == passes_twice(closed, step)
+  }
 
   crossings = closed.steps.filter(step => wall.design.cell_at(step.x, step.y).is_crossing())
   is_under = crossings
     .filter(step => visits.get((step.x, step.y)) == 2)
     .map(step => wall.design.cell_at(step.x, step.y).passes_under(step.entry))
+  prove crossings == closed.steps.filter(step => is_at_crossing(design, step))
+  prove crossings.filter(step => visits.get((step.x, step.y)) == 2) == own_passes(design, closed)
+  prove is_under.size == own_passes(design, closed).size
+  prove every i, step in own_passes(design, closed) { is_under[i] != is_on_top(design, step) }
   Loop {
     length: closed.steps.size,
     tiles: wall.tile_count(closed),
@@ -45,6 +112,16 @@ fn measure(wall: Wall, closed: Trail) -> Loop {
 pub fn Challenge.is_met(self, wall: Wall) -> Bool {
   // Bands and broken ribbons never win a challenge, and nor does a blank wall.
   claim if result { wall.trails.any(each => each.fate is :closed) }
+
+  // Chain mail asks it of every ribbon, and the others of any one.
+  claim if self is :chain_mail {
+    result
+      == (wall.trails.size > 0
+        and wall.trails.all(each => each.fate is :closed and is_asked_for(self, wall.design, each)))
+  } else {
+    result
+      == wall.trails.any(each => each.fate is :closed and is_asked_for(self, wall.design, each))
+  }
 
   loops = wall.trails.filter(each => each.fate is :closed).map(each => measure(wall, each))
   has_only_loops = not loops.is_empty() and loops.size == wall.trails.size

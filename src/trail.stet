@@ -18,7 +18,7 @@ spec data Place { x: Int, y: Int, entry: Side }
 spec fn place(step: Step) -> Place { Place { x: step.x, y: step.y, entry: step.entry } }
 
 // This is `Design.cell_at`, for numbers of any size.
-spec fn wall_cell(design: Design, x: Int, y: Int) -> Cell {
+pub spec fn wall_cell(design: Design, x: Int, y: Int) -> Cell {
   design.cell_in_repeat(x.floor_mod(design.repeat_width()), y.floor_mod(design.repeat_height()))
 }
 

@@ -103,8 +103,15 @@ pub fn Wall.count(self, kind: Kind) -> Size { @trails.count(each => kind_of(each
 
 pub fn Wall.count_text(self, kind: Kind) -> Text { @count(kind).with_noun(kind.one, kind.many) }
 
-// Counts the tiles of the wall that a trail passes through.
+// How many different tiles of the wall a trail lies on.
+pub spec fn tiles_under(design: Design, trail: Trail) -> Int {
+  size = design.tile.rows.size
+  SpecSet.of(trail.steps.map(step => (step.x.floor_div(size), step.y.floor_div(size)))).size()
+}
+
 pub fn Wall.tile_count(self, trail: Trail) -> Size {
+  claim result == tiles_under(@design, trail)
+
   Set.of(trail.steps.map(step => @design.tile_at(step.x, step.y))).size
 }
 
