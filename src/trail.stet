@@ -13,9 +13,9 @@ pub type Fate = closed | broken | endless(dx: Int, dy: Int)
 pub data Trail { steps: List<Step>, fate: Fate }
 
 // The claims are about a walk on the whole wall, which has no edge and never wraps around.
-spec data Place { x: Int, y: Int, entry: Side }
+pub spec data Place { x: Int, y: Int, entry: Side }
 
-spec fn place(step: Step) -> Place { Place { x: step.x, y: step.y, entry: step.entry } }
+pub spec fn place(step: Step) -> Place { Place { x: step.x, y: step.y, entry: step.entry } }
 
 // This is `Design.cell_at`, for numbers of any size.
 pub spec fn wall_cell(design: Design, x: Int, y: Int) -> Cell {
@@ -23,18 +23,50 @@ pub spec fn wall_cell(design: Design, x: Int, y: Int) -> Cell {
 }
 
 // A ribbon goes on only into the next cell, and only if a ribbon there ends at the shared side.
-spec fn onward(design: Design, from: Place) -> Place? {
+pub spec fn onward(design: Design, from: Place) -> Place? {
   exit = wall_cell(design, from.x, from.y).exit(from.entry) else return none
   to = Place { x: from.x + exit.dx, y: from.y + exit.dy, entry: exit.opposite() }
   if wall_cell(design, to.x, to.y).touches(to.entry) { to } else { none }
 }
 
 // Where a ribbon is after `count` steps, or none if it has stopped by then.
-spec fn walk(design: Design, start: Place, count: Int) -> Place? {
+pub spec fn walk(design: Design, start: Place, count: Int) -> Place? {
   if count <= 0 { return start }
   before = walk(design, start, count - 1) else return none
   onward(design, before)
 }
+
+// Whether two places are the same, apart from which repeat they're in.
+pub spec fn is_alike(design: Design, a: Place, b: Place) -> Bool {
+  a.entry == b.entry
+    and a.x.floor_mod(design.repeat_width()) == b.x.floor_mod(design.repeat_width())
+    and a.y.floor_mod(design.repeat_height()) == b.y.floor_mod(design.repeat_height())
+}
+
+pub spec fn shifted(from: Place, dx: Int, dy: Int) -> Place {
+  Place { x: from.x + dx, y: from.y + dy, entry: from.entry }
+}
+
+// A stretch of ribbon that ends at the same place in some repeat, dx and dy cells from its start.
+pub spec data Lap { length: Int, dx: Int, dy: Int }
+
+pub spec fn is_lap(design: Design, start: Place, lap: Lap) -> Bool {
+  lap.length > 0
+    and walk(design, start, lap.length) == shifted(start, lap.dx, lap.dy)
+    and is_alike(design, start, shifted(start, lap.dx, lap.dy))
+}
+
+// However far it's followed, it never stops and never comes back.
+pub spec fn runs_forever(design: Design, start: Place) -> Bool {
+  every steps: Steps {
+    if steps.count > 0 {
+      walk(design, start, steps.count) is some(far) and far != start
+    }
+  }
+}
+
+// Unlike an Int, this has no limit.
+spec data Steps { count: Int }
 
 // Returns the ribbon's step into the next cell, or none if it stops here.
 pub fn next(design: Design, step: Step) -> Step? {
@@ -70,13 +102,13 @@ pub fn follow(design: Design, start: Step) -> Trail {
   claim match result.fate {
     :closed => walk(design, place(start), result.steps.size) == place(start)
     :broken => walk(design, place(start), result.steps.size) is none
+    :endless(dx, dy) => runs_forever(design, place(start))
+      and is_lap(design, place(start), Lap { length: result.steps.size, dx, dy })
+  }
 
-    // However far it's followed, it never stops and never comes back.
-    :endless(_, _) => every count: Int {
-      if count > 0 {
-        walk(design, place(start), count) is some(far) and far != place(start)
-      }
-    }
+  // No part of the repeat is passed twice, so a band's dx and dy are those of its shortest lap.
+  claim every i in 0..result.steps.size, j in 0..i {
+    not is_alike(design, place(result.steps[i]), place(result.steps[j]))
   }
 
   width = design.repeat_width()
@@ -86,6 +118,10 @@ pub fn follow(design: Design, start: Step) -> Trail {
     invariant steps.size > 0 and last == steps[steps.size - 1]
     invariant every i, step in steps { walk(design, place(start), i) == place(step) }
     invariant every i in 1..steps.size { not is_alike(design, place(steps[i]), place(start)) }
+    invariant every i in 0..steps.size, j in 0..i {
+      not is_alike(design, place(steps[i]), place(steps[j]))
+    }
+
     invariant steps.all_distinct(step => slot(design, place(step)))
     invariant steps.size <= slot_count
     decreases slot_count - steps.size
@@ -95,7 +131,12 @@ pub fn follow(design: Design, start: Step) -> Trail {
     if last.entry == start.entry
         and last.x.floor_mod(width) == start.x.floor_mod(width)
         and last.y.floor_mod(height) == start.y.floor_mod(height) {
-      proof never_comes_back(design, place(start), steps.size, place(last))
+      proof never_comes_back(design, place(start), Lap {
+        length: steps.size,
+        dx: last.x - start.x,
+        dy: last.y - start.y,
+      })
+
       return Trail { steps, fate: :endless(last.x - start.x, last.y - start.y) }
     }
 

@@ -26,6 +26,15 @@ pub table Heading | text: Str {
 
 // Returns which way a band runs, or none for any other ribbon.
 pub fn heading_of(trail: Trail) -> Heading? {
+  claim (result is not none) == (trail.fate is :endless(_, _))
+
+  // y grows downward, so a band rises to the right if dx and dy have opposite signs.
+  claim if trail.fate is :endless(dx, dy) and (dx != 0 or dy != 0) {
+    (result == :sideways) == (dy == 0)
+      and (result == :vertical) == (dx == 0)
+      and (result == :rising) == (dx.sign() * dy.sign() < 0)
+  }
+
   :endless(dx, dy) = trail.fate else return none
   if dy == 0 { return :sideways }
   if dx == 0 { return :vertical }

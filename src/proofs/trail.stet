@@ -1,13 +1,6 @@
 // Why one pass through the repeat settles what a ribbon does on the whole wall.
 part of trail
 
-// Whether two places are the same, apart from which repeat they're in.
-spec fn is_alike(design: Design, a: Place, b: Place) -> Bool {
-  a.entry == b.entry
-    and a.x.floor_mod(design.repeat_width()) == b.x.floor_mod(design.repeat_width())
-    and a.y.floor_mod(design.repeat_height()) == b.y.floor_mod(design.repeat_height())
-}
-
 // Whether b is a, moved by the whole repeats that take `from` to `to`.
 spec fn is_shifted(design: Design, a: Place, b: Place, from: Place, to: Place) -> Bool {
   is_alike(design, a, b) and b.x - a.x == to.x - from.x and b.y - a.y == to.y - from.y
@@ -31,56 +24,92 @@ proof fn steps_alike(design: Design, a: Place, b: Place) {
   }
 }
 
-// After one lap, the walk is the same again, but shifted.
-proof fn laps_alike(design: Design, start: Place, lap: Int, end: Place, count: Int) {
-  require lap > 0
-    and count >= 0
-    and walk(design, start, lap) == end
-    and is_alike(design, start, end)
-  claim if walk(design, start, count) is some(early) {
-    walk(design, start, count + lap) is some(late) and is_shifted(design, early, late, start, end)
+// Walks from the same place in two repeats are the same, but shifted.
+pub proof fn walks_alike(design: Design, a: Place, b: Place, count: Int) {
+  require is_alike(design, a, b)
+  claim match walk(design, a, count) {
+    some(far_a) => walk(design, b, count) is some(far_b) and is_shifted(design, far_a, far_b, a, b)
+    none => walk(design, b, count) is none
   }
 
   if count > 0 {
-    laps_alike(design, start, lap, end, count - 1)
-    if walk(design, start, count - 1) is some(early)
-        and walk(design, start, count - 1 + lap) is some(late) {
-      steps_alike(design, early, late)
+    walks_alike(design, a, b, count - 1)
+    if walk(design, a, count - 1) is some(near_a) and walk(design, b, count - 1) is some(near_b) {
+      steps_alike(design, near_a, near_b)
     }
   }
 }
 
-spec fn is_first_lap(design: Design, start: Place, lap: Int, end: Place) -> Bool {
-  lap > 0
-    and walk(design, start, lap) == end
-    and is_alike(design, start, end)
-    and every i in 1..lap {
-      walk(design, start, i) is some(at) and not is_alike(design, at, start)
-    }
+pub proof fn walks_add(design: Design, start: Place, first: Int, then: Int) {
+  require first >= 0 and then >= 0
+  claim match walk(design, start, first) {
+    some(middle) => walk(design, start, first + then) == walk(design, middle, then)
+    none => walk(design, start, first + then) is none
+  }
+
+  if then > 0 { walks_add(design, start, first, then - 1) }
 }
 
-// Each time that the walk is at its first place in some repeat, it has gone the same way again.
-proof fn drifts(design: Design, start: Place, lap: Int, end: Place, count: Int) {
-  require count > 0 and is_first_lap(design, start, lap, end)
-  decreases count
-  claim walk(design, start, count) is some(far)
-    and if is_alike(design, far, start) {
-      (far.x - start.x).sign() == (end.x - start.x).sign()
-        and (far.y - start.y).sign() == (end.y - start.y).sign()
-    }
+// A lap can begin anywhere along the ribbon, which never stops.
+pub proof fn laps_go_on(design: Design, start: Place, lap: Lap, count: Int) {
+  require is_lap(design, start, lap) and count >= 0
+  claim walk(design, start, count) is some(far) and is_lap(design, far, lap)
 
-  if count > lap {
-    drifts(design, start, lap, end, count - lap)
-    laps_alike(design, start, lap, end, count - lap)
+  if count > 0 {
+    laps_go_on(design, start, lap, count - 1)
+    if walk(design, start, count - 1) is some(near) {
+      walks_add(design, near, 1, lap.length - 1)
+      walks_add(design, near, 1, lap.length)
+      steps_alike(design, near, shifted(near, lap.dx, lap.dy))
+      prove walk(design, near, 1) == onward(design, near)
+      prove walk(design, near, lap.length + 1) == onward(design, shifted(near, lap.dx, lap.dy))
+    }
   }
 }
 
-proof fn never_comes_back(design: Design, start: Place, lap: Int, end: Place) {
-  require is_first_lap(design, start, lap, end) and end != start
-  claim every count: Int {
-    if count > 0 { walk(design, start, count) is some(far) and far != start }
+// Any two laps go the same way, since what's left of the longer one is a lap too.
+proof fn laps_agree(design: Design, start: Place, a: Lap, b: Lap) {
+  require is_lap(design, start, a) and is_lap(design, start, b)
+  decreases a.length + b.length
+  claim a.dx.sign() == b.dx.sign() and a.dy.sign() == b.dy.sign()
+
+  if a.length > b.length {
+    lap_left_over(design, start, a, b)
+    laps_agree(design, start, lap_between(b, a), b)
+  } else if b.length > a.length {
+    lap_left_over(design, start, b, a)
+    laps_agree(design, start, a, lap_between(a, b))
+  }
+}
+
+spec fn lap_between(short: Lap, long: Lap) -> Lap {
+  Lap { length: long.length - short.length, dx: long.dx - short.dx, dy: long.dy - short.dy }
+}
+
+proof fn lap_left_over(design: Design, start: Place, a: Lap, b: Lap) {
+  require is_lap(design, start, a) and is_lap(design, start, b) and a.length > b.length
+  claim is_lap(design, start, lap_between(b, a))
+
+  walks_add(design, start, b.length, a.length - b.length)
+  walks_alike(design, shifted(start, b.dx, b.dy), start, a.length - b.length)
+}
+
+// Coming back would be a lap that goes nowhere.
+pub proof fn never_comes_back(design: Design, start: Place, lap: Lap) {
+  require is_lap(design, start, lap) and (lap.dx != 0 or lap.dy != 0)
+  claim runs_forever(design, start)
+
+  prove every steps: Steps {
+    if steps.count > 0 {
+      walk(design, start, steps.count) is some(far) and far != start
+    }
   } by {
-    if count > 0 { drifts(design, start, lap, end, count) }
+    if steps.count > 0 {
+      laps_go_on(design, start, lap, steps.count)
+      if walk(design, start, steps.count) == start {
+        laps_agree(design, start, lap, Lap { length: steps.count, dx: 0, dy: 0 })
+      }
+    }
   }
 }
 
