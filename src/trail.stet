@@ -36,6 +36,15 @@ pub spec fn walk(design: Design, start: Place, count: Int) -> Place? {
   onward(design, before)
 }
 
+pub spec fn is_on_ribbon(design: Design, at: Place) -> Bool {
+  wall_cell(design, at.x, at.y).touches(at.entry)
+}
+
+// The same ribbon in the same cell, followed the other way.
+pub spec fn turned_back(design: Design, at: Place) -> Place {
+  Place { x: at.x, y: at.y, entry: wall_cell(design, at.x, at.y).exit(at.entry) else at.entry }
+}
+
 // Whether two places are the same, apart from which repeat they're in.
 pub spec fn is_alike(design: Design, a: Place, b: Place) -> Bool {
   a.entry == b.entry
@@ -66,7 +75,7 @@ pub spec fn runs_forever(design: Design, start: Place) -> Bool {
 }
 
 // Unlike an Int, this has no limit.
-spec data Steps { count: Int }
+pub spec data Steps { count: Int }
 
 // Returns the ribbon's step into the next cell, or none if it stops here.
 pub fn next(design: Design, step: Step) -> Step? {
@@ -87,6 +96,8 @@ pub fn next(design: Design, step: Step) -> Step? {
 
 // Returns the step that passes through the same cell the other way.
 pub fn reversed(design: Design, step: Step) -> Step {
+  claim place(result) == turned_back(design, place(step)) and is_on_ribbon(design, place(result))
+
   exit = design.cell_at(step.x, step.y).exit(step.entry) else panic("the step isn't on a ribbon")
   Step { ..step, entry: exit }
 }

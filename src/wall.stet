@@ -1,7 +1,11 @@
 // A design with all of its ribbons followed.
+part proofs/wall
+
 import ./cell { Side }
 import ./design { Design }
-import ./trail { Step, Trail }
+import ./trail {
+  Lap, Place, Step, Trail, is_alike, is_lap, is_on_ribbon, onward, place, turned_back, walk,
+}
 
 pub table Kind | one: Str        | many: Str {
   closed       | "closed loop"   | "closed loops"
@@ -72,11 +76,54 @@ pub fn Wall.new(take design: Design) -> Wall {
   wall
 }
 
+// A strand is the piece of a ribbon in one cell. Two places give the same one here if they're on
+// one strand or on its copies in other repeats, whichever way they face.
+spec fn strand(design: Design, at: Place) -> Place {
+  opaque
+  other_end = turned_back(design, at).entry
+  Place {
+    x: at.x.floor_mod(design.repeat_width()),
+    y: at.y.floor_mod(design.repeat_height()),
+    entry: if Int(at.entry) < Int(other_end) { at.entry } else { other_end },
+  }
+}
+
+// Whether a trail is a whole loop, one lap of a band, or a broken ribbon from end to end.
+spec fn is_whole(design: Design, trail: Trail) -> Bool {
+  opaque
+  if trail.steps.size == 0 { return false }
+  (start, length) = (place(trail.steps[0]), trail.steps.size)
+  is_on_ribbon(design, start)
+    and (every i, step in trail.steps { walk(design, start, i) == place(step) })
+    and (every i in 0..length, j in 0..i {
+      strand(design, place(trail.steps[i])) != strand(design, place(trail.steps[j]))
+    })
+    and match trail.fate {
+      :closed => walk(design, start, length) == start
+      :endless(dx, dy) => (dx != 0 or dy != 0) and is_lap(design, start, Lap { length, dx, dy })
+      :broken =>
+        walk(design, start, length) is none and onward(design, turned_back(design, start)) is none
+    }
+}
+
 // A broken ribbon may also reach back behind `start`, so it's followed again from its far end.
 fn whole_trail(design: Design, start: Step) -> Trail {
+  proved require is_on_ribbon(design, place(start))
+  claim is_whole(design, result)
+  claim any step in result.steps { strand(design, place(step)) == strand(design, place(start)) }
+
   ahead = trail.follow(design, start)
-  if ahead.fate is not :broken { return ahead }
-  trail.follow(design, trail.reversed(design, ahead.steps[ahead.steps.size - 1]))
+  if ahead.fate is not :broken {
+    proof passes_strands_once(design, place(start), ahead)
+    prove ahead.steps[0] == start
+    return ahead
+  }
+
+  end = ahead.steps[ahead.steps.size - 1]
+  back = trail.follow(design, trail.reversed(design, end))
+  proof returns_from_end(design, place(start), ahead.steps.size - 1, place(end), back)
+  proof passes_strands_once(design, turned_back(design, place(end)), back)
+  back
 }
 
 fn Wall.add(edit self, take found: Trail) {

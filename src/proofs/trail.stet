@@ -11,7 +11,7 @@ proof fn remainders_move_together(a: Int, b: Int, distance: Int, period: Int) {
   claim (a + distance).floor_mod(period) == (b + distance).floor_mod(period)
 }
 
-proof fn steps_alike(design: Design, a: Place, b: Place) {
+pub proof fn steps_alike(design: Design, a: Place, b: Place) {
   require is_alike(design, a, b)
   claim match onward(design, a) {
     some(next_a) => onward(design, b) is some(next_b) and is_shifted(design, next_a, next_b, a, b)
@@ -109,6 +109,58 @@ pub proof fn never_comes_back(design: Design, start: Place, lap: Lap) {
       if walk(design, start, steps.count) == start {
         laps_agree(design, start, lap, Lap { length: steps.count, dx: 0, dy: 0 })
       }
+    }
+  }
+}
+
+// A ribbon that's followed the other way retraces its steps.
+pub proof fn steps_back(design: Design, from: Place) {
+  claim turned_back(design, turned_back(design, from)) == from
+  claim if onward(design, from) is some(to) {
+    onward(design, turned_back(design, to)) == turned_back(design, from)
+  }
+
+  cell.ribbons_run_both_ways(wall_cell(design, from.x, from.y), from.entry)
+  if onward(design, from) is some(to) {
+    cell.ribbons_run_both_ways(wall_cell(design, to.x, to.y), to.entry)
+  }
+}
+
+pub proof fn walks_back(design: Design, start: Place, count: Int) {
+  claim if walk(design, start, count) is some(far) {
+    walk(design, turned_back(design, far), count) == turned_back(design, start)
+  }
+
+  if count > 0
+      and walk(design, start, count - 1) is some(near)
+      and onward(design, near) is some(far) {
+    walks_back(design, start, count - 1)
+    steps_back(design, near)
+    walks_add(design, turned_back(design, far), 1, count - 1)
+    prove walk(design, turned_back(design, far), 1) == turned_back(design, near)
+  }
+}
+
+// A ribbon never comes to a copy of itself that runs the other way. If it did, it would have to
+// turn around halfway.
+pub proof fn never_turns_back(design: Design, start: Place, count: Int) {
+  require is_on_ribbon(design, start) and count >= 0
+  decreases count
+  claim if walk(design, start, count) is some(far) {
+    not is_alike(design, start, turned_back(design, far))
+  }
+
+  cell.ribbons_run_both_ways(wall_cell(design, start.x, start.y), start.entry)
+  if count > 0
+      and walk(design, start, count - 1) is some(near)
+      and onward(design, near) is some(far)
+      and is_alike(design, start, turned_back(design, far)) {
+    steps_back(design, near)
+    steps_alike(design, turned_back(design, far), start)
+    prove walk(design, start, 1) == onward(design, start)
+    if count > 1 and onward(design, start) is some(second) {
+      walks_add(design, start, 1, count - 2)
+      never_turns_back(design, second, count - 2)
     }
   }
 }
