@@ -49,8 +49,8 @@ pub fn heading_of(trail: Trail) -> Heading? {
 // ribbon exactly when their Ribbons are equal.
 pub data Ribbon { index: Size, dx: Int, dy: Int }
 
-// Says which trail covers one side of a cell in the repeat, and where on the wall it did so.
-data Mark { index: Size, x: Int, y: Int }
+// Says which trail covers one side of a cell in the repeat, and at which of its steps.
+data Mark { index: Size, along: Size }
 
 pub type Wall {
   pub readonly design: Design,
@@ -58,22 +58,40 @@ pub type Wall {
   pub readonly trails: List<Trail>,
   marks: List<Mark?>,
 }
+  // Each strand of the repeat is in just one trail, so no ribbon is left out or counted twice.
+  claim is_survey(@design, @trails, @marks)
+  claim every at: Place {
+    if is_on_ribbon(@design, at) { mark_at(@design, @marks, at) is not none }
+  }
 
 pub fn Wall.new(take design: Design) -> Wall {
+  claim terminates
+  claim result.design == design
+
   width = design.repeat_width()
   height = design.repeat_height()
-  var wall = Wall { design, trails: [], marks: List.filled(width * height * 4, none) }
+  var trails = List<Trail>(), marks: List<Mark?> = List.filled(width * height * 4, none)
+  proof survey_begins(design, marks)
   for y in 0..height {
+    invariant is_survey(design, trails, marks) and is_marked_up_to(design, marks, 0, y, 0)
+
     for x in 0..width {
-      for entry in Side.all {
-        if wall.design.cell_at(x, y).touches(entry) and wall.ribbon_at(x, y, entry) is none {
-          wall.add(whole_trail(wall.design, Step { x, y, entry }))
+      invariant is_survey(design, trails, marks) and is_marked_up_to(design, marks, x, y, 0)
+
+      for side, entry in Side.all {
+        invariant is_survey(design, trails, marks) and is_marked_up_to(design, marks, x, y, side)
+
+        spec before = marks
+        if design.cell_at(x, y).touches(entry) and marks[slot(design, x, y, entry)] is none {
+          add_ribbon(design, edit trails, edit marks, Step { x, y, entry })
         }
+
+        proof one_more_side(design, before, marks, Place { x, y, entry })
       }
     }
   }
 
-  wall
+  Wall { design, trails, marks }
 }
 
 // A strand is the piece of a ribbon in one cell. Two places give the same one here if they're on
@@ -126,25 +144,77 @@ fn whole_trail(design: Design, start: Step) -> Trail {
   back
 }
 
-fn Wall.add(edit self, take found: Trail) {
-  for step in found.steps {
-    mark = Mark { index: @trails.size, x: step.x, y: step.y }
-    @marks[@slot(step.x, step.y, step.entry)] = mark
-    @marks[@slot(step.x, step.y, trail.reversed(@design, step).entry)] = mark
-  }
-
-  @trails.push(found)
+// Whether the trails are whole, and a place has a mark just if it's on a copy of that step's
+// strand.
+spec fn is_survey(design: Design, trails: [Trail], marks: [Mark?]) -> Bool {
+  opaque
+  marks.size == design.repeat_width() * design.repeat_height() * 4
+    and (every found in trails { is_whole(design, found) })
+    and every at: Place, mark: Mark {
+      (mark_at(design, marks, at) == mark) == covers(design, trails, mark, at)
+    }
 }
 
-fn Wall.slot(self, x: Int, y: Int, side: Side) -> Size {
-  width = @design.repeat_width()
-  (y.floor_mod(@design.repeat_height()) * width + x.floor_mod(width)) * 4 + Int(side)
+spec fn covers(design: Design, trails: [Trail], mark: Mark, at: Place) -> Bool {
+  mark.index < trails.size
+    and mark.along < trails[mark.index].steps.size
+    and strand(design, place(trails[mark.index].steps[mark.along])) == strand(design, at)
+}
+
+fn add_ribbon(design: Design, edit trails: List<Trail>, edit marks: List<Mark?>, start: Step) {
+  proved require is_survey(design, trails, marks)
+  proved require is_on_ribbon(design, place(start)) and mark_at(design, marks, place(start)) is none
+  claim is_survey(design, trails, marks)
+  claim mark_at(design, marks, place(start)) is not none
+  claim keeps_marks(design, old marks, marks)
+
+  found = whole_trail(design, start)
+  proof is_new(design, trails, marks, found, place(start))
+  for along, step in found.steps {
+    invariant marks.size == (old marks).size
+    invariant every at: Place, mark: Mark {
+      (mark_at(design, marks, at) == mark)
+        == (covers(design, trails + [found], mark, at)
+          and (mark.index < trails.size or mark.along < along))
+    }
+
+    mark_strand(design, edit marks, step, Mark { index: trails.size, along })
+  }
+
+  trails.push(found)
+}
+
+fn mark_strand(design: Design, edit marks: List<Mark?>, step: Step, mark: Mark) {
+  claim marks.size == (old marks).size
+  claim every at: Place {
+    mark_at(design, marks, at)
+      == if strand(design, at) == strand(design, place(step)) {
+        some(mark)
+      } else {
+        mark_at(design, old marks, at)
+      }
+  } by {
+    strands_match(design, at, place(step))
+    slots_match(design, at, place(step))
+    slots_match(design, at, turned_back(design, place(step)))
+  }
+
+  marks[slot(design, step.x, step.y, step.entry)] = mark
+  marks[slot(design, step.x, step.y, trail.reversed(design, step).entry)] = mark
+}
+
+fn slot(design: Design, x: Int, y: Int, side: Side) -> Size {
+  claim result == slot_of(design, Place { x, y, entry: side })
+
+  width = design.repeat_width()
+  (y.floor_mod(design.repeat_height()) * width + x.floor_mod(width)) * 4 + Int(side)
 }
 
 // Returns the ribbon that touches one side of a cell, anywhere on the wall.
 pub fn Wall.ribbon_at(self, x: Int, y: Int, side: Side) -> Ribbon? {
-  mark = try @marks[@slot(x, y, side)]
-  ribbon = Ribbon { index: mark.index, dx: x - mark.x, dy: y - mark.y }
+  mark = try @marks[slot(@design, x, y, side)]
+  step = @trails[mark.index].steps[mark.along]
+  ribbon = Ribbon { index: mark.index, dx: x - step.x, dy: y - step.y }
   :endless(lap_x, lap_y) = @trails[mark.index].fate else return ribbon
 
   // A band that's moved along itself is still the same band.

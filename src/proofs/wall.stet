@@ -64,3 +64,194 @@ proof fn returns_from_end(design: Design, start: Place, count: Int, end: Place, 
 
   strands_match(design, turned_back(design, start), start)
 }
+
+// This is `slot`, for numbers of any size.
+spec fn slot_of(design: Design, at: Place) -> Int {
+  opaque
+
+  claim result >= 0
+
+  width = design.repeat_width()
+  (at.y.floor_mod(design.repeat_height()) * width + at.x.floor_mod(width)) * 4 + Int(at.entry)
+}
+
+spec fn mark_at(design: Design, marks: [Mark?], at: Place) -> Mark? {
+  if slot_of(design, at) < marks.size { marks[slot_of(design, at)] } else { none }
+}
+
+proof fn slots_match(design: Design, a: Place, b: Place) {
+  claim (slot_of(design, a) == slot_of(design, b)) == is_alike(design, a, b)
+}
+
+// Whether each ribbon is marked in the rows above y, and in that row up to one side of cell x.
+spec fn is_marked_up_to(design: Design, marks: [Mark?], x: Int, y: Int, side: Int) -> Bool {
+  every at: Place {
+    if is_on_ribbon(design, at) and is_before(design, at, x, y, side) {
+      mark_at(design, marks, at) is not none
+    }
+  }
+}
+
+spec fn is_before(design: Design, at: Place, x: Int, y: Int, side: Int) -> Bool {
+  (column, row) = (at.x.floor_mod(design.repeat_width()), at.y.floor_mod(design.repeat_height()))
+  row < y or (row == y and (column < x or (column == x and Int(at.entry) < side)))
+}
+
+proof fn one_more_side(design: Design, before: [Mark?], marks: [Mark?], done: Place) {
+  require 0 <= done.x < design.repeat_width() and 0 <= done.y < design.repeat_height()
+  require is_marked_up_to(design, before, done.x, done.y, Int(done.entry))
+  require keeps_marks(design, before, marks)
+  require not is_on_ribbon(design, done) or mark_at(design, marks, done) is not none
+  claim is_marked_up_to(design, marks, done.x, done.y, Int(done.entry) + 1)
+
+  prove every at: Place {
+    if is_on_ribbon(design, at) and is_before(design, at, done.x, done.y, Int(done.entry) + 1) {
+      mark_at(design, marks, at) is not none
+    }
+  } by {
+    slots_match(design, at, done)
+    cases is_before(design, at, done.x, done.y, Int(done.entry))
+  }
+}
+
+spec fn keeps_marks(design: Design, before: [Mark?], after: [Mark?]) -> Bool {
+  every at: Place {
+    if mark_at(design, before, at) is not none { mark_at(design, after, at) is not none }
+  }
+}
+
+proof fn survey_begins(design: Design, marks: [Mark?]) {
+  require marks.size == design.repeat_width() * design.repeat_height() * 4
+  require every mark in marks { mark is none }
+  claim is_survey(design, [], marks)
+}
+
+// Each step of a whole trail leads to the next one, and the last leads as its fate says.
+proof fn steps_link(design: Design, found: Trail, along: Int) {
+  require is_whole(design, found) and 0 <= along < found.steps.size
+
+  spec here = place(found.steps[along])
+  spec start = place(found.steps[0])
+  claim is_on_ribbon(design, here)
+  claim if along + 1 < found.steps.size {
+    onward(design, here) == place(found.steps[along + 1])
+  } else {
+    match found.fate {
+      :closed => onward(design, here) == start
+      :endless(dx, dy) => onward(design, here) == trail.shifted(start, dx, dy)
+        and is_alike(design, start, trail.shifted(start, dx, dy))
+      :broken => onward(design, here) is none and onward(design, turned_back(design, start)) is none
+    }
+  }
+
+  prove walk(design, start, along) == here
+  prove walk(design, start, along + 1) == onward(design, here)
+}
+
+// Which step of a trail covers the place after `at`, if this one covers `at`.
+spec fn step_after(found: Trail, along: Int, at: Place) -> Int {
+  last = found.steps.size - 1
+  if found.steps.get(along)?.entry == at.entry {
+    if along < last { along + 1 } else { 0 }
+  } else {
+    if along > 0 { along - 1 } else { last }
+  }
+}
+
+// A ribbon stays on the copies of one trail, whichever way it's followed.
+proof fn stays_on_trail(design: Design, found: Trail, along: Int, at: Place, to: Place) {
+  require is_whole(design, found) and 0 <= along < found.steps.size
+  require strand(design, place(found.steps[along])) == strand(design, at)
+    and onward(design, at) == to
+
+  spec next = step_after(found, along, at)
+  claim 0 <= next < found.steps.size
+    and strand(design, place(found.steps[next])) == strand(design, to)
+
+  (here, there) = (place(found.steps[along]), place(found.steps[next]))
+  steps_link(design, found, along)
+  steps_link(design, found, next)
+  strands_match(design, at, here)
+  strands_match(design, to, there)
+  cell.ribbons_run_both_ways(trail.wall_cell(design, here.x, here.y), here.entry)
+  if at.entry == here.entry {
+    steps_alike(design, at, here)
+  } else {
+    steps_alike(design, at, turned_back(design, here))
+    steps_back(design, there)
+    if onward(design, there) is some(again) {
+      steps_alike(design, turned_back(design, here), turned_back(design, again))
+    }
+  }
+}
+
+proof fn marks_go_on(design: Design, trails: [Trail], marks: [Mark?], at: Place, to: Place) {
+  require is_survey(design, trails, marks) and onward(design, at) == to
+  claim if mark_at(design, marks, at) is not none { mark_at(design, marks, to) is not none }
+
+  if mark_at(design, marks, at) is some(mark) {
+    prove covers(design, trails, mark, at)
+    stays_on_trail(design, trails[mark.index], mark.along, at, to)
+    prove covers(
+      design,
+      trails,
+      Mark { ..mark, along: step_after(trails[mark.index], mark.along, at) },
+      to,
+    )
+  }
+}
+
+proof fn strands_share_marks(design: Design, trails: [Trail], marks: [Mark?], a: Place, b: Place) {
+  require is_survey(design, trails, marks) and strand(design, a) == strand(design, b)
+  claim mark_at(design, marks, a) == mark_at(design, marks, b)
+
+  if mark_at(design, marks, a) is some(mark) { prove covers(design, trails, mark, b) }
+  if mark_at(design, marks, b) is some(mark) { prove covers(design, trails, mark, a) }
+}
+
+// A ribbon is marked all the way along, or nowhere.
+proof fn marked_all_along(
+  design: Design,
+  trails: [Trail],
+  marks: [Mark?],
+  found: Trail,
+  along: Int,
+) {
+  require is_survey(design, trails, marks)
+    and is_whole(design, found)
+    and 0 <= along < found.steps.size
+  claim (mark_at(design, marks, place(found.steps[along])) is none)
+    == (mark_at(design, marks, place(found.steps[0])) is none)
+
+  if along > 0 {
+    (from, to) = (place(found.steps[along - 1]), place(found.steps[along]))
+    marked_all_along(design, trails, marks, found, along - 1)
+    steps_link(design, found, along - 1)
+    steps_back(design, from)
+    marks_go_on(design, trails, marks, from, to)
+    marks_go_on(design, trails, marks, turned_back(design, to), turned_back(design, from))
+    strands_match(design, turned_back(design, from), from)
+    strands_match(design, turned_back(design, to), to)
+    strands_share_marks(design, trails, marks, turned_back(design, from), from)
+    strands_share_marks(design, trails, marks, turned_back(design, to), to)
+  }
+}
+
+// So a trail through an unmarked place shares no strand with the earlier ones.
+proof fn is_new(design: Design, trails: [Trail], marks: [Mark?], found: Trail, start: Place) {
+  require is_survey(design, trails, marks)
+    and is_whole(design, found)
+    and mark_at(design, marks, start) is none
+  require any step in found.steps { strand(design, place(step)) == strand(design, start) }
+  claim every step in found.steps { mark_at(design, marks, place(step)) is none }
+
+  if found.steps.find_where(step => strand(design, place(step)) == strand(design, start))
+      is some(at) {
+    strands_share_marks(design, trails, marks, place(found.steps[at]), start)
+    marked_all_along(design, trails, marks, found, at)
+  }
+
+  prove every along, step in found.steps { mark_at(design, marks, place(step)) is none } by {
+    marked_all_along(design, trails, marks, found, along)
+  }
+}
