@@ -4,7 +4,8 @@ part proofs/wall
 import ./cell { Side }
 import ./design { Design }
 import ./trail {
-  Lap, Place, Step, Trail, is_alike, is_lap, is_on_ribbon, onward, place, turned_back, walk,
+  Lap, Place, Step, Trail, is_alike, is_lap, is_on_ribbon, onward, place, runs_forever, turned_back,
+  walk,
 }
 
 pub table Kind | one: Str        | many: Str {
@@ -13,7 +14,13 @@ pub table Kind | one: Str        | many: Str {
   broken       | "broken ribbon" | "broken ribbons"
 }
 
+pub spec fn is_kind(trail: Trail, kind: Kind) -> Bool {
+  (trail.fate, kind) is (:closed, :closed) | (:endless(_, _), :endless) | (:broken, :broken)
+}
+
 pub fn kind_of(trail: Trail) -> Kind {
+  claim is_kind(trail, result)
+
   match trail.fate {
     :closed => :closed
     :endless(_, _) => :endless
@@ -210,8 +217,28 @@ fn slot(design: Design, x: Int, y: Int, side: Side) -> Size {
   (y.floor_mod(design.repeat_height()) * width + x.floor_mod(width)) * 4 + Int(side)
 }
 
+// Whether the ribbon at a place does what a trail says, on the whole wall and in both directions.
+spec fn shares_fate(design: Design, at: Place, found: Trail) -> Bool {
+  (back, length) = (turned_back(design, at), found.steps.size)
+  match found.fate {
+    :closed => length > 0 and walk(design, at, length) == at
+    :broken => walk(design, at, length) is none and walk(design, back, length) is none
+    :endless(dx, dy) => runs_forever(design, at)
+      and runs_forever(design, back)
+      and (is_lap(design, at, Lap { length, dx, dy })
+        or is_lap(design, back, Lap { length, dx, dy }))
+  }
+}
+
 // Returns the ribbon that touches one side of a cell, anywhere on the wall.
 pub fn Wall.ribbon_at(self, x: Int, y: Int, side: Side) -> Ribbon? {
+  spec at = Place { x, y, entry: side }
+  claim (result is not none) == @design.cell_at(x, y).touches(side)
+  claim if result is some(ribbon) {
+    ribbon.index < @trails.size and shares_fate(@design, at, @trails[ribbon.index])
+  }
+
+  proof marks_tell_fates(self, at)
   mark = try @marks[slot(@design, x, y, side)]
   step = @trails[mark.index].steps[mark.along]
   ribbon = Ribbon { index: mark.index, dx: x - step.x, dy: y - step.y }
@@ -222,10 +249,18 @@ pub fn Wall.ribbon_at(self, x: Int, y: Int, side: Side) -> Ribbon? {
   Ribbon { ..ribbon, dx: ribbon.dx - laps * lap_x, dy: ribbon.dy - laps * lap_y }
 }
 
-pub fn Wall.kind(self, ribbon: Ribbon) -> Kind { kind_of(@trails[ribbon.index]) }
+pub fn Wall.kind(self, ribbon: Ribbon) -> Kind {
+  claim is_kind(@trails[ribbon.index], result)
+
+  kind_of(@trails[ribbon.index])
+}
 
 // Counts the ribbons of one kind in a repeat.
-pub fn Wall.count(self, kind: Kind) -> Size { @trails.count(each => kind_of(each) == kind) }
+pub fn Wall.count(self, kind: Kind) -> Size {
+  claim result == @trails.count(each => is_kind(each, kind))
+
+  @trails.count(each => kind_of(each) == kind)
+}
 
 pub fn Wall.count_text(self, kind: Kind) -> Text { @count(kind).with_noun(kind.one, kind.many) }
 

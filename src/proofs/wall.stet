@@ -1,7 +1,10 @@
 // Why the trails and marks of one repeat tell the truth about every ribbon of the whole wall.
 part of wall
 
-import ../trail { laps_go_on, never_turns_back, steps_alike, steps_back, walks_add, walks_back }
+import ../trail {
+  laps_go_on, never_comes_back, never_turns_back, shifted, walks_alike, steps_alike, steps_back,
+  walks_add, walks_back,
+}
 
 proof fn strands_match(design: Design, a: Place, b: Place) {
   claim (strand(design, a) == strand(design, b))
@@ -138,8 +141,8 @@ proof fn steps_link(design: Design, found: Trail, along: Int) {
   } else {
     match found.fate {
       :closed => onward(design, here) == start
-      :endless(dx, dy) => onward(design, here) == trail.shifted(start, dx, dy)
-        and is_alike(design, start, trail.shifted(start, dx, dy))
+      :endless(dx, dy) => onward(design, here) == shifted(start, dx, dy)
+        and is_alike(design, start, shifted(start, dx, dy))
       :broken => onward(design, here) is none and onward(design, turned_back(design, start)) is none
     }
   }
@@ -253,5 +256,103 @@ proof fn is_new(design: Design, trails: [Trail], marks: [Mark?], found: Trail, s
 
   prove every along, step in found.steps { mark_at(design, marks, place(step)) is none } by {
     marked_all_along(design, trails, marks, found, along)
+  }
+}
+
+// One pass along a loop or a band. A loop's goes nowhere.
+spec fn lap_of(found: Trail) -> Lap {
+  (dx, dy) = if found.fate is :endless(dx, dy) { (dx, dy) } else { (0, 0) }
+  Lap { length: found.steps.size, dx, dy }
+}
+
+proof fn laps_from_step(design: Design, found: Trail, along: Int, at: Place) {
+  require is_whole(design, found) and found.fate is not :broken and 0 <= along < found.steps.size
+  require is_alike(design, place(found.steps[along]), at)
+  claim is_lap(design, at, lap_of(found))
+
+  laps_go_on(design, place(found.steps[0]), lap_of(found), along)
+  walks_alike(design, place(found.steps[along]), at, found.steps.size)
+}
+
+proof fn laps_back(design: Design, start: Place, lap: Lap) {
+  require is_lap(design, start, lap)
+  claim is_lap(design, turned_back(design, start), Lap { ..lap, dx: -lap.dx, dy: -lap.dy })
+
+  walks_back(design, start, lap.length)
+  walks_alike(
+    design,
+    turned_back(design, shifted(start, lap.dx, lap.dy)),
+    turned_back(design, start),
+    lap.length,
+  )
+}
+
+proof fn stops_both_ways(design: Design, found: Trail, along: Int, at: Place) {
+  require is_whole(design, found) and found.fate is :broken and 0 <= along < found.steps.size
+  require is_alike(design, place(found.steps[along]), at)
+
+  spec length = found.steps.size
+  claim walk(design, at, length) is none and walk(design, turned_back(design, at), length) is none
+
+  (start, here) = (place(found.steps[0]), place(found.steps[along]))
+  walks_add(design, start, along, length)
+  walks_add(design, start, length, along)
+  walks_alike(design, here, at, length)
+
+  walks_back(design, start, along)
+  prove walk(design, turned_back(design, here), along + 1) is none
+  walks_add(design, turned_back(design, here), along + 1, length - along - 1)
+  walks_alike(design, turned_back(design, here), turned_back(design, at), length)
+}
+
+// Returns `at` or the same place turned back, whichever faces the way of a trail's step.
+spec fn facing(design: Design, at: Place, step: Step) -> Place {
+  if at.entry == step.entry { at } else { turned_back(design, at) }
+}
+
+proof fn faces_alike(design: Design, at: Place, step: Step) {
+  require strand(design, at) == strand(design, place(step))
+  claim is_alike(design, place(step), facing(design, at, step))
+  claim is_on_ribbon(design, at) == is_on_ribbon(design, place(step))
+
+  strands_match(design, at, place(step))
+  steps_back(design, place(step))
+  cell.ribbons_run_both_ways(trail.wall_cell(design, step.x, step.y), step.entry)
+}
+
+proof fn copies_share_fate(design: Design, found: Trail, along: Int, at: Place) {
+  require is_whole(design, found) and 0 <= along < found.steps.size
+  require strand(design, at) == strand(design, place(found.steps[along]))
+  claim is_on_ribbon(design, at) and shares_fate(design, at, found)
+
+  ahead = facing(design, at, found.steps[along])
+  lap = lap_of(found)
+  faces_alike(design, at, found.steps[along])
+  steps_link(design, found, along)
+  steps_back(design, at)
+  if found.fate is :broken {
+    stops_both_ways(design, found, along, ahead)
+  } else {
+    laps_from_step(design, found, along, ahead)
+    laps_back(design, ahead, lap)
+    if found.fate is :endless(_, _) {
+      never_comes_back(design, ahead, lap)
+      never_comes_back(design, turned_back(design, ahead), Lap { ..lap, dx: -lap.dx, dy: -lap.dy })
+    }
+  }
+}
+
+proof fn marks_tell_fates(wall: Wall, at: Place) {
+  claim match mark_at(wall.design, wall.marks, at) {
+    some(mark) => covers(wall.design, wall.trails, mark, at)
+      and is_whole(wall.design, wall.trails[mark.index])
+      and is_on_ribbon(wall.design, at)
+      and shares_fate(wall.design, at, wall.trails[mark.index])
+    none => not is_on_ribbon(wall.design, at)
+  }
+
+  if mark_at(wall.design, wall.marks, at) is some(mark) {
+    prove covers(wall.design, wall.trails, mark, at)
+    copies_share_fate(wall.design, wall.trails[mark.index], mark.along, at)
   }
 }
