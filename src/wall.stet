@@ -1,11 +1,11 @@
 // A design with all of its ribbons followed.
-part proofs/wall
+part proofs/wall, proofs/ribbon
 
 import ./cell { Side }
 import ./design { Design }
 import ./trail {
-  Lap, Place, Step, Trail, is_alike, is_lap, is_on_ribbon, onward, place, runs_forever, turned_back,
-  walk,
+  Lap, Place, Step, Steps, Trail, is_alike, is_lap, is_on_ribbon, onward, place, runs_forever,
+  turned_back, walk,
 }
 
 pub table Kind | one: Str        | many: Str {
@@ -238,6 +238,10 @@ pub fn Wall.ribbon_at(self, x: Int, y: Int, side: Side) -> Ribbon? {
     ribbon.index < @trails.size and shares_fate(@design, at, @trails[ribbon.index])
   }
 
+  claim if result is some(ribbon) {
+    name_at(self, at) == Name { index: ribbon.index, dx: ribbon.dx, dy: ribbon.dy }
+  }
+
   proof marks_tell_fates(self, at)
   mark = try @marks[slot(@design, x, y, side)]
   step = @trails[mark.index].steps[mark.along]
@@ -247,6 +251,28 @@ pub fn Wall.ribbon_at(self, x: Int, y: Int, side: Side) -> Ribbon? {
   // A band that's moved along itself is still the same band.
   laps = if lap_x != 0 { ribbon.dx.floor_div(lap_x) } else { ribbon.dy.floor_div(lap_y) }
   Ribbon { ..ribbon, dx: ribbon.dx - laps * lap_x, dy: ribbon.dy - laps * lap_y }
+}
+
+// Whether following the ribbon from `a`, one way or the other, leads to the strand at `b`.
+spec fn are_joined(design: Design, a: Place, b: Place) -> Bool {
+  any steps: Steps {
+    leads_to(design, a, steps.count, b) or leads_to(design, turned_back(design, a), steps.count, b)
+  }
+}
+
+spec fn leads_to(design: Design, from: Place, count: Int, to: Place) -> Bool {
+  walk(design, from, count) is some(far) and (far == to or far == turned_back(design, to))
+}
+
+// Two places have the same Ribbon exactly when one can be reached from the other.
+pub proof fn ribbons_are_told_apart(wall: Wall, a: Step, b: Step) {
+  claim if wall.ribbon_at(a.x, a.y, a.entry) returns some(first)
+      and wall.ribbon_at(b.x, b.y, b.entry) returns some(second) {
+    (first == second) == are_joined(wall.design, place(a), place(b))
+  }
+
+  joined_have_one_name(wall, place(a), place(b))
+  one_name_is_joined(wall, place(a), place(b))
 }
 
 pub fn Wall.kind(self, ribbon: Ribbon) -> Kind {

@@ -171,6 +171,14 @@ proof fn stays_on_trail(design: Design, found: Trail, along: Int, at: Place, to:
   claim 0 <= next < found.steps.size
     and strand(design, place(found.steps[next])) == strand(design, to)
 
+  // It stays as far from the trail as it was, but for a lap when it passes the trail's end.
+  spec dx = (to.x - found.steps[next].x) - (at.x - found.steps[along].x)
+  spec dy = (to.y - found.steps[next].y) - (at.y - found.steps[along].y)
+  spec lap = lap_of(found)
+  claim (dx == 0 and dy == 0)
+    or (dx == lap.dx and dy == lap.dy)
+    or (dx == -lap.dx and dy == -lap.dy)
+
   (here, there) = (place(found.steps[along]), place(found.steps[next]))
   steps_link(design, found, along)
   steps_link(design, found, next)
