@@ -26,9 +26,19 @@ pub table shades(kind: Kind) -> List<Rgb> {
   :broken  => [rgb(226, 68, 60), rgb(255, 120, 112), rgb(200, 48, 104)]
 }
 
+// No two kinds share a shade, so a color tells its ribbon's kind.
+claim every a: Kind, b: Kind {
+  if a != b {
+    every color in shades(a) { not shades(b).has(color) }
+  }
+}
+
 // Returns a color for each trail. Those that are made alike share a shade, so that the wall keeps
 // its symmetry. Bands that run different ways cross each other, so they don't.
 fn trail_colors(wall: Wall) -> List<Rgb> {
+  claim result.size == wall.trails.size
+  claim every index, color in result { shades(kind_of(wall.trails[index])).has(color) }
+
   var colors = List<Rgb>(), ranks = [Map<(Size, Size, Heading?), Size>(); 3]
   for each in wall.trails {
     edit known = ranks[Int(kind_of(each))]
@@ -53,6 +63,18 @@ fn first_strand(design: Design, trail: Trail) -> Size {
 }
 
 fn wall_patch(wall: Wall, colors: [Rgb], x: Int, y: Int) -> Patch {
+  claim result.cell == wall.design.cell_at(x, y)
+
+  // A ribbon's color depends only on its trail, and so is the same along its whole length.
+  claim every side: Side {
+    if wall.ribbon_at(x, y, side) returns found {
+      match found {
+        some(ribbon) => result.inks[Int(side)]?.color == colors[ribbon.index]
+        none => result.inks[Int(side)] is none
+      }
+    }
+  }
+
   (tile_x, tile_y) = wall.design.tile_at(x, y)
   var patch = Patch {
     cell: wall.design.cell_at(x, y),

@@ -1,3 +1,4 @@
+import ./readback
 import ./samples { Sample }
 
 test "a ribbon keeps one color across cells and seams, and the color tells its kind" (
@@ -29,4 +30,102 @@ test "a ribbon keeps one color across cells and seams, and the color tells its k
 test "bands that run different ways get different shades" {
   weave = Wall.new(Design.of("┿", "A↑,A→ A→,A↑"))
   expect Set.of(trail_colors(weave)).size == 2
+}
+
+// Draws the cells from `reach` before the middle one to just under `reach` after it.
+const reach = 4
+
+fn drawn(
+  wall: Wall,
+  zoom: Zoom,
+  middle: (Int, Int),
+  spotlight: Spotlight = :marker(none),
+) -> Frame {
+  var frame = Frame.new((2 * reach * zoom.cell_size, reach * zoom.cell_size))
+  draw_wall(edit frame, wall, zoom, middle, spotlight)
+  frame
+}
+
+// The symbols that may stand for each cell, in Cell's order. A crossing shows its upper ribbon.
+table symbols_for(kind: Kind) -> Str {
+  :closed  => "· ╭ ╮ ╰ ╯ ─ │ ─┿ │"
+  :endless => "· ╔ ╗ ╚ ╝ ═ ║ ═┿ ║"
+  :broken  => "· ┌ ┐ └ ┘ ╌ ╎ ╌┿ ╎"
+}
+
+test "zoomed out, each cell is in its place, in the line and a color of its kind" (
+  sample: Sample,
+  x: i8,
+  y: i8,
+) {
+  wall = Wall.new(sample.design())
+  glyphs = readback.glyphs(drawn(wall, :lines, (x, y)))
+  for row in 0..2 * reach {
+    for column in 0..2 * reach {
+      (at_x, at_y) = (Int(x) + column - reach, Int(y) + row - reach)
+      cell = wall.design.cell_at(at_x, at_y)
+      (symbol, style) = glyphs[row][2 * column]
+      expect (symbol == ' ') == (cell is :blank)
+      expect (glyphs[row][2 * column + 1].0 != ' ') == cell.touches(:east)
+
+      top = Side.all.first_where(side => cell.touches(side) and not cell.passes_under(side))
+        else continue
+      kind = wall.kind(wall.ribbon_at(at_x, at_y, top) else panic("a ribbon wasn't followed"))
+      expect symbols_for(kind).words().list()[Int(cell)].contains("{symbol}")
+      expect shades(kind).any(shade => shade.color() == style.color)
+    }
+  }
+}
+
+test "glaze reaches each side that a cell touches, in a color of its kind" (
+  sample: Sample,
+  x: i8,
+  y: i8,
+  is_close: Bool,
+) {
+  wall = Wall.new(sample.design())
+  zoom = if is_close { Zoom.close } else { Zoom.near }
+  pixels = readback.pixels(drawn(wall, zoom, (x, y)))
+  size = zoom.cell_size
+  for row in 0..2 * reach {
+    for column in 0..2 * reach {
+      (at_x, at_y) = (Int(x) + column - reach, Int(y) + row - reach)
+      ground = pixels[row * size][column * size]
+      for side in Side.all {
+        (right, down) =
+          [(size / 2, 0), (size - 1, size / 2), (size / 2, size - 1), (0, size / 2)][Int(side)]
+        color = pixels[row * size + down][column * size + right]
+        cell = wall.design.cell_at(at_x, at_y)
+        expect (color != ground) == cell.touches(side)
+
+        // Loose ends and the lower ribbons of crossings are tinted.
+        ribbon = wall.ribbon_at(at_x, at_y, side) else continue
+        if cell.passes_under(side)
+            or wall.ribbon_at(at_x + side.dx, at_y + side.dy, side.opposite()) is none {
+          continue
+        }
+
+        expect shades(wall.kind(ribbon)).any(shade => shade.color() == color)
+      }
+    }
+  }
+}
+
+// Returns a word for each row of cells, with # for those that are lit up.
+fn lit_cells(wall: Wall, spotlight: Spotlight) -> Text {
+  rows = readback.glyphs(drawn(wall, :lines, (reach, reach), spotlight)).map(
+    row => row.chunks(2)
+      .map(pair => {
+        if grounds.any(ground => ground.color() == pair[0].1.background) { "." } else { "#" }
+      })
+      .join("")
+  )
+
+  rows.first_items(4).join(" ")
+}
+
+test "the copies of a cell glow where the table puts them, and so do those of an entry" {
+  wall = Wall.new(Design.of("─╮ ··", "A↑,A→ B↑,A↓"))
+  expect lit_cells(wall, :cell(1, 0)) == ".#...#.. ...#...# #...#... ..#...#."
+  expect lit_cells(wall, :entry(1, 0)) == "..##..## ..##..## ........ ........"
 }
