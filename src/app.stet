@@ -28,7 +28,9 @@ pub type Dialog =
   | replace(name: Name)
   | open(names: List<Name>, selected: Size)
 
-pub data Saved { name: Name, design: Design }
+// It's in doubt once a later save under that name has failed, since the file may then hold another
+// design.
+pub data Saved { name: Name, design: Design, is_in_doubt: Bool = false }
 
 pub data Notice { text: Text, is_error: Bool = false }
 
@@ -182,7 +184,10 @@ fn App.check_challenge(edit self) {
   if @challenge is some(current) and current.is_met(@wall) { @won.add(current) }
 }
 
-pub fn App.has_unsaved_changes(self) -> Bool { @design() != (@saved?.design else opening_design) }
+pub fn App.has_unsaved_changes(self) -> Bool {
+  last = @saved else return @design() != opening_design
+  last.is_in_doubt or @design() != last.design
+}
 
 pub fn App.ask_to_leave(edit self, folder: Path, leaving: Leaving) {
   if @has_unsaved_changes() { @dialog = :unsaved(leaving) } else { @leave(folder, leaving) }
@@ -215,6 +220,7 @@ pub fn App.save_as(edit self, folder: Path, typed: Str) {
 
 pub fn App.save(edit self, folder: Path, name: Name, replacing: Replacing) {
   shelf.save(folder, name, @wall, replacing) catch e {
+    if edit @saved is some(last) and last.name == name { last.is_in_doubt = true }
     match e {
       shelf.Taken(_) => @dialog = :replace(name)
       io.Error(reason) => @complain("Not saved: {reason.unquoted()}")

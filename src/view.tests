@@ -208,6 +208,34 @@ test "quitting asks about unsaved changes, and waits for the save to succeed" {
   expect screen.session.has_quit() and shelf.load("shelf", "a") == screen.app.design()
 }
 
+test "a save that fails partway doesn't leave the older design counting as saved" {
+  var screen = Screen.new()
+  _ = screen.press("1sa\r")
+  older = copy screen.app.design()
+
+  // There's room for the new design, but not for its chart.
+  Fs.max_file_size = 1000
+  expect screen.press("2s\r").contains("Not saved:")
+  expect shelf.load("shelf", "a") != older
+
+  screen.session.send_event(:key(:escape, :plain))
+  expect screen.press("u").contains("(not saved)") and screen.app.design() == older
+  expect screen.press("q").contains("Save first?") and not screen.session.has_quit()
+
+  Fs.max_file_size = 1_000_000
+  _ = screen.press("s\ry")
+  expect screen.session.has_quit() and shelf.load("shelf", "a") == older
+}
+
+test "a design that another window is found to have replaced counts as unsaved" {
+  var first = Screen.new(), second = Screen.new()
+  _ = first.press("1sa\r")
+  _ = second.press("2sa\ry")
+  expect first.press("s\r").contains("Something else is saved as a")
+  first.session.send_event(:key(:escape, :plain))
+  expect first.press("q").contains("Save first?") and not first.session.has_quit()
+}
+
 test "a quit that was called off doesn't follow a later save" {
   var screen = Screen.new()
   _ = screen.press("1qs")
