@@ -190,6 +190,11 @@ pub fn App.has_unsaved_changes(self) -> Bool {
 }
 
 pub fn App.ask_to_leave(edit self, folder: Path, leaving: Leaving) {
+  // With unsaved changes, all that happens is that the painter is asked.
+  claim if (old self).has_unsaved_changes() {
+    identical(self, App { ..old self, dialog: :unsaved(leaving) })
+  }
+
   if @has_unsaved_changes() { @dialog = :unsaved(leaving) } else { @leave(folder, leaving) }
 }
 
@@ -219,6 +224,13 @@ pub fn App.save_as(edit self, folder: Path, typed: Str) {
 }
 
 pub fn App.save(edit self, folder: Path, name: Name, replacing: Replacing) {
+  claim @design() == (old self).design()
+
+  // Unless the shelf took the design, the program stays open and unsaved changes stay unsaved.
+  claim shelf.save returned _
+    or (@has_quit == old @has_quit
+      and (@has_unsaved_changes() or not (old self).has_unsaved_changes()))
+
   shelf.save(folder, name, @wall, replacing) catch e {
     if edit @saved is some(last) and last.name == name { last.is_in_doubt = true }
     match e {

@@ -49,6 +49,7 @@ test "Caravan needs 12 tiles, and takes more" {
   wall = wall_of(pictures)
   expect loops_of(wall).map(each => wall.tile_count(each)).max() == tiles
   expect Challenge.caravan.is_met(wall) == (tiles != 11)
+  expect Challenge.caravan.goal.contains("12 tiles or more")
 }
 
 // A loop's length is always even.
@@ -62,6 +63,7 @@ test "Little giant needs 50 cells, and a tile of just 3 by 3" {
   wall = wall_of(pictures)
   expect loops_of(wall).map(each => each.steps.size).max() == cells
   expect Challenge.little_giant.is_met(wall) == is_met
+  expect Challenge.little_giant.goal.contains("50 cells or more with a 3×3 tile")
 }
 
 test "Chain mail is spoiled by a loop that crosses no other, by a band or by a broken ribbon" {

@@ -62,3 +62,10 @@ test "work that's discarded isn't saved" {
   Stdin.after(1s, "1qd")
   expect main() == 0 and shelf.names("designs").is_empty()
 }
+
+test "designs are kept in the folder that's named" {
+  run_as_written()
+  Env.arguments = ["workshop"]
+  Stdin.after(1s, "1sa\rq")
+  expect main() == 0 and shelf.names("workshop") == ["a"] and shelf.names("designs").is_empty()
+}

@@ -54,6 +54,17 @@ test "a chart whose design is gone isn't replaced without asking" {
   save("shelf", "a", rings(), :nothing)
   io.remove("shelf/a.json")
   expect save("shelf", "a", weave(), :nothing) fails Taken {}
+
+  // The window that saved it may put it back.
+  save("shelf", "a", weave(), :only(rings().design))
+  expect holds_one_of([weave()])
+}
+
+test "a save that stopped before its chart is finished by the next, which doesn't ask" {
+  save("shelf", "a", rings(), :nothing)
+  io.remove("shelf/a.chart.txt")
+  save("shelf", "a", rings(), :nothing)
+  expect io.read_text("shelf/a.chart.txt") == chart.write("a", rings())
 }
 
 // Whether the design is whole and is one of these, and any chart beside it is its own.

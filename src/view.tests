@@ -147,6 +147,20 @@ test "a challenge is met only while the wall has its loop, and stays ticked in t
   expect not screen.press("{up}\r").contains("Close a loop")
 }
 
+test "each challenge in the list can be chosen, and isn't ticked before it's met" {
+  challenge = each(Challenge.all)
+  var screen = Screen.new()
+  expect screen.press("c{down.repeat(Int(challenge))}\rx").contains(challenge.goal)
+  expect screen.app.challenge == challenge and not screen.press("c").contains("✓")
+}
+
+test "a challenge that the wall already meets is ticked when it's chosen, and no other is" {
+  var screen = Screen.new()
+  expect screen.press("x1{right}2{down}4{left}3c\r").contains("Ring is met")
+  text = screen.press("c{down}\rc")
+  expect text.contains("✓ Ring") and text.count("✓") == 1
+}
+
 test "the opening design leaves every challenge to do" {
   expect not each(Challenge.all).is_met(App.new().wall)
 }
@@ -248,6 +262,33 @@ test "opening asks about unsaved changes" {
   expect screen.press("1sa\r2o").contains("Save first?")
   _ = screen.press("d\r")
   expect screen.app.design().tile.at(0, 0) == :south_east
+}
+
+test "the design that's picked from the list is opened, as saved and with no history" {
+  var screen = Screen.new()
+  _ = screen.press("1sa\r2s\x15b\r3s\x15c\r4u")
+  text = screen.press("o{down}\r")
+  expect text.contains("Wall: b") and not text.contains("not saved")
+  expect screen.app.design().tile.at(0, 0) == :south_west
+  _ = screen.press(each("u", "r"))
+  expect screen.app.design() == shelf.load("shelf", "b")
+}
+
+test "saving before an open goes on to the list, and doesn't quit" {
+  var screen = Screen.new()
+  expect screen.press("1osa\r").contains("Open a design") and not screen.session.has_quit()
+  expect shelf.load("shelf", "a") == screen.app.design()
+}
+
+test "a save under another name asks, even if that holds a copy of the last design" {
+  var screen = Screen.new()
+  expect screen.press("1sa\rs\x15b\r2s\x15a\r").contains("Something else is saved as a")
+  expect shelf.load("shelf", "a").tile.at(0, 0) == :south_east
+}
+
+test "a folder that can't be listed is explained" {
+  io.save("shelf", "This is a file.")
+  expect screen_after("o").contains("Can't list the designs")
 }
 
 test "no run of keys panics, or quits with unsaved work that wasn't discarded" (choices: List<u8>) {
