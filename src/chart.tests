@@ -117,3 +117,9 @@ test "the chart has the design's name, and a count for each kind of ribbon" {
   expect chart.starts_with("Setter's chart: lale\n")
   expect chart.contains("Each repeat has 2 closed loops, 1 endless band, 4 broken ribbons.")
 }
+
+test "the chart says which ribbon is on top at each kind of crossing" {
+  chart = write("weave", Wall.new(Design.of("┿", "A↑"))).replace("\n", " ")
+  expect chart.contains("At {Cell.across_over.symbol} the ribbon that runs across is on top")
+  expect chart.contains("at {Cell.upright_over.symbol} the upright one is")
+}

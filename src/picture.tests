@@ -129,3 +129,19 @@ test "the copies of a cell glow where the table puts them, and so do those of an
   expect lit_cells(wall, :cell(1, 0)) == ".#...#.. ...#...# #...#... ..#...#."
   expect lit_cells(wall, :entry(1, 0)) == "..##..## ..##..## ........ ........"
 }
+
+test "the marker's ribbon keeps its color, and its copies fade" {
+  wall = Wall.new(Design.of("─", "A↑"))
+  rows = readback.glyphs(drawn(wall, :lines, (0, 0), :marker(wall.ribbon_at(0, 0, :west))))
+  for y, row in rows {
+    expect row.all(((_, style)) => (style.color == shades(:endless)[0].color()) == (y == reach))
+  }
+}
+
+test "the editor shows the tile as it's painted, with the cursor on its cell" {
+  var frame = Frame.new((6, 3))
+  draw_tile(edit frame, Tile.of("─╮· ·╰─ ···"), :lines, (2, 1))
+  expect frame.text().lines().first_items(2).map(line => "{line.trim_end()}") == ["──╮", "  ╰───"]
+  expect frame.cursor == (4, 1)
+  expect readback.glyphs(frame)[1][4].1.background == cursor_ground.color()
+}

@@ -2,6 +2,7 @@ import io
 import system { FakeDisk, FakeLog }
 import ./design { Design }
 import ./layout { Layout, Preset }
+import ./readback
 import ./tile { Tile }
 import ./shelf
 
@@ -19,13 +20,13 @@ fn Screen.new(size: (Int, Int) = (80, 24)) -> Screen {
   Screen { app: App.new(), session: ui.Session.new(size) }
 }
 
-// Returns the text on the screen after these keys are typed.
-fn Screen.press(edit self, keys: Str) -> Text {
+fn Screen.frame_after(edit self, keys: Str) -> Frame {
   @session.send_keys(keys, uses_alt: false)
-  @session
-    .render((edit provider) => with ui.View = edit provider { show(edit @app, "shelf") })
-    .text()
+  @session.render((edit provider) => with ui.View = edit provider { show(edit @app, "shelf") })
 }
+
+// Returns the text on the screen after these keys are typed.
+fn Screen.press(edit self, keys: Str) -> Text { @frame_after(keys).text() }
 
 fn screen_after(keys: Str) -> Text {
   var screen = Screen.new()
@@ -40,6 +41,30 @@ test "the wall is glazed at first, and can be zoomed out to lines" {
 test "the counts don't depend on how much of the wall fits" {
   var screen = Screen.new((80, each(4, 24, 100)))
   expect screen.press(each("", "z", "zz")).contains("0 broken ribbons")
+}
+
+test "the legend shows each kind's own line and color" {
+  var screen = Screen.new()
+  frame = screen.frame_after("")
+  expect frame.text().contains("── 5 closed loops  ══ 2 endless bands  ╌╌ 0 broken ribbons")
+  colors =
+    frame.runs()[20].filter(run => run.style.color is :rgb(_, _, _)).map(run => run.style.color)
+  expect colors == Kind.all.map(kind => picture.shades(kind)[0].color())
+}
+
+test "the wall's panel is centered on the marker, and lights up what the cursor is on" {
+  (keys, spotlight) = each((right, Spotlight.cell(1, 0)), ("\t{right}", Spotlight.entry(1, 0)))
+  var screen = Screen.new()
+  glyphs = readback.glyphs(screen.frame_after("\t\t{right}{right}{right}{down}\t{keys}"))
+  var expected = Frame.new((58, 18))
+  picture.draw_wall(edit expected, screen.app.wall, :near, (3, 1), spotlight)
+  expect glyphs[1..19].map(row => copy row[21..79]) == readback.glyphs(expected)
+}
+
+test "the table's cursor is on the entry that a key would turn" {
+  var screen = Screen.new()
+  runs = screen.frame_after("\t{right}t").runs().flat_map(row => row)
+  expect runs.filter(run => run.style.reverse).map(run => run.text) == [" B→ "]
 }
 
 test "painting a cell redraws the wall" {
