@@ -178,7 +178,6 @@ fn add_ribbon(design: Design, edit trails: List<Trail>, edit marks: List<Mark?>,
   found = whole_trail(design, start)
   proof is_new(design, trails, marks, found, place(start))
   for along, step in found.steps {
-    invariant marks.size == (old marks).size
     invariant every at: Place, mark: Mark {
       (mark_at(design, marks, at) == mark)
         == (covers(design, trails + [found], mark, at)

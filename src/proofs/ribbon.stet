@@ -35,7 +35,6 @@ proof fn laps_keep_name(index: Int, lap: Lap, dx: Int, dy: Int) {
 proof fn turning_keeps_name(wall: Wall, at: Place) {
   claim name_at(wall, turned_back(wall.design, at)) == name_at(wall, at)
 
-  strands_match(wall.design, turned_back(wall.design, at), at)
   strands_share_marks(wall.design, wall.trails, wall.marks, turned_back(wall.design, at), at)
 }
 
@@ -49,12 +48,13 @@ proof fn steps_keep_name(wall: Wall, mark: Mark, at: Place, to: Place) {
 
   found = wall.trails[mark.index]
   next = step_after(found, mark.along, at)
-  marks_tell_fates(wall, at)
   stays_on_trail(design, found, mark.along, at, to)
   prove covers(design, wall.trails, Mark { ..mark, along: next }, to)
   prove mark_at(design, wall.marks, to) == Mark { ..mark, along: next }
   (here, there) = (found.steps[mark.along], found.steps[next])
   laps_keep_name(mark.index, lap_of(found), at.x - here.x, at.y - here.y)
+
+  // A step against the trail's direction may lose a lap, in place of gaining one.
   laps_keep_name(mark.index, lap_of(found), to.x - there.x, to.y - there.y)
 }
 
@@ -78,7 +78,6 @@ proof fn joined_have_one_name(wall: Wall, a: Place, b: Place) {
   claim if are_joined(wall.design, a, b) { name_at(wall, a) == name_at(wall, b) }
 
   turning_keeps_name(wall, a)
-  turning_keeps_name(wall, b)
   prove every steps: Steps {
     if leads_to(wall.design, a, steps.count, b)
         or leads_to(wall.design, turned_back(wall.design, a), steps.count, b) {
@@ -86,7 +85,7 @@ proof fn joined_have_one_name(wall: Wall, a: Place, b: Place) {
     }
   } by {
     walks_keep_name(wall, a, steps.count)
-    walks_keep_name(wall, turned_back(wall.design, a), steps.count)
+    walks_keep_name(wall, turned_back(wall.design, a), steps.count)  // b may be behind a.
   }
 }
 
@@ -117,7 +116,6 @@ proof fn trail_leads_on(design: Design, found: Trail, from: Int, to: Int, laps: 
       == shifted(place(found.steps[to]), laps * lap.dx, laps * lap.dy)
 
   start = place(found.steps[0])
-  prove count >= 0
   walks_add(design, start, from, count)
   if laps > 0 {
     laps_from_step(design, found, to, place(found.steps[to]))
@@ -135,8 +133,6 @@ proof fn walk_joins(design: Design, a: Place, b: Place, from: Place, to: Place, 
   walks_back(design, from, steps.count)
   steps_back(design, a)
   steps_back(design, b)
-  prove leads_to(design, from, steps.count, b)
-  prove leads_to(design, turned_back(design, to), steps.count, a)
 }
 
 // Copies of two steps are joined if they've been moved alike, but for whole laps.

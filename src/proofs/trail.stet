@@ -77,7 +77,7 @@ proof fn laps_agree(design: Design, start: Place, a: Lap, b: Lap) {
     lap_left_over(design, start, a, b)
     laps_agree(design, start, lap_between(b, a), b)
   } else if b.length > a.length {
-    lap_left_over(design, start, b, a)
+    lap_left_over(design, start, b, a)  // This is the same, with the laps swapped.
     laps_agree(design, start, a, lap_between(a, b))
   }
 }
@@ -118,11 +118,6 @@ pub proof fn steps_back(design: Design, from: Place) {
   claim turned_back(design, turned_back(design, from)) == from
   claim if onward(design, from) is some(to) {
     onward(design, turned_back(design, to)) == turned_back(design, from)
-  }
-
-  cell.ribbons_run_both_ways(wall_cell(design, from.x, from.y), from.entry)
-  if onward(design, from) is some(to) {
-    cell.ribbons_run_both_ways(wall_cell(design, to.x, to.y), to.entry)
   }
 }
 

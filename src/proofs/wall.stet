@@ -9,9 +9,6 @@ import ../trail {
 proof fn strands_match(design: Design, a: Place, b: Place) {
   claim (strand(design, a) == strand(design, b))
     == (is_alike(design, a, b) or is_alike(design, a, turned_back(design, b)))
-
-  steps_back(design, a)
-  steps_back(design, b)
 }
 
 spec fn is_walked(design: Design, start: Place, found: Trail) -> Bool {
@@ -29,7 +26,6 @@ proof fn passes_strands_once(design: Design, start: Place, found: Trail) {
   } by {
     strands_match(design, place(found.steps[j]), place(found.steps[i]))
     walks_add(design, start, j, i - j)
-    prove is_on_ribbon(design, place(found.steps[j]))
     never_turns_back(design, place(found.steps[j]), i - j)
   }
 }
@@ -113,7 +109,6 @@ proof fn one_more_side(design: Design, before: [Mark?], marks: [Mark?], done: Pl
     }
   } by {
     slots_match(design, at, done)
-    cases is_before(design, at, done.x, done.y, Int(done.entry))
   }
 }
 
@@ -184,7 +179,6 @@ proof fn stays_on_trail(design: Design, found: Trail, along: Int, at: Place, to:
   steps_link(design, found, next)
   strands_match(design, at, here)
   strands_match(design, to, there)
-  cell.ribbons_run_both_ways(trail.wall_cell(design, here.x, here.y), here.entry)
   if at.entry == here.entry {
     steps_alike(design, at, here)
   } else {
@@ -262,6 +256,7 @@ proof fn is_new(design: Design, trails: [Trail], marks: [Mark?], found: Trail, s
     marked_all_along(design, trails, marks, found, at)
   }
 
+  // The first step is now known to be unmarked, so the others are too.
   prove every along, step in found.steps { mark_at(design, marks, place(step)) is none } by {
     marked_all_along(design, trails, marks, found, along)
   }
@@ -325,7 +320,6 @@ proof fn faces_alike(design: Design, at: Place, step: Step) {
 
   strands_match(design, at, place(step))
   steps_back(design, place(step))
-  cell.ribbons_run_both_ways(trail.wall_cell(design, step.x, step.y), step.entry)
 }
 
 proof fn copies_share_fate(design: Design, found: Trail, along: Int, at: Place) {
@@ -345,6 +339,8 @@ proof fn copies_share_fate(design: Design, found: Trail, along: Int, at: Place) 
     laps_back(design, ahead, lap)
     if found.fate is :endless(_, _) {
       never_comes_back(design, ahead, lap)
+
+      // Followed backward, it has the opposite lap.
       never_comes_back(design, turned_back(design, ahead), Lap { ..lap, dx: -lap.dx, dy: -lap.dy })
     }
   }
@@ -360,7 +356,6 @@ proof fn marks_tell_fates(wall: Wall, at: Place) {
   }
 
   if mark_at(wall.design, wall.marks, at) is some(mark) {
-    prove covers(wall.design, wall.trails, mark, at)
     copies_share_fate(wall.design, wall.trails[mark.index], mark.along, at)
   }
 }
