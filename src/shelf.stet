@@ -44,6 +44,7 @@ pub fn load(folder: Path, name: Name) -> Design {
 pub fn save(folder: Path, name: Name, wall: Wall, replacing: Replacing) {
   claim before io.save(_, _) { may_write returned true }
   claim before io.remove(_, _) { may_write returned true }
+  claim never uses files except [files.read, io.make_folders, io.lock, io.save, io.remove]
 
   io.make_folders(folder)
   _lock = io.lock("{folder}/", wait: max_lock_wait)
