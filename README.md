@@ -23,17 +23,31 @@ To begin, press `-` three times, which leaves a tile of one bend and a wall of r
 Saving as `lale` writes `lale.json`, and `lale.chart.txt` for the tile setter. The chart shows which tiles to paint and how many, how to turn each one, and the finished wall. Print it in a fixed-width font.
 
 ## What's proved
-For every tile and table:
+For every tile and table, on a wall with no edge:
 - Each cell of the wall is the matching cell of your tile, turned or mirrored exactly as the table says, with the same ribbon on top at a crossing.
 - A ribbon goes on into the next cell exactly when their ends meet. It goes straight through a crossing, and never forks.
-- Following a ribbon always finishes. One that's called closed comes back to its start, one that's called broken stops, and one that's called endless never does either, however far it's followed on a wall with no edge.
+- Working out the wall always finishes, and finds a ribbon at just the sides that a cell touches. One that's called closed comes back to that place, one that's called broken stops in both directions, and one that's called endless never does either, however far it's followed.
+- Two places are taken for the same ribbon exactly when one can be reached from the other.
+- The counts leave out no ribbon of the repeat, and count none twice or under the wrong kind. A length covers the whole ribbon, or one lap of a band.
+- A band's step is the shortest stretch that takes it to the same place in another repeat, and its heading is the direction of that step.
+- The color that's chosen for a ribbon is the same along its whole length, and is a shade that only its kind has. Loose ends, shadows and faded ribbons are tints of it, which are only tested.
+- In glaze, the pixels of a crossing's upper ribbon have that ribbon's color, from just inside one edge of the cell to just inside the other.
+- A challenge is met exactly when the wall has the loop that it asks for, or for Chain mail, when it has only such loops and at least one. The goals are stated a second time for this, in `is_asked_for`, and nothing proves that their English says the same.
 - The JSON that's made for a design decodes to the same design.
+- A save writes or removes a file only after the check on what it may replace has passed. That check is only tested.
+- Asking to quit or to open, while changes count as unsaved, only brings up the question. A save that fails doesn't quit, change the design or make it count as saved.
+- If the chart gives a turn in place of a mirror image, the tile looks the same.
+
+The proofs stop at the values that the screen and the chart are made from. They're about calls that return, so they don't rule out a panic. Which sides each symbol touches is taken from `Cell.exit`, and only tested.
 
 ## What's only tested
-- Gathering all of the wall's ribbons, and telling which one is at each place, are compared with a separate flood fill of the wall. The colors and the drawing are tested too.
-- Each challenge has a solution that's accepted, and near misses that aren't.
-- A simulated setter reads the chart's text and lays the wall from it.
-- Saving is tried with crashes, a failing disk and two windows at once. The design is always the old one or the new one, and never has another design's chart.
-- The keys, undo, the questions about unsaved work and the rescue after an interruption.
+- The drawn wall is read back at each zoom, for each cell's place, line and color, and for which ribbon is on top. The legend, the editor, the cursors and the words that describe a ribbon have examples.
+- A simulated setter reads the chart's text and lays the wall from it. That has to match both the design and the chart's picture of the finished wall.
+- Saving is tried with crashes, a failing disk and two windows at once. The design is always the old one or the new one, and never has another design's chart. After a failed save, it only counts as saved if it's the one in the file.
+- Each challenge has a solution that's accepted, and near misses that aren't. Choosing one and ticking it are tested too.
+- The keys, undo, opening a design, the answers to the questions about unsaved work, and the rescue after an interruption.
 
-A file's sizes and contents are checked each time that it's opened.
+The ribbons are also compared with a separate flood fill of the wall, in case the claims misread the spec.
+
+## What's checked as it runs
+A file's sizes and contents are checked each time that it's opened, and a name each time that it's typed.
