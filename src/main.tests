@@ -1,6 +1,7 @@
 // These tests run the real main on a fake terminal. Time is simulated, so waiting takes no time.
 import sockets { FakeSignals }
 import system { FakeDisk, FakeEnv, FakeLog, FakeStdin, FakeStdout }
+import tasks
 import unix { FakeTerminal }
 
 with Env = FakeEnv.new(),
@@ -48,6 +49,19 @@ test "work that's interrupted is saved under a new name each time" {
   Signals.after(2s, :hup)
   _ = main()
   expect first_cell("unsaved") == "╭" and first_cell("unsaved-2") == "╮"
+}
+
+test "an interrupted design is rescued if its file was removed after the save" {
+  run_as_written()
+  Stdin.after(1s, "1sa\r")
+  Stdin.after(3s, "\x03")
+  _ = tasks.cancel_when(main, () => {
+    _ = tasks.sleep(2s)
+    io.remove("designs/a.json")
+    _ = tasks.sleep(1m)
+  })
+
+  expect first_cell("unsaved") == "╭"
 }
 
 test "work that can't be saved is printed" {

@@ -275,6 +275,13 @@ test "a design that another window is found to have replaced counts as unsaved" 
   expect first.press("q").contains("Save first?") and not first.session.has_quit()
 }
 
+test "leaving asks if another window has replaced the saved design" {
+  var first = Screen.new(), second = Screen.new()
+  _ = first.press("1sa\r")
+  _ = second.press("o\r2s\r")
+  expect first.press(each("q", "o")).contains("Save first?") and not first.session.has_quit()
+}
+
 test "a quit that was called off doesn't follow a later save" {
   var screen = Screen.new()
   _ = screen.press("1qs")
