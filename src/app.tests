@@ -28,3 +28,45 @@ test "a failed save under another name leaves the design saved" {
   app.save_as("shelf", "b")
   expect app.notice?.is_error == true and not app.has_unsaved_changes()
 }
+
+// What a painter may do in a window, or to a file behind every window's back.
+type Act = paint(Cell) | undo | save | replace | open | remove_file | damage_file
+
+data Turn { in_second_window: Bool, under_second_name: Bool, act: Act }
+
+fn play(edit app: App, act: Act, name: Name) {
+  match act {
+    :paint(cell) => app.paint(cell)
+    :undo => app.undo()
+    :save => app.save_as("shelf", name)
+    :replace => app.save("shelf", name, :anything)
+    :open => app.open("shelf", name)
+    :remove_file => io.remove("shelf/{name}.json")
+    :damage_file => io.save("shelf/{name}.json", "[")
+  }
+}
+
+fn leaves_unasked(take app: App, leaving: Leaving) -> Bool {
+  app.dialog = :closed
+  app.ask_to_leave("shelf", leaving)
+  app.dialog is not :unsaved(_)
+}
+
+test "whatever two windows do, one only leaves unasked if its design can be had again" (
+  turns: List<Turn>,
+  leaving: Leaving,
+) {
+  var windows = [App.new(), App.new()]
+  for edit app in windows { app.paint(:across) }
+  for edit app in windows { app.save_as("shelf", "a") }
+  expect windows.all(app => leaves_unasked(app, leaving))
+
+  for turn in turns.first_items(12) {
+    name: Name = if turn.under_second_name { "b" } else { "a" }
+    play(edit windows[if turn.in_second_window { 1 } else { 0 }], turn.act, name)
+    for app in windows {
+      expect not leaves_unasked(app, leaving)
+        or Fs.files.values().has(shelf.encode(app.design()).into_bytes())
+    }
+  }
+}
