@@ -28,8 +28,8 @@ pub type Dialog =
   | replace(name: Name)
   | open(names: List<Name>, selected: Size)
 
-// It's in doubt once a later save under that name has failed, since the file may then hold another
-// design.
+// It's in doubt once its file has been found not to hold it, or a later save under that name has
+// failed.
 pub data Saved { name: Name, design: Design, is_in_doubt: Bool = false }
 
 pub data Notice { text: Text, is_error: Bool = false }
@@ -189,13 +189,30 @@ pub fn App.has_unsaved_changes(self) -> Bool {
   last.is_in_doubt or @design() != last.design
 }
 
+// Looks in the design's file too, which may have been replaced or removed since the save.
+pub fn App.would_lose_work(edit self, folder: Path) -> Bool {
+  if @has_unsaved_changes() { return true }
+  edit last = @saved else return false
+  last.is_in_doubt = not shelf.holds(folder, last.name, last.design)
+  last.is_in_doubt
+}
+
 pub fn App.ask_to_leave(edit self, folder: Path, leaving: Leaving) {
   // With unsaved changes, all that happens is that the painter is asked.
   claim if (old self).has_unsaved_changes() {
     identical(self, App { ..old self, dialog: :unsaved(leaving) })
   }
 
-  if @has_unsaved_changes() { @dialog = :unsaved(leaving) } else { @leave(folder, leaving) }
+  // A design that was saved is only left unasked once it has been read back from its file.
+  claim before App.leave(_, _, _) {
+    if (old self).saved is some(last) {
+      any shelf.load(name: name) returned found {
+        name == last.name and found == (old self).design()
+      }
+    }
+  }
+
+  if @would_lose_work(folder) { @dialog = :unsaved(leaving) } else { @leave(folder, leaving) }
 }
 
 pub fn App.leave(edit self, folder: Path, leaving: Leaving) {

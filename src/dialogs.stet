@@ -46,7 +46,12 @@ fn challenges(edit app: App, selected: Size) {
 
 fn unsaved(edit app: App, folder: Path, leaving: Leaving) {
   ui.dialog("unsaved", "Save first?", () => {
-    ui.text("This design has changes that aren't saved.")
+    if app.saved is some(last) and last.is_in_doubt {
+      ui.text("{last.name}.json may no longer hold this design.")
+    } else {
+      ui.text("This design has changes that aren't saved.")
+    }
+
     if ui.is_pressed(:char('s'), help: "save") { app.ask_for_name(leaving) }
     if ui.is_pressed(:char('d'), help: "discard") { app.leave(folder, leaving) }
     footer(edit app)

@@ -58,6 +58,6 @@ fn main() -> u8 {
     io.report(1, "onetile: can't use the terminal: {e}")
   }
 
-  if app.has_unsaved_changes() and not app.has_quit and not rescue(app, folder) { return 1 }
+  if not app.has_quit and app.would_lose_work(folder) and not rescue(app, folder) { return 1 }
   exit_code
 }

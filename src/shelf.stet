@@ -41,6 +41,12 @@ pub fn load(folder: Path, name: Name) -> Design {
   json.decode_saved<Design>(io.read(design_path(folder, name)))
 }
 
+// Whether this design would come back from the shelf. It wouldn't if its file can't be read.
+pub fn holds(folder: Path, name: Name, design: Design) -> Bool {
+  found = load(folder, name) catch _ { return false }
+  found == design
+}
+
 pub fn save(folder: Path, name: Name, wall: Wall, replacing: Replacing) {
   claim before io.save(_, _) { may_write returned true }
   claim before io.remove(_, _) { may_write returned true }

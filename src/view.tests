@@ -233,7 +233,7 @@ test "a bad name, a full disk or a damaged file is explained, and the work stays
   Fs.free_bytes = 1_000_000
   expect screen.press("\r").contains("Saved a.json")
   io.save("shelf/a.json", "[")
-  expect screen.press("o\r").contains("Can't open a")
+  expect screen.press("o").contains("Save first?") and screen.press("d\r").contains("Can't open a")
   expect screen.app.design().tile.at(0, 0) == :south_east
 }
 
@@ -279,7 +279,10 @@ test "leaving asks if another window has replaced the saved design" {
   var first = Screen.new(), second = Screen.new()
   _ = first.press("1sa\r")
   _ = second.press("o\r2s\r")
-  expect first.press(each("q", "o")).contains("Save first?") and not first.session.has_quit()
+  text = first.press(each("q", "o"))
+  expect text.contains("Save first?") and not first.session.has_quit()
+  expect text.contains("a.json may no longer hold this design")
+  expect first.press("s\r").contains("Something else is saved as a")
 }
 
 test "a quit that was called off doesn't follow a later save" {
