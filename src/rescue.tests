@@ -1,0 +1,26 @@
+// These tests run main on a simulated machine, since only that can end it as a signal does.
+import server/scenarios { HostProcess, becomes_true, start_command }
+import ./main
+
+// The disk is slow, so that the rescue takes a while.
+fn with_unsaved_work(story: fn(HostProcess)) {
+  scenarios.run(main.main, autostart: false, () => {
+    window = start_command("", has_terminal: true)
+    window.type_text("1")
+    expect becomes_true(1s, () => window.terminal_output().contains("not saved"))
+    scenarios.set_disk_fault(:slow(100ms))
+    story(window)
+  })
+}
+
+test "pressing Ctrl-C twice doesn't stop the rescue" with scenarios {
+  with_unsaved_work(window => {
+    window.type_text("\x03")
+    scenarios.wait(50ms)
+
+    // The terminal has been put back by now, so the second one comes as a signal.
+    window.signal(:int)
+    expect window.wait_for_exit(10s) == 130
+    expect scenarios.read_file("designs/unsaved.json") is not none
+  })
+}
