@@ -1,4 +1,5 @@
 // These tests run main on a simulated machine, since only that can end it as a signal does.
+import unix { SignalKind }
 import server/scenarios { HostProcess, becomes_true, start_command }
 import ./main
 
@@ -22,5 +23,20 @@ test "pressing Ctrl-C twice doesn't stop the rescue" with scenarios {
     window.signal(:int)
     expect window.wait_for_exit(10s) == 130
     expect scenarios.read_file("designs/unsaved.json") is not none
+  })
+}
+
+const stops: List<SignalKind> = [:int, :term, :hup, :quit]
+
+fn is_rescued() -> Bool {
+  scenarios.read_file("designs/unsaved.json") is some(saved) and saved.contains(`[["south_east",`)
+}
+
+test "however it's stopped, and whenever it's stopped again, the work is rescued" with scenarios {
+  with_unsaved_work(window => {
+    if each(true, false) { window.type_text("\x03") } else { window.signal(each(stops)) }
+    scenarios.wait(each(0ms, 50ms, 250ms))
+    window.signal(each(stops))
+    expect window.wait_for_exit(10s) is not none and is_rescued()
   })
 }
