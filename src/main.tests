@@ -64,6 +64,16 @@ test "an interrupted design is rescued if its file was removed after the save" {
   expect first_cell("unsaved") == "╭"
 }
 
+test "a colleague's rescued work, which can't be read, doesn't stop a rescue" {
+  run_as_written()
+  Fs.files["designs/unsaved.json"] = []
+  Fs.denied = ["designs/unsaved.json"]
+  Stdin.after(1s, "1")
+  Signals.after(2s, :hup)
+  _ = main()
+  expect first_cell("unsaved-2") == "╭"
+}
+
 test "work that can't be saved is printed" {
   run_as_written()
   Fs.free_bytes = 0
