@@ -1,3 +1,4 @@
+import file_details
 import sim
 import system { FakeDisk, FakeLog }
 import tasks
@@ -65,6 +66,27 @@ test "a save that stopped before its chart is finished by the next, which doesn'
   io.remove("shelf/a.chart.txt")
   save("shelf", "a", rings(), :nothing)
   expect io.read_text("shelf/a.chart.txt") == chart.write("a", rings())
+}
+
+type Obstacle = other_text | same_design | unreadable | folder | broken_link
+
+test "a rescue goes past whatever has its name, and leaves that alone" {
+  path: Path = if each(true, false) { "shelf/unsaved.json" } else { "shelf/unsaved.chart.txt" }
+  io.make_folders("shelf")
+  match each(Obstacle.all) {
+    :other_text => io.save(path, "shopping list")
+    :same_design => io.save(path, encode(rings().design))
+    :unreadable => {
+      io.save(path, "private")
+      file_details.chmod(path, 0)
+    }
+    :folder => io.make_folders(path)
+    :broken_link => file_details.make_symlink("gone", path)
+  }
+
+  before = copy Fs.files
+  expect rescue("shelf", rings()) == "unsaved-2" and load("shelf", "unsaved-2") == rings().design
+  expect before.all((file, bytes) => Fs.files.get(file) == bytes)
 }
 
 // Whether the design is whole and is one of these, and any chart beside it is its own.
