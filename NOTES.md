@@ -29,4 +29,4 @@
 - If a save under the design's own name fails, or finds something else there, the design counts as unsaved until a save succeeds, even after an undo.
 - Quitting or opening asks about unsaved changes. A saved design counts as unsaved too if its file is then found to be gone, unreadable or different.
 - Opening a design ends the undo history.
-- After Ctrl-C, a hangup or SIGTERM, a design that counts as unsaved, by the same check, is saved as `unsaved`, or `unsaved-2` and so on. If that fails, the design's JSON is printed. Another Ctrl-C or signal doesn't stop this.
+- After Ctrl-C, a hangup or SIGTERM, a design that counts as unsaved, by the same check, is saved as `unsaved`, or as `unsaved-2` and so on if anything has that name. If that fails, the design's JSON is printed. Another Ctrl-C or signal doesn't stop this.

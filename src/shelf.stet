@@ -32,9 +32,12 @@ pub fn encode(design: Design) -> Text {
   json.encode(design)
 }
 
+fn file_names(folder: Path) -> List<Text> {
+  io.list_names(folder) catch io.Error { reason: :missing, .. } { [] }
+}
+
 pub fn names(folder: Path) -> List<Name> {
-  files = io.list_names(folder) catch io.Error { reason: :missing, .. } { return [] }
-  files.filter_map(file => Name.of(try file.strip_suffix(".json")))
+  file_names(folder).filter_map(file => Name.of(try file.strip_suffix(".json")))
 }
 
 pub fn load(folder: Path, name: Name) -> Design {
@@ -64,10 +67,14 @@ pub fn save(folder: Path, name: Name, wall: Wall, replacing: Replacing) {
 
 // Saves under the first free name of unsaved, unsaved-2 and so on, and returns that name.
 pub fn rescue(folder: Path, wall: Wall) -> Name {
+  files = file_names(folder)
   var number = 1
   loop {
     name: Name = if number == 1 { "unsaved" } else { "unsaved-{number}" }
     number += 1
+    if files.has("{name}.json") or files.has("{name}.chart.txt") { continue }
+
+    // Another window may have taken the name since the folder was listed.
     save(folder, name, wall, :nothing) catch Taken {} { continue }
     return name
   }

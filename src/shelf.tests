@@ -125,3 +125,9 @@ test "of two windows that save over the same design at once, only one does" {
     if saved[i] { expect holds_one_of([wall]) }
   }
 }
+
+test "two windows that are rescued at once get different names" {
+  walls = [weave(), stripes()]
+  rescued = simulate(only: [], () => tasks.map(walls, wall => rescue("shelf", wall)))
+  for i, wall in walls { expect load("shelf", rescued[i]) == wall.design }
+}
