@@ -68,6 +68,20 @@ test "a save that stopped before its chart is finished by the next, which doesn'
   expect io.read_text("shelf/a.chart.txt") == chart.write("a", rings())
 }
 
+test "a design that's read-only, or is a link, keeps its chart when a save is refused" {
+  save("shelf", "a", rings(), :nothing)
+  if each(true, false) {
+    file_details.chmod("shelf/a.json", 0o444)
+  } else {
+    io.rename("shelf/a.json", "shelf/approved.json")
+    file_details.make_symlink("approved.json", "shelf/a.json")
+  }
+
+  wall = each(rings(), weave())
+  expect save("shelf", "a", wall, :only(rings().design)) fails io.Error { reason: :denied, .. }
+  expect io.read_text("shelf/a.chart.txt") == chart.write("a", rings())
+}
+
 type Obstacle = other_text | same_design | unreadable | folder | broken_link
 
 test "a rescue goes past whatever has its name, and leaves that alone" {
