@@ -82,6 +82,25 @@ test "a design that's read-only, or is a link, keeps its chart when a save is re
   expect io.read_text("shelf/a.chart.txt") == chart.write("a", rings())
 }
 
+test "whichever call fails, a save that leaves the old design leaves its chart as it was" {
+  save("shelf", "a", rings(), :nothing)
+  noted = chart.write("a", rings()) + "Start at the door."
+  io.save("shelf/a.chart.txt", noted)
+
+  passing_calls = each(0..=80)
+  Fs.failing_calls = [passing_calls]
+  is_saved = is_saved_over_rings(weave())
+
+  // The last failure comes too late for the save, so each of its calls has had a turn.
+  if passing_calls == 80 { expect not Fs.failing_calls.is_empty() }
+  Fs.failing_calls = []
+  if load("shelf", "a") == rings().design {
+    expect not is_saved and io.read_text("shelf/a.chart.txt") == noted
+  } else {
+    expect holds_one_of([weave()])
+  }
+}
+
 type Obstacle = other_text | same_design | unreadable | folder | broken_link
 
 test "a rescue goes past whatever has its name, and leaves that alone" {
