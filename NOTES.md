@@ -25,7 +25,8 @@
 - The chart asks for mirrored tiles only if no turn of the tile looks the same. Otherwise it gives that turn.
 - A name can't be empty, begin with a dot, or hold a slash, a backslash or a control character. Spaces around it are dropped.
 - A save asks before it replaces anything but the design that this window last opened or saved under that name.
-- A save that fails partway may leave a design with no chart. Saving again writes it.
+- A save that's refused leaves the old design and its chart as they were. A crash or a failing disk may leave a design with no chart, and saving again writes it.
+- A design whose file is read-only or a link can be opened, but only saved under another name.
 - If a save under the design's own name fails, or finds something else there, the design counts as unsaved until a save succeeds, even after an undo.
 - Quitting or opening asks about unsaved changes. A saved design counts as unsaved too if its file is then found to be gone, unreadable or different.
 - Opening a design ends the undo history.

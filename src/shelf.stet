@@ -59,10 +59,32 @@ pub fn save(folder: Path, name: Name, wall: Wall, replacing: Replacing) {
   _lock = io.lock("{folder}/", wait: max_lock_wait)
   if not may_write(folder, name, wall.design, replacing) { fail Taken {} }
 
-  // The old chart goes first, so that a crash can't leave it beside a design that it doesn't show.
-  io.remove(chart_path(folder, name))
-  io.save(design_path(folder, name), encode(wall.design))
+  replace_design(folder, name, wall.design)
   io.save(chart_path(folder, name), chart.write(name, wall))
+}
+
+// The old chart goes first, so that a crash can't leave it beside a design that it doesn't show. It
+// comes back if the design isn't replaced after all.
+fn replace_design(folder: Path, name: Name, design: Design) {
+  (design_file, chart_file) = (design_path(folder, name), chart_path(folder, name))
+  old_design = read_if_there(design_file)
+
+  // A chart that can't be read doesn't stop a save, though it can't be put back.
+  old_chart = read_if_there(chart_file) catch _ { none }
+  {
+    io.remove(chart_file)
+    io.save(design_file, encode(design))
+  } catch e {
+    if old_chart is some(bytes) and read_if_there(design_file) == old_design {
+      io.save(chart_file, bytes)
+    }
+
+    fail e
+  }
+}
+
+fn read_if_there(path: Path) -> List<u8>? {
+  io.read(path) catch io.Error { reason: :missing, .. } { none }
 }
 
 // Saves under the first free name of unsaved, unsaved-2 and so on, and returns that name.
@@ -82,9 +104,8 @@ pub fn rescue(folder: Path, wall: Wall) -> Name {
 
 fn may_write(folder: Path, name: Name, design: Design, replacing: Replacing) -> Bool {
   if replacing is :anything { return true }
-  bytes = io.read(design_path(folder, name)) catch io.Error { reason: :missing, .. } {
-    return replacing is :only(_) or not io.exists(chart_path(folder, name))
-  }
+  bytes = read_if_there(design_path(folder, name))
+    else return replacing is :only(_) or not io.exists(chart_path(folder, name))
 
   // The file already has this design if an earlier try got that far and then failed.
   found = json.decode_saved<Design>(bytes) catch _ { return false }
