@@ -1,3 +1,4 @@
+import colors { ColorSupport }
 import ./readback
 import ./samples { Sample }
 
@@ -30,6 +31,29 @@ test "a ribbon keeps one color across cells and seams, and the color tells its k
 test "bands that run different ways get different shades" {
   weave = Wall.new(Design.of("┿", "A↑,A→ A→,A↑"))
   expect Set.of(trail_colors(weave)).size == 2
+}
+
+// Returns the escape codes that ask a terminal for this color.
+fn codes_for(color: Rgb, palette: ColorSupport) -> Text {
+  tui.format_runs([tui.Run { text: "x", style: tui.Style { color: color.color() } }], palette)
+}
+
+// Those from 16 to 231 make a cube, with six levels each of red, green and blue.
+fn in_256_colors(color: Rgb) -> Rgb {
+  codes = codes_for(color, :ansi256)
+  (_, some(rest)) = codes.cut_last(';') else panic("it has no color")
+  number = rest.cut('m').0.to_int() else panic("it has no number")
+  levels: [u8; 6] = [0, 95, 135, 175, 215, 255]
+  rgb(levels[(number - 16) / 36], levels[(number - 16) / 6 % 6], levels[(number - 16) % 6])
+}
+
+test "bands are gold on a terminal of 256 colors" {
+  for shade in trail_colors(Wall.new(Design.of("─── ─── ───", "A↑"))) {
+    shown = in_256_colors(shade)
+
+    // Its hue is nearer to yellow than to red.
+    expect 2 * Int(shown.green) > Int(shown.red) + shown.blue
+  }
 }
 
 // Draws the cells from `reach` before the middle one to just under `reach` after it.
