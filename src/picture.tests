@@ -56,6 +56,27 @@ test "bands are gold on a terminal of 256 colors" {
   }
 }
 
+fn distance(a: Rgb, b: Rgb) -> Int {
+  (Int(a.red) - b.red).pow(2) + (Int(a.green) - b.green).pow(2) + (Int(a.blue) - b.blue).pow(2)
+}
+
+test "on every terminal with color, a shade looks more like its own kind than like another" {
+  (kind, other) = (each(Kind.all), each(Kind.all))
+  if kind == other { return }
+
+  // The legend shows each kind's first shade.
+  (own_key, other_key) = (shades(kind)[0], shades(other)[0])
+  for shade in shades(kind) {
+    expect distance(shade, own_key) < distance(shade, other_key)
+
+    shown = in_256_colors(shade)
+    expect distance(shown, in_256_colors(own_key)) < distance(shown, in_256_colors(other_key))
+
+    // Terminals choose their own 16 colors, so all that's known is that two of them differ.
+    expect shades(other).all(each => codes_for(each, :ansi16) != codes_for(shade, :ansi16))
+  }
+}
+
 // Draws the cells from `reach` before the middle one to just under `reach` after it.
 const reach = 4
 
