@@ -22,7 +22,7 @@ pub table line_for(kind: Kind) -> Line {
 
 pub table shades(kind: Kind) -> List<Rgb> {
   :closed  => [rgb(56, 208, 200), rgb(196, 228, 255), rgb(84, 148, 255), rgb(104, 216, 128)]
-  :endless => [rgb(255, 200, 64), rgb(255, 240, 168), rgb(208, 152, 48)]
+  :endless => [rgb(255, 200, 64), rgb(255, 240, 168), rgb(216, 168, 32)]
   :broken  => [rgb(226, 68, 60), rgb(255, 120, 112), rgb(200, 48, 104)]
 }
 
