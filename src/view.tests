@@ -81,6 +81,13 @@ test "a cell can be turned, mirrored and erased" {
   expect screen.app.design().tile == Tile.of("╮╯ ·╂")
 }
 
+test "on a tile that's too large to glaze, the editor tells a crossing from a straight" {
+  var screen = Screen.new()
+  crossing = screen.press("x+++{right}6{down}{down}6{up}7")
+  straight = screen.press("5")
+  expect crossing.lines()[2].char_list()[..20] != straight.lines()[2].char_list()[..20]
+}
+
 test "the cursor wraps around, and stays on a tile that shrinks" {
   var screen = Screen.new()
   expect screen.press("{up}{left}------7").contains("Tile 1×1")
