@@ -190,3 +190,22 @@ test "the editor shows the tile as it's painted, with the cursor on its cell" {
   expect frame.cursor == (4, 1)
   expect readback.glyphs(frame)[1][4].1.background == cursor_ground.color()
 }
+
+fn in_editor(tile: Tile, zoom: Zoom) -> List<List<(Char, tui.Style)>> {
+  var frame = Frame.new((tile.size() * zoom.cell_size, tile.size() * zoom.cell_size / 2))
+  draw_tile(edit frame, tile, zoom, none)
+  readback.glyphs(frame)
+}
+
+test "whatever is around it, each cell that can be painted looks different in the editor" (
+  sample: Sample,
+  x: u8,
+  y: u8,
+) {
+  tile = sample.design().tile
+  for zoom in [Zoom.lines, Zoom.near] {
+    looks =
+      Cell.all.map(cell => in_editor(tile.with_cell(x % tile.size(), y % tile.size(), cell), zoom))
+    for index, look in looks { expect looks.find(look) == index }
+  }
+}
