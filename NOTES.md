@@ -20,7 +20,7 @@
 - A copy of a loop elsewhere on the wall is another ribbon, so crossing it isn't crossing itself.
 - Each kind has a few shades, which ribbons may share. Zoomed out, each kind also has its own line, which works without color.
 - A tile grows and shrinks at its right and bottom. A table that grows carries on its pattern.
-- A tile that's too large to be glazed in the editor is drawn there in lines.
+- A tile that's too large to be glazed in the editor is drawn there in lines, with `┿` and `╂` for its crossings.
 - Only the chosen challenge is judged. Ticks for challenges that were met last until the program ends, and aren't saved.
 - The chart asks for mirrored tiles only if no turn of the tile looks the same. Otherwise it gives that turn.
 - A name can't be empty, begin with a dot, or hold a slash, a backslash or a control character. Spaces around it are dropped.

@@ -25,7 +25,13 @@ pub table Line | symbols: [Str; 6] {
 pub data Ink { color: Rgb, tip: Rgb, line: Line }
 
 // `inks` is in Side's order, and has an ink for each side that the cell touches.
-pub data Patch { cell: Cell, ground: Rgb, inks: [Ink?; 4] = [none; 4] }
+pub data Patch {
+  cell: Cell,
+  ground: Rgb,
+  inks: [Ink?; 4] = [none; 4],
+  // In lines, a crossing is drawn as its own symbol, so that it can't be taken for a straight.
+  marks_crossing: Bool = false,
+}
 
 pub fn Patch.in_one_ink(cell: Cell, ground: Rgb, ink: Ink) -> Patch {
   var patch = Patch { cell, ground }
@@ -74,6 +80,7 @@ fn paint_lines(edit frame: Frame, column: Int, row: Int, patch: Patch, is_lower_
   top_side = Side.all.first_where(side => shows(patch, side)) else return
   top = patch.ink(top_side)
   symbol = match patch.cell {
+    :across_over | :upright_over if patch.marks_crossing => patch.cell.symbol
     :across_over => if is_lower_hidden { patch.cell.symbol } else { top.line.symbols[4] }
     :upright_over => top.line.symbols[5]
     else => top.line.symbols[Int(patch.cell) - 1]

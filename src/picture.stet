@@ -147,7 +147,7 @@ pub fn draw_tile(edit frame: Frame, tile: Tile, zoom: Zoom, cursor: (Size, Size)
   brush.paint(edit frame, zoom, (0, 0), (x, y) => {
     cell = if 0 <= x < tile.size() and 0 <= y < tile.size() { tile.at(x, y) } else { Cell.blank }
     ground = if cursor == (x, y) { cursor_ground } else { grounds[(x + y).floor_mod(2)] }
-    Patch.in_one_ink(cell, ground, ink)
+    Patch { ..Patch.in_one_ink(cell, ground, ink), marks_crossing: true }
   })
 
   // The terminal's own cursor can be seen even without color.
