@@ -1,12 +1,7 @@
 # Notes
 
 ## Open questions about the spec
-- **How small is a small grid?** A tile is square, so that it can be turned, with 1 to 8 cells a side. The table has 1 to 4 rows and columns, and repeats forever in every direction.
-- **Does one ribbon lie over the other at a crossing?** Here it does. The painter chooses which, and that turns and mirrors with the tile.
-- **Will anyone write notes in a chart's file?** Here each save writes the chart afresh, and such notes are lost with no question. A save could ask first, if the chart isn't as the program wrote it.
-- **Should earlier versions of a design be kept?** Here they aren't. Anyone who opens a design can save over it with no question, and the old one is then gone unless a window still has it.
-- **Where should work go if the terminal closes and the folder can't be written?** Here it's lost, since it can only be printed. Keeping it would need a second folder, which the program isn't allowed to use.
-- **Should loose ends be marked when the wall is zoomed out?** Here they aren't, so a straight that cuts a broken ribbon looks like a crossing. The glazed views and the marker tell them apart.
+- **Should the chart draw all of a measured wall?** Here its plan has every tile, but its picture of the ribbons stays as small as before, so it shows only the top left corner of a large wall.
 
 ## Rules that must always hold
 1. Every tile on the wall is my tile, turned or mirrored exactly as the table says.
@@ -16,22 +11,41 @@
 5. A challenge is met when the wall has the loop that it asks for, and only then.
 6. A design that I saved comes back as I left it, and I never lose work without being asked.
 7. A setter who follows the chart lays the wall that I saved.
+8. Pieces, joints and gaps add up to exactly my wall's width and height.
+9. The order, less spares, is exactly the tiles that the plan uses.
 
 ## Other rules
+- A tile is square, with 1 to 8 cells a side. The table has 1 to 4 rows and columns, and repeats forever in every direction.
+- At a crossing one ribbon lies over the other. The painter chooses which, and that turns and mirrors with the tile.
 - A pose mirrors the tile left to right first, and then turns it clockwise. In the table, `t` and `m` move a tile from the way that it lies now.
 - Ribbons are counted for one repeat, which is the block of tiles that the table describes. Copies of a ribbon that differ by whole repeats count once.
 - A ribbon's length is the number of cells that it passes through. A cell where it crosses itself counts twice.
 - A copy of a loop elsewhere on the wall is another ribbon, so crossing it isn't crossing itself.
 - Each kind has a few shades, which ribbons may share. Zoomed out, each kind also has its own line, which works without color.
+- Zoomed out, loose ends aren't marked, so a straight that cuts a broken ribbon looks like a crossing.
 - A tile grows and shrinks at its right and bottom. A table that grows carries on its pattern.
 - A tile that's too large to be glazed in the editor is drawn there in lines, with `┿` and `╂` for its crossings.
 - Only the chosen challenge is judged. Ticks for challenges that were met last until the program ends, and aren't saved.
 - The chart asks for mirrored tiles only if no turn of the tile looks the same. Otherwise it gives that turn.
 - A name can't be empty, begin with a dot, or hold a slash, a backslash or a control character. Spaces around it are dropped.
 - A save asks before it replaces anything but the design that this window last opened or saved under that name, and its chart. It doesn't ask if the file already holds the same design.
+- No earlier version of a design is kept.
 - A save that's refused leaves the old design and its chart as they were. A crash or a failing disk may leave a design with no chart, and saving again writes it.
 - A design whose file is read-only or a link can only be saved under another name.
 - If a save under the design's own name fails, or finds something else there, the design counts as unsaved until a save succeeds, even after an undo.
 - Quitting or opening asks about unsaved changes. A saved design counts as unsaved too if its file is then found to be gone, unreadable or different. Until then, the wall's title doesn't show that.
 - Opening a design ends the undo history.
-- After Ctrl-C, a hangup or SIGTERM, a design that counts as unsaved, by the same check, is saved as `unsaved`, or as `unsaved-2` and so on if anything has that name. If that fails, the design's JSON is printed. Another Ctrl-C or signal doesn't stop this.
+- After Ctrl-C, a hangup or SIGTERM, a design that counts as unsaved, by the same check, is saved as `unsaved`, or as `unsaved-2` and so on if anything has that name. If that fails, the design's JSON is printed, so it's lost if the terminal has closed. Another Ctrl-C or signal doesn't stop this.
+
+### A real wall
+- The measurements are whole millimeters: a width and a height of 100 to 20000, a tile's side of 50 to 600 and a joint of 0 to 20. Spares are a whole percentage, from 0 to 50. The box starts from the present values, or else from 2000, 1000, 200, 3, 10, both and top.
+- The box refuses the first bad value with its field and range, and keeps what was typed. Spaces around a number are dropped.
+- Each direction has the fewest tiles that, with joints between them, cover the wall or fall short by at most one joint. The overhang is cut off at the chosen edge, or the shortfall is left there for grout. For "both", each edge gets half, and the right or the bottom gets an odd millimeter.
+- A piece that's cut to less than a quarter of the tile's side is a sliver, which the screen and the chart warn of. If one tile is cut at two opposite edges, its size is what's left after both cuts, and a sliver is named at both.
+- The wall's top left tile follows the first entry, which is the table's top left until `f` chooses another. If the table loses that entry, the top left takes over, even if the table grows again. Removing the measurements forgets the first entry too.
+- Each piece uses up a whole tile. Spares are worked out for A and B separately, and rounded up.
+- A cell of which nothing is left on the wall is drawn as plaster, and so is all that's beyond the wall. Joints and gaps take no room on the screen. Kinds, colors, counts and challenges come from the endless pattern.
+- The marker stays on the wall: arrows stop at its edge, and riding turns back there. It goes to the middle when the measurements change, even by undo, or a design that has them is opened. Any other change leaves it in the same column and row.
+- `e` goes around the corners clockwise, and starts at the top left whenever the marker has been put in the middle. Without measurements, `e` and `f` do nothing, and have no help.
+- A measured design's chart has the measurements, the order, each edge's gap or cut, and a plan of every tile, in strips that fit 80 columns. Its pictures start from the first entry, and show no tile that the plan lacks.
+- The measurements and the first entry are part of the design, for saving, undo and unsaved work. A file in which either is out of range is refused. A design without measurements has an endless wall, and a chart of one repeat.

@@ -22,6 +22,8 @@ To begin, press `-` three times, which leaves a tile of one bend and a wall of r
 
 Saving as `lale` writes `lale.json`, and `lale.chart.txt` for the tile setter. The chart shows which tiles to paint and how many, how to turn each one, and the finished wall. Print it in a fixed-width font.
 
+**Saving rewrites the chart.** Any notes that you've added to that file are lost with no question, so keep them somewhere else.
+
 ## What's proved
 For every tile and table, on a wall with no edge:
 - Each cell of the wall is the matching cell of your tile, turned or mirrored exactly as the table says, with the same ribbon on top at a crossing.
