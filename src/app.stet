@@ -100,7 +100,7 @@ pub fn App.redo(edit self) {
 
 fn App.change_tile(edit self, take tile: Tile) { @change(Design { ..@design(), tile }) }
 
-fn App.change_layout(edit self, take layout: Layout) { @change(Design { ..@design(), layout }) }
+fn App.change_layout(edit self, take layout: Layout) { @change(@design().with_layout(layout)) }
 
 pub fn App.shift_focus(edit self, panels: Int) {
   @focus = Focus.all[(Int(@focus) + panels).floor_mod(Focus.all.size)]

@@ -1,11 +1,15 @@
 // A tile and its table, which together cover a wall with no edge. The *repeat* is the block of
-// tiles that the table describes. Cell (0, 0) of the wall is the top left of a repeat.
+// tiles that the table describes. Cell (0, 0) of the wall is the top left of a repeat. A design
+// with a site is for a real wall, which is a part of that endless one.
 import json { Json }
 import ./cell { Cell }
-import ./layout { Layout }
+import ./layout { Entry, Layout }
+import ./site { Measurements, Site }
 import ./tile { Tile }
 
-pub data Design { tile: Tile, layout: Layout }
+pub data Design { tile: Tile, layout: Layout, site: Site? = none }
+  where if site is some(real) { layout.has(real.first) }, "the first tile is an entry of the table"
+
 pub Design is Json { is_saved = true }
 
 pub type RepeatSize = Int where 1 <= it <= tile.max_size * layout.max_size
@@ -63,6 +67,25 @@ pub fn Design.source_at(self, x: Int, y: Int) -> (Size, Size) {
   @layout.rows[row][column].source(x.floor_mod(size), y.floor_mod(size), size)
 }
 
+// The first tile outlasts a change of measurements, but goes when they're removed.
+pub fn Design.with_measurements(self, measurements: Measurements?) -> Design {
+  first = @site?.first else layout.top_left
+  Design { ..self, site: measurements.map(given => Site { measurements: given, first }) }
+}
+
+// If the new table lacks the first tile's entry, its top left one takes over.
+pub fn Design.with_layout(self, take new_layout: Layout) -> Design {
+  var kept = @site
+  if edit kept is some(real) and not new_layout.has(real.first) { real.first = layout.top_left }
+  Design { ..self, layout: new_layout, site: kept }
+}
+
+pub fn Design.starting_from(self, first: Entry) -> Design {
+  require @layout.has(first)
+
+  Design { ..self, site: @site.map(real => Site { ..real, first }) }
+}
+
 // Makes a design from the pictures that `Tile.of` and `Layout.of` take.
 pub fn Design.of(tile_picture: Str, layout_picture: Str) -> Design {
   Design { tile: Tile.of(tile_picture), layout: Layout.of(layout_picture) }
@@ -72,4 +95,15 @@ test "the table repeats in every direction" {
   design = Design.of("╯· ·─", "A↑,B↑ A→,A↓")
   rows = List.filled_by(5, y => List.filled_by(6, x => design.cell_at(x - 2, y - 1).symbol))
   expect rows.map(row => row.join("")) == ["·╭│··╭", "·╰╯··╰", "─··──·", "─··╰─·", "·╭│··╭"]
+}
+
+test "the first tile lasts until its entry or the measurements are gone" {
+  first = Entry { column: 1, row: 1 }
+  design = Design.of("─", "A↑,B↑ A→,A↓").with_measurements(site.usual).starting_from(first)
+  expect design.with_measurements(Measurements { ..site.usual, joint: 0 }).site?.first == first
+  expect design.with_layout(design.layout.resized(3, 2)).site?.first == first
+
+  smaller = design.with_layout(each(design.layout.resized(1, 2), design.layout.resized(2, 1)))
+  expect smaller.with_layout(design.layout).site?.first == layout.top_left
+  expect design.with_measurements(none) == Design.of("─", "A↑,B↑ A→,A↓")
 }

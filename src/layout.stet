@@ -13,6 +13,12 @@ pub type Layout { pub readonly rows: List<List<Pose>> }
 
 pub Layout is Json
 
+// A place in the table.
+pub data Entry { column: EntryIndex, row: EntryIndex }
+pub type EntryIndex = Int where 0 <= it < max_size
+
+pub const top_left = Entry { column: 0, row: 0 }
+
 // Makes a table from a picture such as "A↑,B↑ B↓,A↓", which has a word of labels for each row.
 pub fn Layout.of(picture: Str) -> Layout {
   Layout { rows: picture.words().map(word => word.split(',').map(pose_labeled)) }
@@ -24,6 +30,8 @@ fn pose_labeled(label: Str) -> Pose {
 
 pub fn Layout.width(self) -> LayoutSize { @rows[0].size }
 pub fn Layout.height(self) -> LayoutSize { @rows.size }
+
+pub fn Layout.has(self, entry: Entry) -> Bool { entry.column < @width() and entry.row < @height() }
 
 pub fn Layout.with_pose(self, x: Size, y: Size, pose: Pose) -> Layout {
   require x < @width() and y < @height()

@@ -3,8 +3,9 @@
 import random
 import ./cell { Cell, Side }
 import ./design { Design }
-import ./layout { Layout, LayoutSize }
+import ./layout { Entry, Layout, LayoutSize }
 import ./pose
+import ./site { Site }
 import ./tile { Tile, TileSize }
 
 pub data Sample {
@@ -29,6 +30,12 @@ pub fn Sample.design(self) -> Design {
     tile: Tile.of(cells.map(row => row.map(each => each.symbol).join("")).join(" ")),
     layout: Layout.of(poses.map(row => row.map(each => each.label()).join(",")).join(" ")),
   }
+}
+
+// The same design for a real wall, with the first tile wrapped into the table.
+pub fn Sample.design_for(self, site: Site) -> Design {
+  first = Entry { column: site.first.column % @width, row: site.first.row % @height }
+  @design().with_measurements(site.measurements).starting_from(first)
 }
 
 // Colors the cells' corners black or white, and runs a ribbon between the colors. All four edges

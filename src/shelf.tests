@@ -3,6 +3,7 @@ import sim
 import system { FakeDisk, FakeLog }
 import tasks
 import ./samples { Sample }
+import ./site { Site }
 
 with Fs, Disk, FileInfo, FileControl = FakeDisk.new(), Log = FakeLog.new()
 
@@ -16,6 +17,41 @@ test "a design comes back as it was saved, and has its chart" (sample: Sample) {
   expect names("shelf") == ["lâle 1"]
   expect load("shelf", "lâle 1") == wall.design
   expect io.read_text("shelf/lâle 1.chart.txt") == chart.write("lâle 1", wall)
+}
+
+test "a design comes back with its measurements and its first tile" (sample: Sample, real: Site) {
+  wall = Wall.new(sample.design_for(real))
+  save("shelf", "a", wall, :nothing)
+  expect load("shelf", "a") == wall.design
+}
+
+const unmeasured_file =
+  `{"tile":{"rows":[["across"]]},"layout":{"rows":[[{"is_mirrored":true,"turns":2}]]}}`
+
+test "a file from before there were measurements opens without any, and is saved as it was" {
+  io.make_folders("shelf")
+  io.save("shelf/a.json", unmeasured_file)
+  expect load("shelf", "a") == stripes().design and load("shelf", "a").site is none
+  expect encode(stripes().design) == unmeasured_file
+}
+
+test "a file with a bad measurement, or a first tile that isn't in its table, is refused" {
+  (good, bad) = each(
+    (`"tile_side":200`, `"tile_side":0`),
+    (`"width":2000`, `"width":20001`),
+    (`"height":1000`, `"height":99`),
+    (`"joint":3`, `"joint":-1`),
+    (`"joint":3,`, ""),
+    (`"spare_percent":10`, `"spare_percent":51`),
+    (`"both"`, `"middle"`),
+    (`"column":0`, `"column":1`),
+    (`"row":0`, `"row":1`),
+    (`"row":0`, `"row":-1`),
+  )
+  io.make_folders("shelf")
+  io.save("shelf/a.json", encode(stripes().design.with_measurements(site.usual)).replace(good, bad))
+  expect load("shelf", "a") fails json.Error { .. }
+  expect save("shelf", "a", rings(), :nothing) fails Taken {}
 }
 
 test "a name can't leave the folder, hide a file or upset the terminal" {
