@@ -5,9 +5,11 @@ import ./brush { Zoom }
 import ./cell { Cell, Side }
 import ./challenge { Challenge }
 import ./design { Design }
+import ./form { Form }
 import ./layout { Layout, LayoutSize }
 import ./pose { Pose }
 import ./shelf { Name, Replacing }
+import ./site { Measurements }
 import ./tile { Tile, TileSize }
 import ./trail { Step }
 import ./wall { Ribbon, Wall }
@@ -23,6 +25,7 @@ pub type Leaving = to_open | to_quit
 pub type Dialog =
   | closed
   | challenges(selected: Size)
+  | measurements(form: Form)
   | unsaved(leaving: Leaving)
   | save(typed: Text)
   | replace(name: Name)
@@ -170,6 +173,15 @@ pub fn App.grow_layout(edit self, columns: Int, rows: Int) {
 
 pub fn App.next_preset(edit self) { @change_layout(@design().layout.next_preset()) }
 
+pub fn App.ask_for_measurements(edit self) {
+  @dialog = :measurements(Form.of(@design().site?.measurements else site.usual))
+}
+
+pub fn App.set_measurements(edit self, measurements: Measurements?) {
+  @change(@design().with_measurements(measurements))
+  @dialog = :closed
+}
+
 pub fn App.list_challenges(edit self) {
   @dialog = :challenges(if @challenge is some(current) { Int(current) + 1 } else { 1 })
 }
@@ -283,4 +295,4 @@ pub fn App.open(edit self, folder: Path, name: Name) {
   @dialog = :closed
 }
 
-fn App.complain(edit self, text: Str) { @notice = Notice { text, is_error: true } }
+pub fn App.complain(edit self, text: Str) { @notice = Notice { text, is_error: true } }

@@ -3,12 +3,15 @@ import extra/term_ui as ui
 import extra/tui { Style }
 import ./app { App, Leaving, Notice }
 import ./challenge { Challenge }
+import ./fit { Cut }
+import ./form { Field, Form, Refused }
 import ./shelf { Name }
 
 pub fn show(edit app: App, folder: Path) {
   match app.dialog {
     :closed => {}
     :challenges(selected) => challenges(edit app, selected)
+    :measurements(form) => measurements(edit app, form)
     :unsaved(leaving) => unsaved(edit app, folder, leaving)
     :save(typed) => save(edit app, folder, typed)
     :replace(name) => confirm_replace(edit app, folder, name)
@@ -42,6 +45,55 @@ fn challenges(edit app: App, selected: Size) {
     if ui.is_pressed(:enter, help: "choose") { app.choose_challenge(Challenge.all.get(row - 1)) }
     footer(edit app)
   })
+}
+
+fn measurements(edit app: App, shown: Form) {
+  ui.dialog("measurements", "The wall's measurements", width: :fixed(66), () => {
+    var form = shown, is_entered = false
+    for field in Field.all {
+      form_row(field.title, () => {
+        if ui.text_input(field.name, edit form.typed[Int(field)], width: :fixed(12)) {
+          is_entered = true
+        }
+
+        ui.label(field.range(), style: Style { dim: true })
+      })
+    }
+
+    choose_cut("Cut across", ["left", "right", "both"], edit form.cut_across)
+    choose_cut("Cut down", ["top", "bottom", "both"], edit form.cut_down)
+    app.dialog = :measurements(form)
+    if app.design().site is not none and ui.button("remove", "Remove the measurements") {
+      app.set_measurements(none)
+    }
+
+    ui.label("Tab or ↑ ↓ moves, ← → chooses a cut, and Enter applies.", style: Style { dim: true })
+    if ui.is_pressed(:enter) or is_entered { apply(edit app, form) }
+    footer(edit app)
+  })
+}
+
+fn form_row(title: Str, children: fn()) {
+  ui.row(gap: 1, () => {
+    ui.label(title.pad_end(12))
+    children()
+  })
+}
+
+// `edges` is in Cut's order.
+fn choose_cut(title: Str, edges: [Str], edit cut: Cut) {
+  var chosen: Size = Int(cut)
+  form_row(title, () => ui.tabs(title, edges, edit chosen))
+  cut = Cut.all[chosen]
+}
+
+fn apply(edit app: App, form: Form) {
+  checked = form.measurements() catch Refused { field } {
+    ui.focus(field.name)
+    return app.complain("{field.title} must be a whole number from {field.range()}.")
+  }
+
+  app.set_measurements(checked)
 }
 
 fn unsaved(edit app: App, folder: Path, leaving: Leaving) {

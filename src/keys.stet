@@ -8,10 +8,11 @@ import ./pose
 // In a line of help, commas separate the keys, and a colon follows each key's name.
 pub const common_help = "tab:panel,p:preset,z:zoom,u:undo,r:redo,c:challenge,s:save,o:open,q:quit"
 
+// w works in every panel, but the common line has no room for it in 80 columns.
 pub table panel_help(focus: Focus) -> Str {
-  :tile   => "arrows:move,0-8:paint,t:turn,m:mirror,+:bigger,-:smaller,x:clear tile"
-  :layout => "arrows:move,t:turn,m:mirror,+:wider,-:narrower,]:taller,[:shorter"
-  :wall   => "arrows:move,space:ride along the ribbon"
+  :tile   => "arrows:move,0-8:paint,t:turn,m:mirror,+/-:size,x:clear tile,w:wall size"
+  :layout => "arrows:move,t:turn,m:mirror,+/-:columns,]/[:rows,w:wall size"
+  :wall   => "arrows:move,space:ride along the ribbon,w:wall size"
 }
 
 table arrow(side: Side) -> Key {
@@ -44,6 +45,7 @@ pub fn handle(edit app: App, folder: Path) {
   if ui.is_pressed(:tab, mods: :shift) { app.shift_focus(-1) }
   if is_typed('p') { app.next_preset() }
   if is_typed('c') { app.list_challenges() }
+  if is_typed('w') { app.ask_for_measurements() }
   if is_typed('u') { app.undo() }
   if is_typed('r') { app.redo() }
   if is_typed('z') { app.next_zoom() }

@@ -3,6 +3,7 @@ import system { FakeDisk, FakeLog }
 import ./design { Design }
 import ./layout { Layout, Preset }
 import ./readback
+import ./site { Measurements }
 import ./tile { Tile }
 import ./shelf
 
@@ -348,4 +349,88 @@ test "no run of keys panics, or quits with unsaved work that wasn't discarded" (
       return
     }
   }
+}
+
+// The keys that open the box, retype its first few numbers, and apply them. Each cut is a number of
+// steps to the right of the one that's shown.
+fn measure(numbers: Str, cut_across: Int = 0, cut_down: Int = 0) -> Text {
+  typed = numbers.words().list()
+  fields = List.filled_by(5, i => if i < typed.size { "\x15{typed[i]}" } else { "" })
+  cuts =
+    [cut_across, cut_down].map(steps => (if steps < 0 { left } else { right }).repeat(steps.abs()))
+  "w{(fields + cuts).join("\t")}\r"
+}
+
+fn Screen.escape(edit self) -> Text {
+  @session.send_event(:key(:escape, :plain))
+  @press("")
+}
+
+// Whether a line has these words in a row, however far apart.
+fn has_words(text: Str, words: Str) -> Bool {
+  text.replace("│", " ")
+    .lines()
+    .any(line => " {line.words().list().join(" ")} ".contains(" {words} "))
+}
+
+test "the box offers the usual measurements, and then the present ones" {
+  var screen = Screen.new()
+  offered = screen.press(each("", "\t", "\t\t") + "w")
+  for words in ["Width 2000", "Height 1000", "Tile's side 200", "Joint 3", "Spares 10"] {
+    expect has_words(offered, words)
+  }
+
+  _ = screen.press("\r")
+  expect screen.app.design().site?.measurements == site.usual
+  expect site.usual.cut_across == :both and site.usual.cut_down == :start
+
+  expect has_words(screen.press(measure("1850 990 150 2 5", -1, 2) + "w"), "Width 1850")
+  _ = screen.press("\r")
+  expect screen.app.design().site?.measurements == Measurements {
+    width: 1850,
+    height: 990,
+    tile_side: 150,
+    joint: 2,
+    spare_percent: 5,
+    cut_across: :end,
+    cut_down: :both,
+  }
+}
+
+test "a bad value is refused with its field and range, and what was typed stays" {
+  var screen = Screen.new()
+  typed = each("99", "20001", "1.5", "abc", "")
+  text = screen.press("w\x15{typed}\t\x15777\r")
+  expect text.contains("Width must be a whole number from 100 to 20000 mm.")
+  expect has_words(text, "Width {typed}".trim()) and has_words(text, "Height 777")
+  expect screen.app.design() == App.new().design()
+
+  // The cursor is back in the bad field.
+  _ = screen.press("\x15555\r")
+  expect screen.app.design().site?.measurements
+    == Measurements { ..site.usual, width: 555, height: 777 }
+}
+
+test "Esc changes nothing, and what was typed is forgotten" {
+  var screen = Screen.new()
+  before = screen.press(each("", measure("2000")))
+  _ = screen.press("w\x15555{down.repeat(5)}{left}")
+  expect screen.escape() == before and has_words(screen.press("w"), "Width 2000")
+}
+
+test "the box can remove the measurements, and undo brings them back" {
+  var screen = Screen.new()
+  expect not screen.press("w").contains("Remove")
+  expect screen.press("\rw").contains("Remove the measurements")
+  expect screen.press("\x15abc{down.repeat(7)}\r") == screen_after("")
+  _ = screen.press("u")
+  expect screen.app.design().site?.measurements == site.usual
+}
+
+test "new measurements are unsaved work until they're undone" {
+  var screen = Screen.new()
+  expect screen.press("sa\r{measure("1850")}q").contains("Save first?")
+  _ = screen.escape()
+  _ = screen.press("uq")
+  expect screen.session.has_quit()
 }
