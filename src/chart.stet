@@ -9,22 +9,9 @@ import ./wall { Kind, Wall }
 const picture_width = 32
 const picture_height = 16
 
-// A real tile can be turned but not flipped over, so each mirrored one has to be painted that way.
-// Returns a plain turn in place of a mirrored pose, if the tile then looks just the same.
-fn cheapest_pose(tile: Tile, wanted: Pose) -> Pose {
-  claim tile.posed(result) == tile.posed(wanted)
-
-  if not wanted.is_mirrored { return wanted }
-  for turns in 0..=3 {
-    if tile.posed(Pose { turns }) == tile.posed(wanted) { return Pose { turns } }
-  }
-
-  wanted
-}
-
 pub fn write(name: Str, wall: Wall) -> Text {
   tile = wall.design.tile
-  poses = wall.design.layout.rows.map(row => row.map(wanted => cheapest_pose(tile, wanted)))
+  poses = wall.design.layout.rows.map(row => row.map(wanted => tile.cheapest_pose(wanted)))
   sections: List<List<Text>> = [
     ["Setter's chart: {name}"],
     tiles_to_paint(tile, poses.flat_map(row => row)),

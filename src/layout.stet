@@ -51,6 +51,19 @@ pub fn Layout.resized(self, width: LayoutSize, height: LayoutSize) -> Layout {
   }
 }
 
+// Returns the same pattern, with this entry at its top left.
+pub fn Layout.starting_from(self, first: Entry) -> Layout {
+  Layout {
+    rows: List.filled_by(@height(), y => List.filled_by(@width(), x => {
+      @rows[(first.row + y) % @height()][(first.column + x) % @width()]
+    })),
+  }
+}
+
+pub fn Layout.map(self, change: fn(Pose) -> Pose) -> Layout {
+  Layout { rows: @rows.map(row => row.map(each => change(each))) }
+}
+
 // The usual ways to set a tile.
 pub table Preset | picture: Str {
   straight       | "A↑"

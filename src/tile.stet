@@ -68,6 +68,20 @@ pub fn Tile.posed(self, pose: Pose) -> Tile {
   Tile { rows: List.filled_by(@size(), y => List.filled_by(@size(), x => @posed_at(pose, x, y))) }
 }
 
+// A real tile can be turned but not flipped over, so each mirrored one has to be painted that way.
+// Returns a plain turn in place of a mirrored pose, if the tile then looks just the same.
+pub fn Tile.cheapest_pose(self, wanted: Pose) -> Pose {
+  claim @posed(result) == @posed(wanted)
+
+  if not wanted.is_mirrored { return wanted }
+  look = @posed(wanted)
+  for turns in 0..=3 {
+    if @posed(Pose { turns }) == look { return Pose { turns } }
+  }
+
+  wanted
+}
+
 expect Tile.of("╭╮ ╰╂").at(1, 0) == :south_west
 
 expect Tile.of("╭╮ ╰╂").resized(3) == Tile.of("╭╮· ╰╂· ···")

@@ -8,6 +8,7 @@ import ./challenge { Challenge }
 import ./dialogs
 import ./keys
 import ./picture { Spotlight }
+import ./plan { Plan }
 import ./wall { Kind, Wall }
 
 const muted = Style { dim: true }
@@ -99,6 +100,7 @@ fn wall_panel(app: App) {
   title = "Wall{name}{if app.has_unsaved_changes() { " (not saved)" } else { "" }}"
   ui.panel(title, width: :fill, border_style: border(app, :wall), () => {
     if app.challenge is some(challenge) { challenge_line(challenge, app.wall) }
+    if Plan.of(app.design()) is some(plan) { order_lines(plan) }
     ui.canvas((edit frame) => {
       picture.draw_wall(edit frame, app.wall, app.zoom, (app.marker.x, app.marker.y), spotlight)
       keep_even_behind_dialog(edit frame, app)
@@ -123,6 +125,13 @@ fn challenge_line(challenge: Challenge, wall: Wall) {
   } else {
     ui.text(challenge.goal, style: Style { color: :yellow })
   }
+}
+
+fn order_lines(plan: Plan) {
+  (a, b) = (plan.order(:a).total(), plan.order(:b).total())
+  ui.text("{plan.columns()} across and {plan.rows()} down. Paint {a} A and {b} B.")
+  warnings = plan.sliver_warnings()
+  if not warnings.is_empty() { ui.text(warnings.join(" "), style: Style { color: :yellow }) }
 }
 
 fn status_line(app: App) {

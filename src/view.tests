@@ -434,3 +434,22 @@ test "new measurements are unsaved work until they're undone" {
   _ = screen.press("uq")
   expect screen.session.has_quit()
 }
+
+test "the screen shows the tiles and the order, which follow each edit" {
+  var screen = Screen.new()
+  expect not screen.press("").contains("Paint")
+  text = screen.press(measure("1850"))
+  expect text.contains("10 across and 5 down. Paint 28 A and 28 B.") and not text.contains("Sliver")
+  expect screen.press("\tm").contains("Paint 11 A and 44 B.")
+  expect screen.press("\t\tx").contains("Paint 55 A and 0 B.")
+  expect screen.press(measure("610 606")).contains("4 across and 3 down.")
+}
+
+test "the screen warns of each sliver, with its edge and size" {
+  var screen = Screen.new()
+  expect screen.press(measure("1850", -1)).contains("Sliver of 23 mm at the right.")
+  expect not screen.press(measure("1877")).contains("Sliver")
+  expect screen.press(measure("1850 820", -1))
+    .contains("Sliver of 23 mm at the left. Sliver of 8 mm at the top.")
+  expect screen.press(measure("1877", 0, 1)).contains("Sliver of 8 mm at the bottom.")
+}
