@@ -31,6 +31,8 @@ pub data Patch {
   inks: [Ink?; 4] = [none; 4],
   // In lines, a crossing is drawn as its own symbol, so that it can't be taken for a straight.
   marks_crossing: Bool = false,
+  // Where there's no tile, the ground has a grain, which shows on a terminal without color too.
+  grain: Rgb? = none,
 }
 
 pub fn Patch.in_one_ink(cell: Cell, ground: Rgb, ink: Ink) -> Patch {
@@ -58,7 +60,10 @@ pub fn paint(edit frame: Frame, zoom: Zoom, origin: (Int, Int), patch_at: fn(Int
     for x in (-origin.0).floor_div(columns)..(frame.columns - origin.0).ceil_div(columns) {
       (column, row) = (origin.0 + x * columns, origin.1 + y * rows)
       patch = patch_at(x, y)
-      if zoom is :lines {
+      if patch.grain is some(grain) {
+        style = Style { color: grain.color(), background: patch.ground.color() }
+        for line in 0..rows { frame.put(column, row + line, "░".repeat(columns), style) }
+      } else if zoom is :lines {
         is_hidden = patch.cell is :across_over
           and not (shows(patch_at(x, y - 1), :south) and shows(patch_at(x, y + 1), :north))
         paint_lines(edit frame, column, row, patch, is_hidden)

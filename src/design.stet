@@ -67,6 +67,24 @@ pub fn Design.source_at(self, x: Int, y: Int) -> (Size, Size) {
   @layout.rows[row][column].source(x.floor_mod(size), y.floor_mod(size), size)
 }
 
+// A rectangle of cells, which includes all four of its bounds.
+pub data Area { left: Int, top: Int, right: Int, bottom: Int }
+
+pub fn Area.has(self, x: Int, y: Int) -> Bool { @left <= x <= @right and @top <= y <= @bottom }
+
+// Returns the cells of which anything is left on the real wall. Its top left tile is the first
+// tile's entry in the repeat at (0, 0).
+pub fn Design.area(self) -> Area? {
+  real = try @site
+  size = @tile.size()
+  (left, right) = real.measurements.across().cells(size)
+  (top, bottom) = real.measurements.down().cells(size)
+  (x, y) = (real.first.column * size, real.first.row * size)
+  Area { left: x + left, top: y + top, right: x + right, bottom: y + bottom }
+}
+
+pub fn Design.is_on_wall(self, x: Int, y: Int) -> Bool { @area()?.has(x, y) else true }
+
 // The first tile outlasts a change of measurements, but goes when they're removed.
 pub fn Design.with_measurements(self, measurements: Measurements?) -> Design {
   first = @site?.first else layout.top_left

@@ -1,4 +1,5 @@
 // How tiles fit a real wall in one direction, across or down. Lengths are in millimeters.
+import ./tile { TileSize }
 
 pub type WallLength = Int where 100 <= it <= 20_000
 pub type TileSide = Int where 50 <= it <= 600
@@ -50,4 +51,10 @@ pub fn Fit.edge(self, at: End) -> Edge {
 // Returns the size of the piece that's cut at an edge, if it's less than a quarter of a tile.
 pub fn Fit.sliver(self, at: End) -> Int? {
   if @edge(at) is :cut(_, kept) and 4 * kept < @side { kept } else { none }
+}
+
+// With `size` cells to a tile's side, returns the first and the last cell of which anything is
+// left. They count from the first tile's own edge, before it's cut.
+pub fn Fit.cells(self, size: TileSize) -> (Int, Int) {
+  (@lost(:start) * size / @side, @count() * size - 1 - @lost(:end) * size / @side)
 }

@@ -59,3 +59,10 @@ test "the fit is the one that's found by laying tiles, and sharing out a millime
     expect fit.edge(end) == if shares[at] == 0 { :flush } else { expected }
   }
 }
+
+test "a cell is on the wall if any of it is left" {
+  expect usual(1850, :both).cells(4) == (1, 38) and usual(1000, :start).cells(4) == (0, 19)
+  expect usual(1877, :end).cells(4) == (0, 36) and usual(1878, :end).cells(4) == (0, 37)
+  expect usual(1877, :start).cells(4) == (3, 39) and usual(1878, :start).cells(4) == (2, 39)
+  expect usual(100, :both).cells(4) == (1, 2) and usual(609, :both).cells(3) == (0, 8)
+}

@@ -12,6 +12,7 @@ const grounds = [rgb(14, 24, 66), rgb(24, 40, 96)]
 const cursor_ground = rgb(168, 72, 168)
 const glow = rgb(104, 56, 152)
 const white = rgb(255, 255, 255)
+const plaster = Patch { cell: :blank, ground: rgb(128, 124, 116), grain: rgb(168, 164, 156) }
 
 // Each kind has its own line too, for those who can't see the colors.
 pub table line_for(kind: Kind) -> Line {
@@ -123,7 +124,9 @@ pub fn draw_wall(
   colors = trail_colors(wall)
   (column, row) = (frame.columns / 2, frame.rows / 2)
   origin = (column - middle.0 * zoom.cell_size, row - middle.1 * zoom.cell_size / 2)
+  area = wall.design.area()
   brush.paint(edit frame, zoom, origin, (x, y) => {
+    if area is some(tiled) and not tiled.has(x, y) { return plaster }
     var patch = wall_patch(wall, colors, x, y)
     lit = patch.ground.halfway_to(glow)
     match spotlight {

@@ -1,6 +1,7 @@
 import colors { ColorSupport }
 import ./readback
 import ./samples { Sample }
+import ./site { Measurements, Site }
 
 test "a ribbon keeps one color across cells and seams, and the color tells its kind" (
   sample: Sample,
@@ -173,6 +174,51 @@ test "the copies of a cell glow where the table puts them, and so do those of an
   wall = Wall.new(Design.of("─╮ ··", "A↑,A→ B↑,A↓"))
   expect lit_cells(wall, :cell(1, 0)) == ".#...#.. ...#...# #...#... ..#...#."
   expect lit_cells(wall, :entry(1, 0)) == "..##..## ..##..## ........ ........"
+}
+
+test "a wall of 1850 by 1000 leaves 38 by 20 cells, with plaster all around" {
+  zoom = each(Zoom.all)
+  design = Design.of("╯│╭─ ─╂╯· ─╯╭─ ╮·│╭", "A↑,B↑ B↓,A↓")
+  wall = Wall.new(design.with_measurements(Measurements { ..site.usual, width: 1850 }))
+
+  // The frame has one more cell than the 40 by 20 of the whole tiles, on each side.
+  (columns, rows) = (zoom.cell_size, zoom.cell_size / 2)
+  var frame = Frame.new((42 * columns, 22 * rows))
+  draw_wall(edit frame, wall, zoom, (20, 10), :entry(0, 0))
+  for y, row in readback.glyphs(frame) {
+    for x, (symbol, _) in row {
+      expect (symbol != '░') == (1 <= x / columns - 1 <= 38 and 0 <= y / rows - 1 <= 19)
+    }
+  }
+}
+
+test "at a real wall's corners, what isn't plaster looks as it does in the endless pattern" (
+  sample: Sample,
+  real: Site,
+  zoom: Zoom,
+  is_far: Bool,
+) {
+  design = sample.design_for(real)
+  area = design.area() else panic("it has no measurements")
+  (x, y) = if is_far { (area.right, area.bottom) } else { (area.left, area.top) }
+  endless = readback.glyphs(drawn(Wall.new(sample.design()), zoom, (x, y), :cell(0, 0)))
+  for row, glyphs in readback.glyphs(drawn(Wall.new(design), zoom, (x, y), :cell(0, 0))) {
+    for column, (symbol, style) in glyphs {
+      (at_x, at_y) = (x + column / zoom.cell_size - reach, y + 2 * row / zoom.cell_size - reach)
+      if not area.has(at_x, at_y) {
+        expect symbol == '░' and style.background == plaster.ground.color()
+        continue
+      }
+
+      // Zoomed out, a crossing has its own symbol if plaster hides its lower ribbon's next cell.
+      is_marked = zoom is :lines
+        and column % 2 == 0
+        and design.cell_at(at_x, at_y) is :across_over
+        and (at_y == area.top or at_y == area.bottom)
+      expect symbol == if is_marked { '┿' } else { endless[row][column].0 }
+      expect style == endless[row][column].1
+    }
+  }
 }
 
 test "the marker's ribbon keeps its color, and its copies fade" {
