@@ -4,7 +4,7 @@ import unicode
 import ./brush { Zoom }
 import ./cell { Cell, Side }
 import ./challenge { Challenge }
-import ./design { Design }
+import ./design { Corner, Design }
 import ./form { Form }
 import ./layout { Layout, LayoutSize }
 import ./pose { Pose }
@@ -56,6 +56,7 @@ pub type App {
   pub readonly layout_cursor: Cursor = Cursor {},
   // The cell in the middle of the screen, and the side by which the marker came into it.
   pub readonly marker: Step = Step { x: 0, y: 0, entry: :west },
+  next_corner: Corner = :top_left,
   pub dialog: Dialog = :closed,
   pub notice: Notice? = none,
   // What was last opened or saved.
@@ -75,12 +76,24 @@ pub fn App.new() -> App { App { wall: Frozen.of(Wall.new(opening_design)) } }
 pub fn App.design(self) -> read Design { @wall.design }
 
 // Every change to the design comes through here, so that the wall is never out of date.
-fn App.show(edit self, take design: Design) {
+fn App.show(edit self, take design: Design, is_opened: Bool = false) {
+  area = design.area()
+  if design.site?.measurements != @design().site?.measurements or (is_opened and area is not none) {
+    // An endless wall's middle is where the marker begins.
+    @marker = moved_to(@marker, area?.middle() else (0, 0))
+    @next_corner = :top_left
+  } else if area is some(tiled) {
+    (x, y) = design.place_from(@design(), @marker.x, @marker.y)
+    @marker = moved_to(@marker, tiled.nearest(x, y))
+  }
+
   @tile_cursor = @tile_cursor.kept_within(design.tile.size(), design.tile.size())
   @layout_cursor = @layout_cursor.kept_within(design.layout.width(), design.layout.height())
   @wall = Frozen.of(Wall.new(design))
   @check_challenge()
 }
+
+fn moved_to(marker: Step, place: (Int, Int)) -> Step { Step { ..marker, x: place.0, y: place.1 } }
 
 fn App.change(edit self, take design: Design) {
   if design == @design() { return }
@@ -117,12 +130,17 @@ pub fn App.move(edit self, side: Side) {
   match @focus {
     :tile => @tile_cursor = @tile_cursor.moved(side, size, size)
     :layout => @layout_cursor = @layout_cursor.moved(side, width, height)
-    :wall => @marker = Step {
-      x: @marker.x + side.dx,
-      y: @marker.y + side.dy,
-      entry: side.opposite(),
+    :wall => {
+      to = Step { x: @marker.x + side.dx, y: @marker.y + side.dy, entry: side.opposite() }
+      if @design().is_on_wall(to.x, to.y) { @marker = to }
     }
   }
+}
+
+pub fn App.visit_corner(edit self) {
+  area = @design().area() else return
+  @marker = moved_to(@marker, area.corner(@next_corner))
+  @next_corner = Corner.all[(Int(@next_corner) + 1) % Corner.all.size]
 }
 
 // At a crossing, the marker is on the ribbon that runs the way that it was moving.
@@ -137,10 +155,14 @@ pub fn App.marked_ribbon(self) -> Ribbon? {
   @wall.ribbon_at(step.x, step.y, step.entry)
 }
 
-// Moves the marker one cell along its ribbon, or turns it around at a loose end.
+// Moves the marker one cell along its ribbon, or turns it around at a loose end or the wall's edge.
 pub fn App.ride(edit self) {
   step = @marked_step() else return
-  @marker = trail.next(@design(), step) else trail.reversed(@design(), step)
+  @marker = if trail.next(@design(), step) is some(to) and @design().is_on_wall(to.x, to.y) {
+    to
+  } else {
+    trail.reversed(@design(), step)
+  }
 }
 
 pub fn App.paint(edit self, cell: Cell) {
@@ -291,7 +313,7 @@ pub fn App.open(edit self, folder: Path, name: Name) {
   @saved = Saved { name, design }
   @earlier.clear()
   @undone.clear()
-  @show(design)
+  @show(design, is_opened: true)
   @dialog = :closed
 }
 

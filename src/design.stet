@@ -72,6 +72,23 @@ pub data Area { left: Int, top: Int, right: Int, bottom: Int }
 
 pub fn Area.has(self, x: Int, y: Int) -> Bool { @left <= x <= @right and @top <= y <= @bottom }
 
+pub fn Area.middle(self) -> (Int, Int) { ((@left + @right + 1) / 2, (@top + @bottom + 1) / 2) }
+
+pub fn Area.nearest(self, x: Int, y: Int) -> (Int, Int) {
+  (x.clamp(@left, @right), y.clamp(@top, @bottom))
+}
+
+pub type Corner = top_left | top_right | bottom_right | bottom_left
+
+pub fn Area.corner(self, corner: Corner) -> (Int, Int) {
+  match corner {
+    :top_left => (@left, @top)
+    :top_right => (@right, @top)
+    :bottom_right => (@right, @bottom)
+    :bottom_left => (@left, @bottom)
+  }
+}
+
 // Returns the cells of which anything is left on the real wall. Its top left tile is the first
 // tile's entry in the repeat at (0, 0).
 pub fn Design.area(self) -> Area? {
@@ -85,10 +102,28 @@ pub fn Design.area(self) -> Area? {
 
 pub fn Design.is_on_wall(self, x: Int, y: Int) -> Bool { @area()?.has(x, y) else true }
 
+pub fn Design.first(self) -> Entry { @site?.first else layout.top_left }
+
+// Returns the column and row of the real wall's tile at a place, counting from 0 as its plan does.
+pub fn Design.plan_tile_at(self, x: Int, y: Int) -> (Int, Int) {
+  (column, row) = @tile_at(x, y)
+  (column - @first().column, row - @first().row)
+}
+
+// Returns the place that's in the same column and row of the plan as (x, y) was in another design,
+// and as near as it can be to the same cell of that tile.
+pub fn Design.place_from(self, other: Design, x: Int, y: Int) -> (Int, Int) {
+  (column, row) = other.plan_tile_at(x, y)
+  size = @tile.size()
+  (
+    (@first().column + column) * size + min(x.floor_mod(other.tile.size()), size - 1),
+    (@first().row + row) * size + min(y.floor_mod(other.tile.size()), size - 1),
+  )
+}
+
 // The first tile outlasts a change of measurements, but goes when they're removed.
 pub fn Design.with_measurements(self, measurements: Measurements?) -> Design {
-  first = @site?.first else layout.top_left
-  Design { ..self, site: measurements.map(given => Site { measurements: given, first }) }
+  Design { ..self, site: measurements.map(given => Site { measurements: given, first: @first() }) }
 }
 
 // If the new table lacks the first tile's entry, its top left one takes over.

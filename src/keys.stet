@@ -9,10 +9,11 @@ import ./pose
 pub const common_help = "tab:panel,p:preset,z:zoom,u:undo,r:redo,c:challenge,s:save,o:open,q:quit"
 
 // w works in every panel, but the common line has no room for it in 80 columns.
-pub table panel_help(focus: Focus) -> Str {
-  :tile   => "arrows:move,0-8:paint,t:turn,m:mirror,+/-:size,x:clear tile,w:wall size"
-  :layout => "arrows:move,t:turn,m:mirror,+/-:columns,]/[:rows,w:wall size"
-  :wall   => "arrows:move,space:ride along the ribbon,w:wall size"
+pub table panel_help(focus: Focus, is_measured: Bool) -> Str {
+  :tile   | _     => "arrows:move,0-8:paint,t:turn,m:mirror,+/-:size,x:clear tile,w:wall size"
+  :layout | _     => "arrows:move,t:turn,m:mirror,+/-:columns,]/[:rows,w:wall size"
+  :wall   | false => "arrows:move,space:ride along the ribbon,w:wall size"
+  :wall   | true  => "arrows:move,space:ride along the ribbon,e:next corner,w:wall size"
 }
 
 table arrow(side: Side) -> Key {
@@ -38,7 +39,7 @@ pub fn handle(edit app: App, folder: Path) {
   match app.focus {
     :tile => handle_tile(edit app)
     :layout => handle_layout(edit app)
-    :wall => if is_typed(' ') { app.ride() }
+    :wall => handle_wall(edit app)
   }
 
   if ui.is_pressed(:tab) { app.shift_focus(1) }
@@ -74,4 +75,9 @@ fn handle_layout(edit app: App) {
   if is_typed('-') { app.grow_layout(-1, 0) }
   if is_typed(']') { app.grow_layout(0, 1) }
   if is_typed('[') { app.grow_layout(0, -1) }
+}
+
+fn handle_wall(edit app: App) {
+  if is_typed(' ') { app.ride() }
+  if is_typed('e') { app.visit_corner() }
 }

@@ -27,7 +27,7 @@ pub fn show(edit app: App, folder: Path) {
 
   legend(app.wall)
   status_line(app)
-  help_line(keys.panel_help(app.focus))
+  help_line(keys.panel_help(app.focus, app.design().site is not none))
   help_line(keys.common_help)
   keys.handle(edit app, folder)
   dialogs.show(edit app, folder)
@@ -105,6 +105,8 @@ fn wall_panel(app: App) {
       picture.draw_wall(edit frame, app.wall, app.zoom, (app.marker.x, app.marker.y), spotlight)
       keep_even_behind_dialog(edit frame, app)
     })
+
+    if app.design().site is not none { marker_line(app) }
   })
 }
 
@@ -132,6 +134,13 @@ fn order_lines(plan: Plan) {
   ui.text("{plan.columns()} across and {plan.rows()} down. Paint {a} A and {b} B.")
   warnings = plan.sliver_warnings()
   if not warnings.is_empty() { ui.text(warnings.join(" "), style: Style { color: :yellow }) }
+}
+
+// A ribbon's description can fill the status line, so this has a line of its own.
+fn marker_line(app: App) {
+  (column, row) = app.design().plan_tile_at(app.marker.x, app.marker.y)
+  style = Style { dim: app.focus is not :wall }
+  ui.label("The marker is at column {column + 1}, row {row + 1}.", style: style)
 }
 
 fn status_line(app: App) {
