@@ -6,7 +6,7 @@ import ./cell { Cell, Side }
 import ./challenge { Challenge }
 import ./design { Corner, Design }
 import ./form { Form }
-import ./layout { Layout, LayoutSize }
+import ./layout { Entry, Layout, LayoutSize }
 import ./pose { Pose }
 import ./shelf { Name, Replacing }
 import ./site { Measurements }
@@ -191,6 +191,11 @@ pub fn App.grow_layout(edit self, columns: Int, rows: Int) {
   width = LayoutSize.of(@design().layout.width() + columns) else return
   height = LayoutSize.of(@design().layout.height() + rows) else return
   @change_layout(@design().layout.resized(width, height))
+}
+
+// Starts the real wall from the table's entry at the cursor.
+pub fn App.choose_first(edit self) {
+  @change(@design().starting_from(Entry { column: @layout_cursor.x, row: @layout_cursor.y }))
 }
 
 pub fn App.next_preset(edit self) { @change_layout(@design().layout.next_preset()) }

@@ -11,7 +11,8 @@ pub const common_help = "tab:panel,p:preset,z:zoom,u:undo,r:redo,c:challenge,s:s
 // w works in every panel, but the common line has no room for it in 80 columns.
 pub table panel_help(focus: Focus, is_measured: Bool) -> Str {
   :tile   | _     => "arrows:move,0-8:paint,t:turn,m:mirror,+/-:size,x:clear tile,w:wall size"
-  :layout | _     => "arrows:move,t:turn,m:mirror,+/-:columns,]/[:rows,w:wall size"
+  :layout | false => "arrows:move,t:turn,m:mirror,+/-:columns,]/[:rows,w:wall size"
+  :layout | true  => "arrows:move,t:turn,m:mirror,+/-:columns,]/[:rows,f:first tile,w:wall size"
   :wall   | false => "arrows:move,space:ride along the ribbon,w:wall size"
   :wall   | true  => "arrows:move,space:ride along the ribbon,e:next corner,w:wall size"
 }
@@ -75,6 +76,7 @@ fn handle_layout(edit app: App) {
   if is_typed('-') { app.grow_layout(-1, 0) }
   if is_typed(']') { app.grow_layout(0, 1) }
   if is_typed('[') { app.grow_layout(0, -1) }
+  if is_typed('f') { app.choose_first() }
 }
 
 fn handle_wall(edit app: App) {

@@ -7,6 +7,7 @@ import ./cell { Cell }
 import ./challenge { Challenge }
 import ./dialogs
 import ./keys
+import ./layout { Entry }
 import ./picture { Spotlight }
 import ./plan { Plan }
 import ./wall { Kind, Wall }
@@ -81,7 +82,9 @@ fn layout_panel(app: App) {
       var runs = List<Run>()
       for x, pose in row {
         is_chosen = app.focus is :layout and app.layout_cursor == Cursor { x, y }
-        runs.push(Run { text: " {pose.label()} ", style: Style { reverse: is_chosen } })
+        is_first = app.design().site?.first == Entry { column: x, row: y }
+        mark = if is_first { "*" } else { " " }
+        runs.push(Run { text: "{mark}{pose.label()} ", style: Style { reverse: is_chosen } })
       }
 
       ui.styled_text(runs, wraps: false, align: :center)

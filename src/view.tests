@@ -521,12 +521,62 @@ test "whatever is typed, the marker is never on plaster" (
 ) {
   var screen = Screen.new()
   screen.app.set_measurements(measurements)
-  keys = "e e e + - - ] [ p t u r \t".split(' ').list()
+  keys = "e e e + - - ] [ p f f t u r \t".split(' ').list()
     + [" ", " ", up, down, left, right, measure("150 100"), measure("420 230", -1, 1)]
   _ = screen.press("\t\t")
   for choice in choices.first_items(25) {
     frame = screen.frame_after(keys[choice % keys.size])
     expect screen.app.design().is_on_wall(screen.marker().0, screen.marker().1)
     if frame.cursor is some((x, y)) { expect readback.glyphs(frame)[y][x].0 != '░' }
+  }
+}
+
+test "f starts the wall from the entry at the cursor, and marks it" {
+  var screen = Screen.new()
+  unmeasured = screen.press("\t{right}f")
+  expect unmeasured == screen_after("\t{right}") and not unmeasured.contains("*")
+
+  before = screen.press(measure("609 606"))
+  expect before.contains("*A↑  B↑") and before.contains("f first tile")
+  chosen = screen.press("f")
+  expect chosen.contains(" A↑ *B↑") and chosen.count("*") == 1
+  expect chosen.contains("Paint 5 A and 6 B.") and chosen.contains("column 2, row 2.")
+
+  narrower = screen.press("-")
+  expect narrower.contains("*A↑") and narrower.contains("Paint 7 A and 4 B.")
+  expect screen.press("u{right}") == chosen
+  expect screen.press("u") == before
+}
+
+test "the top left entry takes over if a preset lacks the first tile's" {
+  var screen = Screen.new()
+  expect screen.press("w\r\t{down}fpp").contains("*A↓  A↑")
+  expect screen.press("p").contains("*A↑  B↓") and screen.press("p").contains("*A↑  A→  B←")
+}
+
+test "the first tile is unsaved work, and opens in another window" {
+  var first = Screen.new(), second = Screen.new()
+  expect first.press("{measure("609 606")}sa\r\t{right}f").contains("not saved")
+  _ = first.press("s\r")
+  expect second.press("o\r").contains(" A↑ *B↑") and second.app.design() == first.app.design()
+}
+
+test "the wall that's drawn is the plan, tile by tile" {
+  var screen = Screen.new()
+  text = screen.press("---1zz{measure("600 600 200 0")}\t{right}f")
+  rows = text.lines().map(line => line.char_list()).filter(line => line.size == 80)
+  drawn =
+    rows.map(row => row[21..79].map(char => "{char}").join("")).filter(row => row.contains("░"))
+  expect drawn.map(row => row.replace("░", "")).filter(row => not row.is_empty())
+    == ["╮ ╭─╮ ", "╯ ╰─╯ ", "╮ ╭─╮ "]
+}
+
+test "with measurements, nothing is cut off on a terminal of 80 by 24" {
+  var screen = Screen.new()
+  _ = screen.press("{each("++", "++++pppp")}c{down.repeat(8)}\r")
+  _ = screen.press(each(measure("20000 20000 50 0 50"), measure("100 100 600", 0, 2)))
+  for keys in ["", "\t", "\t", "wx\r"] {
+    text = screen.press(keys)
+    expect not text.contains("…") and text.contains("w wall size") and text.contains("Paint")
   }
 }
