@@ -6,9 +6,9 @@ import ./pose { Pose }
 import ./site { Measurements }
 
 // A is the tile as it's painted, and B is its mirror image.
-pub table Face | letter: Str | is_mirrored: Bool {
-  a            | "A"         | false
-  b            | "B"         | true
+pub table Face | title: Str                 | is_mirrored: Bool {
+  a            | "Tile A"                   | false
+  b            | "Tile B, the mirror image" | true
 }
 
 // `used` is for the wall itself, where each piece uses up a whole tile.

@@ -45,7 +45,7 @@ test "the order, less spares, is the tiles of the plan" (sample: Sample, real: S
   picture = plan.picture()
   for face in Face.all {
     Order { used, spares } = plan.order(face)
-    expect used == picture.count(face.letter)
+    expect used == picture.count(face.name.upper_ascii())
     expect 100 * (spares - 1) < used * real.measurements.spare_percent <= 100 * spares
   }
 }

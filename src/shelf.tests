@@ -19,10 +19,14 @@ test "a design comes back as it was saved, and has its chart" (sample: Sample) {
   expect io.read_text("shelf/lâle 1.chart.txt") == chart.write("lâle 1", wall)
 }
 
-test "a design comes back with its measurements and its first tile" (sample: Sample, real: Site) {
+test "a design comes back with its measurements, first tile and chart" (
+  sample: Sample,
+  real: Site,
+) {
   wall = Wall.new(sample.design_for(real))
   save("shelf", "a", wall, :nothing)
   expect load("shelf", "a") == wall.design
+  expect io.read_text("shelf/a.chart.txt") == chart.write("a", Wall.new(load("shelf", "a")))
 }
 
 const unmeasured_file =
