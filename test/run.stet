@@ -1,5 +1,5 @@
-// Types the largest design into the built program, PROGRAM, on a large terminal of its own, and
-// checks what it draws and saves.
+// Types the largest design and wall into the built program, PROGRAM, on a large terminal of its
+// own, and checks what it draws and saves.
 import exec
 import io
 import net
@@ -43,6 +43,18 @@ fn main() {
   wait_for(terminal, edit screen, "0 endless bands")
   terminal.add("od\r".bytes)
   wait_for(terminal, edit screen, "64 endless bands")
+
+  // The largest wall, of the smallest tiles, with the most spares.
+  terminal.add("w\x1520000\t\x1520000\t\x1550\t\x150\t\x1550\r".bytes)
+  wait_for(terminal, edit screen, "400 across and 400 down. Paint 240000 A and 0 B.")
+  terminal.add("1\t\teee".bytes)
+  wait_for(terminal, edit screen, "column 400, row 400")
+  terminal.add("\t\x1b[C2s\r".bytes)
+  wait_for(terminal, edit screen, "Saved weave.json")
+  plan = io.read_text("designs/weave.chart.txt")
+  if not plan.contains("Paint 120000 A and 120000 B") { panic("the order is wrong") }
+  if plan.lines().any(line => line.char_count() > 80) { panic("the plan is too wide") }
+
   terminal.add("q".bytes)
 
   // Read to the end, since it can't end while the terminal's buffer is full.
