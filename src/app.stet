@@ -70,6 +70,7 @@ pub type App {
   earlier: List<Frozen<Design>> = [],
   undone: List<Frozen<Design>> = [],
 }
+  claim @wall.design.is_on_wall(@marker.x, @marker.y)
 
 pub fn App.new() -> App { App { wall: Frozen.of(Wall.new(opening_design)) } }
 

@@ -40,6 +40,9 @@ fn Form.number(self, field: Field) -> Int {
 }
 
 pub fn Form.measurements(self) -> Measurements {
+  // No field's range is wider than its measurement's.
+  claim never panics
+
   Measurements {
     width: @number(:width),
     height: @number(:height),
