@@ -50,6 +50,15 @@ spec fn meets_another(design: Design, closed: Trail) -> Bool {
   closed.steps.any(step => is_at_crossing(design, step) and not passes_twice(closed, step))
 }
 
+// A second filter leaves fewer steps just if one of them passes the first and not the second.
+proof fn second_filter(steps: [Step], first: fn(Step) -> Bool, second: fn(Step) -> Bool) {
+  claim steps.filter(first).filter(second).size <= steps.filter(first).size
+  claim (steps.filter(first).filter(second).size < steps.filter(first).size)
+    == steps.any(step => first(step) and not second(step))
+
+  if steps.size > 0 { second_filter(steps[..steps.size - 1], first, second) }
+}
+
 spec fn is_on_top(design: Design, step: Step) -> Bool {
   (wall_cell(design, step.x, step.y) is :across_over) == (step.entry is :east | :west)
 }
@@ -100,6 +109,11 @@ fn measure(wall: Wall, closed: Trail) -> Loop {
   prove crossings.filter(step => visits.get((step.x, step.y)) == 2) == own_passes(design, closed)
   prove is_under.size == own_passes(design, closed).size
   prove every i, step in own_passes(design, closed) { is_under[i] != is_on_top(design, step) }
+  proof second_filter(
+    closed.steps,
+    step => is_at_crossing(design, step),
+    step => passes_twice(closed, step),
+  )
   Loop {
     length: closed.steps.size,
     tiles: wall.tile_count(closed),
