@@ -211,6 +211,8 @@ proof fn strands_share_marks(design: Design, trails: [Trail], marks: [Mark?], a:
   claim mark_at(design, marks, a) == mark_at(design, marks, b)
 
   if mark_at(design, marks, a) is some(mark) { prove covers(design, trails, mark, b) }
+
+  // The same goes the other way, so neither has a mark that the other lacks.
   if mark_at(design, marks, b) is some(mark) { prove covers(design, trails, mark, a) }
 }
 
@@ -318,7 +320,6 @@ proof fn faces_alike(design: Design, at: Place, step: Step) {
   claim is_alike(design, place(step), facing(design, at, step))
   claim is_on_ribbon(design, at) == is_on_ribbon(design, place(step))
 
-  strands_match(design, at, place(step))
   steps_back(design, place(step))
 }
 
