@@ -47,5 +47,5 @@
 - A cell of which nothing is left on the wall is drawn as plaster, and so is all that's beyond the wall. Joints and gaps take no room on the screen. Kinds, colors, counts and challenges come from the endless pattern.
 - The marker stays on the wall: arrows stop at its edge, and riding turns back there. It goes to the middle when the measurements change, even by undo, or a design that has them is opened. When they're removed, it goes back to where it began. Any other change leaves it in the same column and row.
 - `e` goes around the corners clockwise, and starts at the top left whenever the marker has been put in the middle. Without measurements, `e` and `f` do nothing, and have no help.
-- A measured design's chart has the measurements, the order, each edge's gap or cut, and a plan of every tile, in strips that fit 80 columns. Its pictures start from the first entry, and show no tile that the plan lacks.
+- A measured design's chart has the measurements, the order, each edge's gap or cut, and a plan of every tile, in strips that fit 80 columns. A long name is broken to fit too. Its pictures start from the first entry, and show no tile that the plan lacks.
 - The measurements and the first entry are part of the design, for saving, undo and unsaved work. A file in which either is out of range is refused. A design without measurements has an endless wall, and a chart of one repeat.

@@ -14,15 +14,22 @@ Tab moves among the three panels, and the arrows move inside one.
 | Panel | Keys |
 |-|-|
 | Tile | `1` to `8` paint `╭ ╮ ╰ ╯ ─ │ ┿ ╂`, and `0` or Space erases. `t` turns the cell and `m` mirrors it. `+` and `-` resize the tile, and `x` clears it. |
-| Table | `t` turns a tile and `m` mirrors it. `+` and `-` change the columns, and `]` and `[` the rows. `A` is your tile, `B` is its mirror image, and the arrow shows where its top edge goes. |
-| Wall | The marker singles out the ribbon under it, and says what it is. Space rides along that ribbon. |
-| Any | `p` tries the next usual table, `z` zooms, `u` undoes, `r` redoes, `c` lists the challenges, `s` saves, `o` opens and `q` quits. |
+| Table | `t` turns a tile and `m` mirrors it. `+` and `-` change the columns, and `]` and `[` the rows. With measurements, `f` starts the wall from the entry under the cursor, which gets a `*`. `A` is your tile, `B` is its mirror image, and the arrow shows where its top edge goes. |
+| Wall | The marker singles out the ribbon under it, and says what it is. Space rides along that ribbon. With measurements, `e` takes the marker to each corner in turn. |
+| Any | `w` sets the wall's measurements, `p` tries the next usual table, `z` zooms, `u` undoes, `r` redoes, `c` lists the challenges, `s` saves, `o` opens and `q` quits. |
 
 To begin, press `-` three times, which leaves a tile of one bend and a wall of rings. Then press `p` twice, and the same tile makes endless bands.
 
 Saving as `lale` writes `lale.json`, and `lale.chart.txt` for the tile setter. The chart shows which tiles to paint and how many, how to turn each one, and the finished wall. Print it in a fixed-width font.
 
 **Saving rewrites the chart.** Any notes that you've added to that file are lost with no question, so keep them somewhere else.
+
+## A real wall
+Press `w`, and give the wall's width and height, the tile's side, the joint, a percentage of spares and where to cut. Tab or Up and Down move among the fields, Left and Right choose a cut, Enter applies them and Esc changes nothing. Once there are measurements, the box has a button that removes them.
+
+The screen then shows the tiles across and down, how many of A and B to paint with their spares, and the marker's column and row. It warns of any sliver, which is a piece that's cut to less than a quarter of a tile. The pattern stops at the wall's edges, with bare plaster beyond them. Kinds, colors, counts and challenges are still those of the endless pattern.
+
+The chart gains the measurements, the order, what to cut or leave at each edge, and a plan with every tile's letter and arrow. Its picture of the finished wall shows the top left corner, if the wall is large. The measurements and the first tile are saved with the design, and an earlier version of this program can't open such a file.
 
 ## What's proved
 For every tile and table, on a wall with no edge:
@@ -41,11 +48,23 @@ For every tile and table, on a wall with no edge:
 - A save that fails doesn't quit, change the design or make it count as saved.
 - If the chart gives a turn in place of a mirror image, the tile looks the same.
 
+For every real wall, across and down:
+- The tiles are the fewest that cover it, or fall short by at most one joint.
+- Pieces, joints and gaps add up to exactly its length. No tile is cut to nothing, and what's cut off and what's left make a whole tile.
+- Cuts and gaps are only at the chosen edges. For "both" they're shared evenly, and the right or the bottom gets an odd millimeter.
+- Each tile of the plan looks as the table says, when that's repeated from the first tile.
+- The order, less spares, is exactly the tiles of each kind that the plan uses, with one for every place on the wall. The spares are the fewest that make up the percentage.
+- In a line of tiles, a cell is kept exactly when some of it is left on the wall. The marker never leaves the rectangle of cells that's made from those.
+
+Handing each direction its own measurements, placing that rectangle at the first tile, adding the spares to the number shown, and telling a sliver are only tested. So is that a mirror image isn't ordered when a turn would do.
+
 The proofs stop at the values that the screen and the chart are made from. They're about calls that return, so they don't rule out a panic. Which sides each symbol touches, and which ribbon a crossing's symbol has on top, are only tested.
 
 ## What's only tested
 - The drawn wall is read back at each zoom, for each cell's place, line and color, and for which ribbon is on top. Each of the nine cells has to look different in the editor. The legend, the cursors and the words that describe a ribbon have examples.
 - A simulated setter reads the chart's text and lays the wall from it. That has to match both the design and the chart's picture of the finished wall.
+- For a real wall, the setter also joins the plan's strips and makes the cuts. He has to fill the wall exactly with the design's tiles, have only the spares left, and agree with the chart's pictures. The largest wall's chart has to print in 80 columns.
+- The plaster is read back at each zoom. The box of measurements, the first tile, the warnings, and the marker's middle, corners, column and row have examples.
 - Saving is tried with crashes, a failing disk and two windows at once. The design is always the old one or the new one, and never has another design's chart. After a failed save, it only counts as saved if it's the one in the file. A save that's refused, or meets one failure before it replaces the design, leaves the old chart.
 - Each challenge has a solution that's accepted, and near misses that aren't. Choosing one and ticking it are tested too.
 - The keys, undo, opening a design, the answers to the questions about unsaved work, and the rescue after an interruption. The rescue is tried with a second signal, a busy folder and other files in its way.
@@ -53,4 +72,4 @@ The proofs stop at the values that the screen and the chart are made from. They'
 The ribbons are also compared with a separate flood fill of the wall, in case the claims misread the spec.
 
 ## What's checked as it runs
-A file's sizes and contents are checked each time that it's opened, and a name each time that it's typed.
+A file's sizes and contents are checked each time that it's opened, and a name or a measurement each time that it's typed.
