@@ -1,5 +1,4 @@
 // A wall's measurements as they're typed, before they've been checked.
-import arrays
 import ./fit { Cut }
 import ./site { Measurements }
 
@@ -19,15 +18,9 @@ pub data Form { typed: [Text; 5], cut_across: Cut, cut_down: Cut }
 pub data Refused { field: Field }
 
 pub fn Form.of(present: Measurements) -> Form {
-  numbers: [Int; 5] = [
-    present.width,
-    present.height,
-    present.tile_side,
-    present.joint,
-    present.spare_percent,
-  ]
+  Measurements { width, height, tile_side, joint, spare_percent, .. } = present
   Form {
-    typed: arrays.map(numbers, number => "{number}"),
+    typed: ["{width}", "{height}", "{tile_side}", "{joint}", "{spare_percent}"],
     cut_across: present.cut_across,
     cut_down: present.cut_down,
   }
