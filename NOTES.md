@@ -1,7 +1,8 @@
 # Notes
 
 ## Open questions about the spec
-- **Should the chart draw all of a measured wall?** Here its plan has every tile, but its picture of the ribbons stays as small as before, so it shows only the top left corner of a large wall.
+- **Should a rename be able to replace another design?** Here it can't. A name that's taken is refused, since replacing would lose that design (rule 6). It could ask instead, as a save does.
+- **Should a rename keep notes that were added to the chart?** Here it writes the chart afresh, as a save does, so they're lost with no question. Keeping the old text would also keep a chart that no longer shows its design (rule 7).
 
 ## Rules that must always hold
 1. Every tile on the wall is my tile, turned or mirrored exactly as the table says.
@@ -13,6 +14,8 @@
 7. A setter who follows the chart lays the wall that I saved.
 8. Pieces, joints and gaps add up to exactly my wall's width and height.
 9. The order, less spares, is exactly the tiles that the plan uses.
+10. A renamed design opens exactly as it did under its old name.
+11. After a rename, the list shows just what's in the folder.
 
 ## Other rules
 - A tile is square, with 1 to 8 cells a side. The table has 1 to 4 rows and columns, and repeats forever in every direction.
@@ -37,6 +40,13 @@
 - Opening a design ends the undo history.
 - After Ctrl-C, a hangup or SIGTERM, a design that counts as unsaved, by the same check, is saved as `unsaved`, or as `unsaved-2` and so on if anything has that name. If that fails, the design's JSON is printed, so it's lost if the terminal has closed. Another Ctrl-C or signal doesn't stop this.
 
+### Renaming
+- A new name follows the rules for saving. It's refused if a design, a chart or anything else has either of its files' names, and what was typed stays. On a disk that ignores case, that includes a name that differs only in case.
+- Entering the present name changes nothing. The list is read from the folder again whenever the box closes, and keeps that design selected.
+- The chart is made from the design's file, whatever is on the wall, and even if it had no chart. So a file that can't be opened can't be renamed. One that's read-only or a link can, and stays so.
+- Renaming doesn't open a design, save one or count as a step to undo. If this window last opened or saved that design, its title and `s` follow the new name. Other windows keep the old one.
+- A rename that's refused changes nothing. After a crash or a failing disk, the design has one of the two names, with its chart, and a spare chart may be left under the other. A spare one under the new name doesn't stop another try.
+
 ### A real wall
 - The measurements are whole millimeters: a width and a height of 100 to 20000, a tile's side of 50 to 600 and a joint of 0 to 20. Spares are a whole percentage, from 0 to 50. The box starts from the present values, or else from 2000, 1000, 200, 3, 10, both and top.
 - The box refuses the first bad value with its field and range, and keeps what was typed. Spaces around a number are dropped.
@@ -47,5 +57,5 @@
 - A cell of which nothing is left on the wall is drawn as plaster, and so is all that's beyond the wall. Joints and gaps take no room on the screen. Kinds, colors, counts and challenges come from the endless pattern.
 - The marker stays on the wall: arrows stop at its edge, and riding turns back there. It goes to the middle when the measurements change, even by undo, or a design that has them is opened. When they're removed, it goes back to where it began. Any other change leaves it in the same column and row.
 - `e` goes around the corners clockwise, and starts at the top left whenever the marker has been put in the middle. Without measurements, `e` and `f` do nothing, and have no help.
-- A measured design's chart has the measurements, the order, each edge's gap or cut, and a plan of every tile, in strips that fit 80 columns. A long name is broken to fit too. Its pictures start from the first entry, and show no tile that the plan lacks.
+- A measured design's chart has the measurements, the order, each edge's gap or cut, and a plan of every tile, in strips that fit 80 columns. A long name is broken to fit too. Its pictures start from the first entry, and show no tile that the plan lacks. Its picture of a large wall shows only the top left corner.
 - The measurements and the first entry are part of the design, for saving, undo and unsaved work. A file in which either is out of range is refused. A design without measurements has an endless wall, and a chart of one repeat.
