@@ -20,7 +20,10 @@ pub type Replacing = nothing | only(Design) | anything
 // The name already holds something that the painter hasn't agreed to replace.
 pub data Taken {}
 
-// The screen is frozen while a save waits for another window's.
+// The design has its new name, but the rename then failed, so its old chart may be left.
+pub data Unfinished { cause: io.Error }
+
+// The screen is frozen while a save or a rename waits for another window's.
 const max_lock_wait = 5s
 
 fn design_path(folder: Path, name: Name) -> Path { "{folder}/{name}.json" }
@@ -85,6 +88,33 @@ fn replace_design(folder: Path, name: Name, design: Design) {
 
 fn read_if_there(path: Path) -> List<u8>? {
   io.read(path) catch io.Error { reason: :missing, .. } { none }
+}
+
+// Moves a design's file to a name that's free, and writes its chart afresh. The new chart comes
+// first and the old one goes last, so that a crash can't leave the design without one.
+pub fn rename(folder: Path, from: Name, to: Name) {
+  _lock = io.lock("{folder}/", wait: max_lock_wait)
+  (old_file, new_file) = (design_path(folder, from), design_path(folder, to))
+  chart_file = chart_path(folder, to)
+  new_chart = chart.write(to, Wall.new(load(folder, from)))
+
+  // This very chart is already there if an earlier try got that far.
+  has_chart = io.exists(chart_file)
+  if io.exists(new_file) or (has_chart and read_if_there(chart_file) != new_chart.bytes) {
+    fail Taken {}
+  }
+
+  {
+    if not has_chart { io.save_new(chart_file, new_chart) }
+    io.rename_new(old_file, new_file)
+  } catch e {
+    // Either call may have made its change before it failed.
+    if io.exists(new_file) and not io.exists(old_file) { fail Unfinished { cause: e } }
+    if not has_chart and read_if_there(chart_file) == new_chart.bytes { io.remove(chart_file) }
+    fail e
+  }
+
+  io.remove(chart_path(folder, from)) catch e { fail Unfinished { cause: e } }
 }
 
 // Saves under the first free name of unsaved, unsaved-2 and so on, and returns that name.

@@ -1,4 +1,5 @@
 import file_details
+import file_trees
 import sim
 import system { FakeDisk, FakeLog }
 import tasks
@@ -143,10 +144,9 @@ test "whichever call fails, a save that leaves the old design leaves its chart a
 
 type Obstacle = other_text | same_design | unreadable | folder | broken_link
 
-test "a rescue goes past whatever has its name, and leaves that alone" {
-  path: Path = if each(true, false) { "shelf/unsaved.json" } else { "shelf/unsaved.chart.txt" }
+fn Obstacle.put_at(self, path: Path) {
   io.make_folders("shelf")
-  match each(Obstacle.all) {
+  match self {
     :other_text => io.save(path, "shopping list")
     :same_design => io.save(path, encode(rings().design))
     :unreadable => {
@@ -156,7 +156,11 @@ test "a rescue goes past whatever has its name, and leaves that alone" {
     :folder => io.make_folders(path)
     :broken_link => file_details.make_symlink("gone", path)
   }
+}
 
+test "a rescue goes past whatever has its name, and leaves that alone" {
+  path: Path = if each(true, false) { "shelf/unsaved.json" } else { "shelf/unsaved.chart.txt" }
+  each(Obstacle.all).put_at(path)
   before = copy Fs.files
   expect rescue("shelf", rings()) == "unsaved-2" and load("shelf", "unsaved-2") == rings().design
   expect before.all((file, bytes) => Fs.files.get(file) == bytes)
@@ -203,4 +207,153 @@ test "two windows that are rescued at once get different names" {
   walls = [weave(), stripes()]
   rescued = simulate(only: [], () => tasks.map(walls, wall => rescue("shelf", wall)))
   for i, wall in walls { expect load("shelf", rescued[i]) == wall.design }
+}
+
+// Whether the folder holds this design and its chart under this name, and nothing else.
+fn holds_only(name: Name, wall: Wall) -> Bool {
+  io.list_names("shelf") == ["{name}.chart.txt", "{name}.json"]
+    and load("shelf", name) == wall.design
+    and io.read_text("shelf/{name}.chart.txt") == chart.write(name, wall)
+}
+
+test "a renamed design opens as it did, with the chart that a save would write" (
+  sample: Sample,
+  real: Site?,
+) {
+  wall = Wall.new(if real is some(given) { sample.design_for(given) } else { sample.design() })
+  long_name: Name = "çini ".repeat(20) + "2"
+  save("shelf", "a", wall, :nothing)
+  rename("shelf", "a", long_name)
+  expect holds_only(long_name, wall)
+  rename("shelf", long_name, "b")
+  expect holds_only("b", wall)
+}
+
+test "a rename gives the design its own chart, whatever it had" {
+  save("shelf", "a", rings(), :nothing)
+  io.remove("shelf/a.chart.txt")
+  if each(none, chart.write("by hand", rings()), chart.write("a", weave())) is some(text) {
+    io.save("shelf/a.chart.txt", text)
+  }
+
+  rename("shelf", "a", "b")
+  expect holds_only("b", rings())
+}
+
+test "a rename keeps a design's bytes, and a file that's read-only or a link stays so" {
+  io.make_folders("shelf")
+  io.save("shelf/approved", unmeasured_file + "\n")
+  if each(true, false) {
+    io.rename("shelf/approved", "shelf/a.json")
+    file_details.chmod("shelf/a.json", 0o444)
+  } else {
+    file_details.make_symlink("approved", "shelf/a.json")
+  }
+
+  rename("shelf", "a", "b")
+  expect names("shelf") == ["b"] and io.read_text("shelf/b.json") == unmeasured_file + "\n"
+  expect save("shelf", "b", rings(), :anything) fails io.Error { reason: :denied, .. }
+}
+
+type Outcome = renamed | unfinished | refused
+
+fn try_rename(from: Name, to: Name) -> Outcome {
+  rename("shelf", from, to) catch e {
+    return if e is Unfinished(_) { :unfinished } else { :refused }
+  }
+
+  :renamed
+}
+
+test "a rename is refused if anything has the new name, and changes nothing" {
+  save("shelf", "a", rings(), :nothing)
+  path: Path = if each(true, false) { "shelf/b.json" } else { "shelf/b.chart.txt" }
+  each(Obstacle.all).put_at(path)
+  before = (copy Fs.files, io.list_names("shelf"))
+  expect try_rename("a", "b") == :refused and (Fs.files, io.list_names("shelf")) == before
+}
+
+test "on a disk that ignores case, a change of case is refused, and loses nothing" {
+  Fs.ignores_case = true
+  save("shelf", "lale", rings(), :nothing)
+  expect rename("shelf", "lale", "Lale") fails Taken {}
+  expect holds_only("lale", rings())
+}
+
+test "a design that's gone or damaged isn't renamed" {
+  save("shelf", "a", rings(), :nothing)
+  if each(true, false) { io.remove("shelf/a.json") } else { io.save("shelf/a.json", "[") }
+  before = copy Fs.files
+  expect try_rename("a", "b") == :refused and Fs.files == before
+}
+
+test "a rename that stopped after the new chart is finished by the next" {
+  save("shelf", "a", rings(), :nothing)
+  io.save("shelf/b.chart.txt", chart.write("b", rings()))
+  rename("shelf", "a", "b")
+  expect holds_only("b", rings())
+}
+
+// Whether the rings have this name and not the other, and have their chart.
+fn is_named(name: Str, other: Str) -> Bool {
+  Fs.files.get("shelf/{name}.json") == encode(rings().design).bytes
+    and Fs.files.get("shelf/{name}.chart.txt") == chart.write(name, rings()).bytes
+    and not Fs.files.has("shelf/{other}.json")
+}
+
+test "whichever call fails, a rename says which name the design has" {
+  save("shelf", "a", rings(), :nothing)
+  passing_calls = each(0..=80)
+  Fs.failing_calls = [passing_calls]
+  outcome = try_rename("a", "b")
+
+  // The last failure comes too late for the rename, so each of its calls has had a turn.
+  if passing_calls == 80 { expect not Fs.failing_calls.is_empty() }
+  Fs.failing_calls = []
+  match outcome {
+    :renamed => expect holds_only("b", rings())
+    :unfinished => expect is_named("b", "a")
+    :refused => {
+      // A failing disk can leave the hidden file that io writes a chart to first.
+      left = io.list_names("shelf").filter(file => not file_trees.is_unfinished(file))
+      expect is_named("a", "b") and left == ["a.chart.txt", "a.json"]
+    }
+  }
+}
+
+test "whatever fails in a rename, the design has just one of the names, and its chart" {
+  save("shelf", "a", rings(), :nothing)
+  always(
+    () => is_named("a", "b") or is_named("b", "a"),
+    () => {
+      simulate(() => sim.with_crashes(() => { _ = try_rename("a", "b") }))
+      Disk.restart(Sim.below(9))
+    },
+  )
+}
+
+test "of two windows that rename to the same name at once, only one does" {
+  (walls, old_names): (List<Wall>, List<Name>) = ([weave(), stripes()], ["a", "b"])
+  for i, wall in walls { save("shelf", old_names[i], wall, :nothing) }
+  outcomes = simulate(only: [], () => tasks.map(old_names, name => try_rename(name, "c")))
+  expect outcomes.count(outcome => outcome == :renamed) == 1 and io.list_names("shelf").size == 4
+  for i, wall in walls {
+    name: Name = if outcomes[i] == :renamed { "c" } else { old_names[i] }
+    expect load("shelf", name) == wall.design
+    expect io.read_text("shelf/{name}.chart.txt") == chart.write(name, wall)
+  }
+}
+
+test "a design that's saved while another window renames it is kept, with its own chart" {
+  save("shelf", "a", rings(), :nothing)
+  done = simulate(only: [], () => tasks.map_index(2, i => {
+    if i == 0 { try_rename("a", "b") == :renamed } else { is_saved_over_rings(weave()) }
+  }))
+
+  expect done == [true, true]
+  expect names("shelf").any(name => load("shelf", name) == weave().design)
+  for name in names("shelf") {
+    wall = Wall.new(load("shelf", name))
+    expect io.read_text("shelf/{name}.chart.txt") == chart.write(name, wall)
+  }
 }
