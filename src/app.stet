@@ -1,5 +1,6 @@
 // What the painter is working on, and what she can do to it.
 import io
+import json
 import unicode
 import ./brush { Zoom }
 import ./cell { Cell, Side }
@@ -16,6 +17,8 @@ import ./wall { Ribbon, Wall }
 
 const opening_design = Design.of("╯│╭─ ─╂╯· ─╯╭─ ╮·│╭", "A↑,B↑ B↓,A↓")
 
+const bad_name = "A name can't be empty, begin with a dot or have a slash."
+
 // The panel that the arrow keys move in.
 pub type Focus = tile | layout | wall
 
@@ -30,6 +33,7 @@ pub type Dialog =
   | save(typed: Text)
   | replace(name: Name)
   | open(names: List<Name>, selected: Size)
+  | rename(from: Name, typed: Text)
 
 // It's in doubt once its file has been found not to hold it, or a later save under that name has
 // failed.
@@ -269,9 +273,7 @@ pub fn App.ask_for_name(edit self, after_save: Leaving? = none) {
 
 // Saves under a name that's free, or that holds what this window last saw there. Otherwise it asks.
 pub fn App.save_as(edit self, folder: Path, typed: Str) {
-  name = Name.of(unicode.trim(typed))
-    else return @complain("A name can't be empty, begin with a dot or have a slash.")
-
+  name = Name.of(unicode.trim(typed)) else return @complain(bad_name)
   is_same_file = @saved?.name == name
   @save(
     folder,
@@ -304,14 +306,36 @@ pub fn App.save(edit self, folder: Path, name: Name, replacing: Replacing) {
   if @after_save.take() is some(leaving) { @leave(folder, leaving) }
 }
 
-fn App.list_designs(edit self, folder: Path) {
+pub fn App.list_designs(edit self, folder: Path, selecting: Name? = none) {
   @dialog = :closed
   names = shelf.names(folder) catch e { return @complain("Can't list the designs: {e.unquoted()}") }
   if names.is_empty() {
     return @complain("No designs are saved in {folder.display()} yet.")
   }
 
-  @dialog = :open(names, 0)
+  @dialog = :open(names, names.find_where(name => name == selecting) else 0)
+}
+
+// Goes back to the list, unless the design couldn't be given that name.
+pub fn App.rename(edit self, folder: Path, from: Name, typed: Str) {
+  // A file that was named by hand may have spaces around its present name.
+  trimmed = unicode.trim(typed)
+  if typed == from or trimmed == from { return @list_designs(folder, from) }
+  to = Name.of(trimmed) else return @complain(bad_name)
+
+  @notice = Notice { text: "Renamed {from} to {to}." }
+  shelf.rename(folder, from, to) catch e {
+    match e {
+      shelf.Taken(_) => return @complain("Something else is saved as {to}.")
+      json.Error(reason) => return @complain("Not renamed, since it can't be opened: {reason}")
+      io.Error(reason) => return @complain("Not renamed: {reason.unquoted()}")
+      shelf.Unfinished { cause } =>
+        @complain("Renamed, but the old chart may be left: {cause.unquoted()}")
+    }
+  }
+
+  if edit @saved is some(last) and last.name == from { last.name = to }
+  @list_designs(folder, to)
 }
 
 pub fn App.open(edit self, folder: Path, name: Name) {

@@ -16,6 +16,7 @@ pub fn show(edit app: App, folder: Path) {
     :save(typed) => save(edit app, folder, typed)
     :replace(name) => confirm_replace(edit app, folder, name)
     :open(names, selected) => open(edit app, folder, names, selected)
+    :rename(from, typed) => rename(edit app, folder, from, typed)
   }
 }
 
@@ -134,6 +135,20 @@ fn open(edit app: App, folder: Path, names: [Name], selected: Size) {
     row = ui.list("designs", names.size, selected, height: :at_most(12), i => ui.label(names[i]))
     app.dialog = :open(names, row)
     if ui.is_pressed(:enter, help: "open") { app.open(folder, names[row]) }
+    if ui.is_pressed(:char('n'), help: "rename") { app.dialog = :rename(names[row], names[row]) }
+    footer(edit app)
+  })
+}
+
+fn rename(edit app: App, folder: Path, from: Name, typed: Str) {
+  ui.dialog("rename", "Rename the design and its chart to", () => {
+    var name: Text = typed
+    is_entered = ui.text_input("name", edit name, placeholder: "type a name, and press Enter")
+    app.dialog = :rename(from, name)
+    if is_entered { app.rename(folder, from, name) }
+
+    // This comes before the footer's Esc, which would close the list too.
+    if ui.is_pressed(:escape, help: "back") { app.list_designs(folder, from) }
     footer(edit app)
   })
 }

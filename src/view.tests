@@ -580,3 +580,116 @@ test "with measurements, nothing is cut off on a terminal of 80 by 24" {
     expect not text.contains("…") and text.contains("w wall size") and text.contains("Paint")
   }
 }
+
+// Saves three different designs from another window, and then starts afresh. The last one has a
+// real wall, which doesn't start from the table's top left.
+fn with_three_designs() -> Screen {
+  _ = screen_after("1sdeneme\r2s\x15karanfil\r3{measure("1850 1000")}\t{right}fs\x15zambak\r")
+  Screen.new()
+}
+
+fn files() -> Map<Text, List<u8>> {
+  Map.of(io.list_names("shelf"), file => (file, io.read("shelf/{file}")))
+}
+
+fn rename_to(typed: Str) -> Text { "n\x15{typed}\r" }
+
+// Whether the list is open with just these names, and with that one selected.
+fn Screen.lists(edit self, names: [Str], selected: Str) -> Bool {
+  text = @press("")
+  :open(listed, row) = @app.dialog else return false
+  listed.join("/") == names.join("/")
+    and listed[row] == selected
+    and names.all(name => has_words(text, name))
+}
+
+test "n renames the selected design, without opening it" {
+  var screen = with_three_designs()
+  (before, deneme) = (files(), shelf.load("shelf", "deneme"))
+  expect screen.press("o").contains("n rename")
+  text = screen.press(rename_to("lale"))
+  expect text.contains("Renamed deneme to lale.")
+  expect screen.lists(["karanfil", "lale", "zambak"], "lale")
+
+  others = ["karanfil.chart.txt", "karanfil.json", "zambak.chart.txt", "zambak.json"]
+  expect files().size == 6 and others.all(file => files()[file] == before[file])
+  expect files().has("lale.json")
+  expect io.read_text("shelf/lale.chart.txt").starts_with("Setter's chart: lale\n")
+  expect screen.app.design() == App.new().design() and not text.contains("Wall:")
+  expect screen.press("\r").contains("Wall: lale") and screen.app.design() == deneme
+}
+
+test "the title and s follow a rename of the open design, and u doesn't reverse it" {
+  var screen = with_three_designs()
+  _ = screen.press("o{down}\ro{down}{rename_to("gül")}")
+  text = screen.escape()
+  expect text.contains("Wall: gül ─") and screen.press("u") == text
+  expect screen.press("7s").count("gül") == 2
+  expect screen.press("\r").contains("Saved gül.json")
+  expect not files().has("karanfil.json") and not files().has("karanfil.chart.txt")
+  _ = screen.press("q")
+  expect screen.session.has_quit()
+}
+
+test "spaces around a new name are dropped, and the open design keeps its own name" {
+  var screen = with_three_designs()
+  _ = screen.press("o{down}\ro{down}{down}{rename_to("  çini 2  ")}")
+  expect screen.escape().contains("Wall: karanfil ─")
+  expect files().has("çini 2.json") and files().has("çini 2.chart.txt") and files().size == 6
+  _ = screen.press("q")
+  expect screen.session.has_quit()
+}
+
+test "a new name that's not allowed, or is taken, is refused, and what was typed stays" {
+  var screen = with_three_designs()
+  before = files()
+  bad = "A name can't be empty, begin with a dot"
+  (typed, message) = each(
+    ("", bad),
+    (".gizli", bad),
+    ("a/b", bad),
+    ("karanfil", "Something else is saved as karanfil."),
+  )
+  text = screen.press("o{rename_to(typed)}")
+  expect text.contains(message) and screen.app.dialog == :rename("deneme", typed)
+  expect typed.is_empty() or has_words(text, typed)
+  expect not screen.escape().contains(message)
+  expect screen.lists(["deneme", "karanfil", "zambak"], "deneme") and files() == before
+}
+
+test "the box offers the present name, and entering that, or Esc, changes nothing" {
+  var screen = with_three_designs()
+  io.save("shelf/deneme.chart.txt", "Start at the door.")
+  before = files()
+  row = each(0..3)
+  list = screen.press("o{down.repeat(row)}")
+  expect has_words(screen.press("n"), ["deneme", "karanfil", "zambak"][row])
+  _ = screen.press(each("\r", "  \r", "2\x1b"))
+  expect screen.press("") == list and files() == before
+}
+
+test "a name that was given spaces by hand keeps them until they're deleted" {
+  var screen = with_three_designs()
+  io.rename("shelf/deneme.json", "shelf/deneme .json")
+  io.remove("shelf/deneme.chart.txt")
+  before = files()
+  expect not screen.press("on\r").contains("Renamed") and files() == before
+  expect screen.press("n\x7f\r").contains("Renamed") and files().has("deneme.json")
+}
+
+test "a renamed design keeps its real wall, and has the chart that saving it would write" {
+  var screen = with_three_designs()
+  zambak = shelf.load("shelf", "zambak")
+  expect screen.press("o{down}{down}{rename_to("hamam")}\r").contains(" A↑ *B↑")
+  expect screen.app.design() == zambak and zambak.site?.measurements.width == 1850
+  renamed = files()
+  io.remove("shelf/hamam.chart.txt")
+  expect screen.press("s\r").contains("Saved hamam.json") and files() == renamed
+}
+
+test "renaming a design and then back leaves every file as it was" {
+  var screen = with_three_designs()
+  before = files()
+  expect screen.press("o{rename_to("lale")}{rename_to("deneme")}").contains("lale to deneme.")
+  expect files() == before
+}
