@@ -70,3 +70,42 @@ test "whatever two windows do, one only leaves unasked if its design can be had 
     }
   }
 }
+
+test "whichever call fails in a rename, the open design is still saved, under the name in its title" {
+  var app = App.new()
+  app.paint(:across)
+  app.save_as("shelf", "a")
+  Fs.failing_calls = [each(0..=80)]
+  app.rename("shelf", "a", "b")
+  Fs.failing_calls = []
+  expect app.saved?.name == shelf.names("shelf")[0] and not app.would_lose_work("shelf")
+}
+
+// The designs in the folder, whatever they're called.
+fn contents() -> List<Text> {
+  shelf.names("shelf").map(name => io.read_text("shelf/{name}.json")).sorted()
+}
+
+test "whatever two windows have done, a rename loses no design, and lists what's there" (
+  turns: List<Turn>,
+) {
+  var windows = [App.new(), App.new()]
+  for edit app in windows { app.save_as("shelf", "a") }
+  for turn in turns.first_items(12) {
+    (name, other): (Name, Name) = if turn.under_second_name { ("b", "a") } else { ("a", "b") }
+    edit app = windows[if turn.in_second_window { 1 } else { 0 }]
+    play(edit app, turn.act, name)
+
+    before = contents()
+    app.dialog = :closed
+    app.rename("shelf", name, other)
+    expect contents() == before
+    if app.dialog is :open(listed, row) {
+      expect listed == shelf.names("shelf") and listed[row] == other
+    }
+
+    expect app.design() == opening_design
+      or not leaves_unasked(app, :to_quit)
+      or before.has(shelf.encode(app.design()))
+  }
+}

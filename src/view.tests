@@ -1,5 +1,6 @@
 import io
 import system { FakeDisk, FakeLog }
+import ./chart
 import ./design { Design }
 import ./layout { Layout, Preset }
 import ./readback
@@ -692,4 +693,71 @@ test "renaming a design and then back leaves every file as it was" {
   before = files()
   expect screen.press("o{rename_to("lale")}{rename_to("deneme")}").contains("lale to deneme.")
   expect files() == before
+}
+
+test "a rename neither saves nor loses the changes on the wall, or their history" {
+  var screen = with_three_designs()
+  deneme = shelf.load("shelf", "deneme")
+  _ = screen.press("o\r7od{rename_to("lale")}")
+  expect screen.escape().contains("Wall: lale (not saved)")
+  expect screen.app.design().tile.at(0, 0) == :across_over
+  expect io.read_text("shelf/lale.chart.txt") == chart.write("lale", Wall.new(deneme))
+  expect screen.press("u").contains("Wall: lale ─") and screen.app.design() == deneme
+}
+
+test "after a rename, the list shows what other windows have done to the folder" {
+  var screen = with_three_designs()
+  _ = screen.press("on")
+  _ = screen_after("7sbulut\ro{down}{down}{rename_to("nar")}")
+  io.remove("shelf/zambak.json")
+  _ = screen.press("\x15lale\r")
+  expect screen.lists(["bulut", "lale", "nar"], "lale")
+}
+
+test "a window whose design was renamed by another asks before it quits" {
+  var screen = with_three_designs()
+  _ = screen.press("o\r")
+  _ = screen_after("o{rename_to("lale")}")
+  expect screen.press("q").contains("Save first?") and not screen.session.has_quit()
+}
+
+test "a rename that fails is explained, and the open design keeps its name" {
+  var screen = with_three_designs()
+  _ = screen.press("o\ron")
+  match each(0..3) {
+    0 => Fs.free_bytes = 0
+    1 => io.save("shelf/deneme.json", "[")
+    else => io.remove("shelf/deneme.json")
+  }
+
+  before = files()
+  text = screen.press("\x15lale\r")
+  expect text.contains("Not renamed") and text.contains("Wall: deneme")
+  expect screen.app.dialog == :rename("deneme", "lale") and files() == before
+  _ = screen.escape()
+  expect screen.app.dialog == :open(shelf.names("shelf"), 0)
+}
+
+test "if the old chart can't be removed, the list says so, and the title follows the design" {
+  var screen = with_three_designs()
+  io.remove("shelf/deneme.chart.txt")
+  io.make_folders("shelf/deneme.chart.txt/notes")
+  text = screen.press("o\ro{rename_to("lale")}")
+  expect text.contains("Renamed, but the old chart may be left") and text.contains("Wall: lale")
+  expect screen.lists(["karanfil", "lale", "zambak"], "lale")
+}
+
+test "in a long list, a renamed design is in view with the message and the keys, at 80 by 24" {
+  for number in 10..40 {
+    shelf.save("shelf", "design {number}", App.new().wall, :nothing)
+  }
+
+  var screen = Screen.new()
+  name = "z".repeat(each(4, 40, 240))
+  text = screen.press("o{rename_to(name)}")
+  expect text.contains("Renamed design 10 to") and not has_words(text, "design 11")
+  expect has_words(text, "design 39") and has_words(text, "n rename")
+
+  box = screen.press("n/\r")
+  expect box.contains("A name can't") and box.count("back") == 1 and not box.contains("…")
 }

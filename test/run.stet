@@ -55,7 +55,20 @@ fn main() {
   if not plan.contains("Paint 120000 A and 120000 B") { panic("the order is wrong") }
   if plan.lines().any(line => line.char_count() > 80) { panic("the plan is too wide") }
 
-  terminal.add("q".bytes)
+  // Its chart's name is the longest that most disks allow. One more letter is too many.
+  longest = "w".repeat(245)
+  terminal.add("on\x15{longest}w\r".bytes)
+  wait_for(terminal, edit screen, "Not renamed")
+  terminal.add("\x7f\r".bytes)
+  wait_for(terminal, edit screen, "Renamed weave to")
+  files = io.list_names("designs")
+  if files != ["{longest}.chart.txt", "{longest}.json"] { panic("the folder holds {files}") }
+
+  terminal.add("n\x15weave\r".bytes)
+  wait_for(terminal, edit screen, "to weave.")
+  if io.read_text("designs/weave.chart.txt") != plan { panic("renaming changed the chart") }
+
+  terminal.add("\rq".bytes)
 
   // Read to the end, since it can't end while the terminal's buffer is full.
   while tasks.limit_waits(10s, () => terminal.next()) is not none {}
