@@ -318,6 +318,13 @@ pub fn App.list_designs(edit self, folder: Path, selecting: Name? = none) {
 
 // Goes back to the list, unless the design couldn't be given that name.
 pub fn App.rename(edit self, folder: Path, from: Name, typed: Str) {
+  // The wall, its history and whether it counts as saved all stay as they were.
+  claim identical(self, App { ..old self, dialog: @dialog, notice: @notice, saved: @saved })
+  claim @has_unsaved_changes() == (old self).has_unsaved_changes()
+
+  // Another design's name is left alone.
+  claim if (old self).saved?.name != from { @saved == (old self).saved }
+
   // A file that was named by hand may have spaces around its present name.
   trimmed = unicode.trim(typed)
   if typed == from or trimmed == from { return @list_designs(folder, from) }

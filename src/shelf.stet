@@ -93,6 +93,14 @@ fn read_if_there(path: Path) -> List<u8>? {
 // Moves a design's file to a name that's free, and writes its chart afresh. The new chart comes
 // first and the old one goes last, so that a crash can't leave the design without one.
 pub fn rename(folder: Path, from: Name, to: Name) {
+  // No file is written over, and all that's ever removed is a chart under one of the two names.
+  claim never uses files except [files.read, io.lock, io.save_new, io.rename_new, io.remove]
+  claim before io.remove(removed, _) {
+    chart_path(name: from) returned removed or chart_path(name: to) returned removed
+  }
+
+  claim if succeeds { io.rename_new returned _ }
+
   _lock = io.lock("{folder}/", wait: max_lock_wait)
   (old_file, new_file) = (design_path(folder, from), design_path(folder, to))
   chart_file = chart_path(folder, to)
