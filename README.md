@@ -17,12 +17,15 @@ Tab moves among the three panels, and the arrows move inside one.
 | Table | `t` turns a tile and `m` mirrors it. `+` and `-` change the columns, and `]` and `[` the rows. With measurements, `f` starts the wall from the entry under the cursor, which gets a `*`. `A` is your tile, `B` is its mirror image, and the arrow shows where its top edge goes. |
 | Wall | The marker singles out the ribbon under it, and says what it is. Space rides along that ribbon. With measurements, `e` takes the marker to each corner in turn. |
 | Any | `w` sets the wall's measurements, `p` tries the next usual table, `z` zooms, `u` undoes, `r` redoes, `c` lists the challenges, `s` saves, `o` opens and `q` quits. |
+| The list that `o` opens | Enter opens the selected design, and `n` renames it. |
 
 To begin, press `-` three times, which leaves a tile of one bend and a wall of rings. Then press `p` twice, and the same tile makes endless bands.
 
 Saving as `lale` writes `lale.json`, and `lale.chart.txt` for the tile setter. The chart shows which tiles to paint and how many, how to turn each one, and the finished wall. Print it in a fixed-width font.
 
-**Saving rewrites the chart.** Any notes that you've added to that file are lost with no question, so keep them somewhere else.
+To rename a design, select it in the list, press `n`, edit the name and press Enter, or Esc to go back. Both files get the new name, and the chart is headed with it. A name that's already taken is refused.
+
+**Saving or renaming rewrites the chart.** Any notes that you've added to that file are lost with no question, so keep them somewhere else.
 
 ## A real wall
 Press `w`, and give the wall's width and height, the tile's side, the joint, a percentage of spares and where to cut. Tab or Up and Down move among the fields, Left and Right choose a cut, Enter applies them and Esc changes nothing. Once there are measurements, the box has a button that removes them.
@@ -46,6 +49,8 @@ For every tile and table, on a wall with no edge:
 - A save writes or removes a file only after the check on what it may replace has passed. That check is only tested.
 - Asking to quit or to open, while changes count as unsaved, only brings up the question. Once a design has been saved or opened, you only leave without that question if what's on the screen has just been read back from its file.
 - A save that fails doesn't quit, change the design or make it count as saved.
+- A rename only writes and moves files by calls that refuse a name that's taken, and removes nothing but a chart under the old name or the new one. That it removes the right one of those is only tested.
+- A rename doesn't change the wall, the undo history or whether your changes count as saved. If the design that you last opened or saved is another one, it keeps its name.
 - If the chart gives a turn in place of a mirror image, the tile looks the same.
 
 For every real wall, across and down:
@@ -66,6 +71,7 @@ The proofs stop at the values that the screen and the chart are made from. They'
 - For a real wall, the setter also joins the plan's strips and makes the cuts. He has to fill the wall exactly with the design's tiles, have only the spares left, and agree with the chart's pictures. The largest wall's chart has to print in 80 columns.
 - The plaster is read back at each zoom. The box of measurements, the first tile, the warnings, and the marker's middle, corners, column and row have examples.
 - Saving is tried with crashes, a failing disk and two windows at once. The design is always the old one or the new one, and never has another design's chart. After a failed save, it only counts as saved if it's the one in the file. A save that's refused, or meets one failure before it replaces the design, leaves the old chart.
+- A renamed design opens as it did, with the chart that a save would write, and the list then shows what's in the folder. Renaming is tried with names that are taken, crashes, a failing disk and two windows at once. The design always has just one of the two names, with its chart, though a crash or a failing disk may leave a spare chart under the other.
 - Each challenge has a solution that's accepted, and near misses that aren't. Choosing one and ticking it are tested too.
 - The keys, undo, opening a design, the answers to the questions about unsaved work, and the rescue after an interruption. The rescue is tried with a second signal, a busy folder and other files in its way.
 
