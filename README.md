@@ -35,23 +35,22 @@ The screen then shows the tiles across and down, how many of A and B to paint wi
 The chart gains the measurements, the order, what to cut or leave at each edge, and a plan with every tile's letter and arrow. Its picture of the finished wall shows the top left corner, if the wall is large. The measurements and the first tile are saved with the design, and an earlier version of this program can't open such a file.
 
 ## What's proved
+The proofs cover what the program works out. Putting that on the screen or in the chart is only tested, and no proof rules out a crash.
+
 For every tile and table, on a wall with no edge:
 - Each cell of the wall is the matching cell of your tile, turned or mirrored exactly as the table says, with the same ribbon on top at a crossing.
 - A ribbon goes on into the next cell exactly when their ends meet. It goes straight through a crossing, and never forks.
-- Working out the wall always finishes, and finds a ribbon at just the sides that a cell touches. One that's called closed comes back to that place, one that's called broken stops in both directions, and one that's called endless never does either, however far it's followed.
-- Two places are taken for the same ribbon exactly when one can be reached from the other.
-- The counts leave out no ribbon of the repeat, and count none twice or under the wrong kind. A length covers the whole ribbon, or one lap of a band.
-- A band's step is the shortest stretch that takes it to the same place in another repeat, and its heading is the direction of that step.
-- The color that's chosen for a ribbon is the same along its whole length, and is a shade that only its kind has. Its tints, for loose ends, shadows and faded ribbons, are only tested. So is how it looks on a terminal with 16 or 256 colors.
-- In glaze, the pixels of a crossing's upper ribbon have that ribbon's color, from just inside one edge of the cell to just inside the other.
-- A challenge is met exactly when the wall has the loop that it asks for, or for Chain mail, when it has only such loops and at least one. The goals are stated a second time for this, in `is_asked_for`, and nothing proves that their English says the same.
-- The JSON that's made for a design decodes to the same design. Writing it to a file and opening that are only tested.
-- A save writes or removes a file only after the check on what it may replace has passed. That check is only tested.
-- Asking to quit or to open, while changes count as unsaved, only brings up the question. Once a design has been saved or opened, you only leave without that question if what's on the screen has just been read back from its file.
-- A save that fails doesn't quit, change the design or make it count as saved.
-- A rename only writes and moves files by calls that refuse a name that's taken, and removes nothing but a chart under the old name or the new one. That it removes the right one of those is only tested.
-- A rename doesn't change the wall, the undo history or whether your changes count as saved. If the design that you last opened or saved is another one, it keeps its name.
-- If the chart gives a turn in place of a mirror image, the tile looks the same.
+- Working out the wall always finishes, and finds every ribbon that's painted and no other.
+- A closed loop comes back to where it began, and a broken ribbon stops in both directions. An endless band does neither, however far it's followed.
+- Two places count as the same ribbon exactly when you can follow it from one to the other.
+- The counts leave out no ribbon of the repeat, and count none twice or under the wrong kind.
+- A length covers the whole ribbon. For a band, it's the shortest stretch that leads to the same place in another repeat, and the band is said to run in that direction.
+- A ribbon gets one color along its whole length, in a shade that only its kind has. The tints for loose ends, shadows and faded ribbons are only tested, as are terminals with 16 or 256 colors.
+- Unless you zoom out, the upper ribbon of a crossing is unbroken by the lower one.
+- A challenge is met exactly when the wall has the loop that it asks for. For Chain mail, every ribbon has to be such a loop, and there has to be one. That the words of each goal match the rule that judges it is only tested.
+- If the chart gives a turn in place of a mirror image, the tile looks the same. That it always does so when a turn would do is only tested.
+
+Which sides each symbol touches, and which ribbon a crossing's symbol has on top, are only tested.
 
 For every real wall, across and down:
 - The tiles are the fewest that cover it, or fall short by at most one joint.
@@ -59,11 +58,18 @@ For every real wall, across and down:
 - Cuts and gaps are only at the chosen edges. For "both" they're shared evenly, and the right or the bottom gets an odd millimeter.
 - Each tile of the plan looks as the table says, when that's repeated from the first tile.
 - The order, less spares, is exactly the tiles of each kind that the plan uses, with one for every place on the wall. The spares are the fewest that make up the percentage.
-- In a line of tiles, a cell is kept exactly when some of it is left on the wall. The marker never leaves the rectangle of cells that's made from those.
+- A cell counts as on the wall exactly when some of it is left after cutting, and the marker stays on those cells. Lining them up with the first tile is only tested.
 
-Handing each direction its own measurements, placing that rectangle at the first tile, adding the spares to the number shown, and telling a sliver are only tested. So is that a mirror image isn't ordered when a turn would do.
+Using the width across and the height down, adding the spares to the number shown, and spotting a sliver are only tested.
 
-The proofs stop at the values that the screen and the chart are made from. They're about calls that return, so they don't rule out a panic. Which sides each symbol touches, and which ribbon a crossing's symbol has on top, are only tested.
+For saving, opening and renaming:
+- A design's saved text holds the whole design. Writing it to a file and opening that are only tested.
+- A save changes a file only after checking that it may replace what's there. That the check gives the right answer is only tested.
+- If a save reports a failure, the program doesn't quit, the design on the screen stays, and unsaved changes still count as unsaved. The files may have changed even so.
+- With unsaved changes, `q` and `o` only bring up the question. Telling whether there are any is only tested.
+- Once a design has been saved or opened, `q` and `o` skip that question only if its file holds what's on the screen. That's proved for the moment when you press the key. **If the file is replaced or removed while the list is open, opening another design loses yours with no question** (see REVIEWS.md).
+- A rename only writes to names that are free, and removes nothing but a chart. That it picks the right file to remove is only tested.
+- A rename doesn't change the wall, the undo history or whether your changes count as saved. Renaming another design doesn't change the name in the wall's title.
 
 ## What's only tested
 - The drawn wall is read back at each zoom, for each cell's place, line and color, and for which ribbon is on top. Each of the nine cells has to look different in the editor. The legend, the cursors and the words that describe a ribbon have examples.
