@@ -761,3 +761,51 @@ test "in a long list, a renamed design is in view with the message and the keys,
   box = screen.press("n/\r")
   expect box.contains("A name can't") and box.count("back") == 1 and not box.contains("…")
 }
+
+const note = "Start at the door."
+
+// Saves the opening design from another window, and then starts afresh.
+fn with_deneme() -> Screen {
+  _ = screen_after("sdeneme\r")
+  Screen.new()
+}
+
+fn add_note() { io.append_lines("shelf/deneme.chart.txt", "{note}\n") }
+
+test "a save asks before it drops a chart's notes, even if nothing was painted" {
+  var screen = with_deneme()
+  add_note()
+  before = files()
+  painted = each("5", "")
+  text = screen.press("o\r{painted}s\r")
+  expect text.contains("deneme.chart.txt") and not text.contains("Saved")
+  expect not text.contains("Something else") and not text.contains("…")
+
+  _ = screen.press(each("n", "\x1b"))
+  expect files() == before and screen.app.has_unsaved_changes() == (painted == "5")
+  expect screen.press("s\ry").contains("Saved deneme.json")
+  expect shelf.load("shelf", "deneme") == screen.app.design()
+  expect io.read_text("shelf/deneme.chart.txt") == chart.write("deneme", screen.app.wall)
+  expect screen.press("6s\r").contains("Saved deneme.json")
+}
+
+test "a rename asks before it drops a chart's notes" {
+  var screen = with_deneme()
+  add_note()
+  before = files()
+  text = screen.press("o{rename_to("lale")}")
+  expect text.contains("deneme.chart.txt") and not text.contains("…")
+
+  expect not screen.press(each("n", "\x1b")).contains("Renamed")
+  expect files() == before and screen.lists(["deneme"], "deneme")
+  expect screen.press("{rename_to("lale")}y").contains("Renamed deneme to lale.")
+  expect files().keys() == ["lale.chart.txt", "lale.json"]
+  expect io.read_text("shelf/lale.chart.txt") == chart.write("lale", App.new().wall)
+}
+
+test "neither a save nor a rename asks about a chart that's untouched or missing" {
+  var screen = with_deneme()
+  if each(true, false) { io.remove("shelf/deneme.chart.txt") }
+  (keys, message) = each(("o\r5s\r", "Saved deneme.json"), ("o{rename_to("lale")}", "Renamed"))
+  expect screen.press(keys).contains(message)
+}
