@@ -1,3 +1,4 @@
+import file_details
 import io
 import system { FakeDisk, FakeLog }
 import ./chart
@@ -808,4 +809,83 @@ test "neither a save nor a rename asks about a chart that's untouched or missing
   if each(true, false) { io.remove("shelf/deneme.chart.txt") }
   (keys, message) = each(("o\r5s\r", "Saved deneme.json"), ("o{rename_to("lale")}", "Renamed"))
   expect screen.press(keys).contains(message)
+}
+
+// What may be done to deneme's files behind a window's back.
+type Meddling =
+  | nothing
+  | write_in_chart
+  | hide_chart
+  | remove_chart
+  | save_another
+  | damage_design
+  | remove_design
+
+const another = Design.of("┿", "A↑")
+
+fn meddle(meddling: Meddling) {
+  match meddling {
+    :nothing => {}
+    :write_in_chart | :hide_chart => {
+      if io.exists("shelf/deneme.chart.txt") { file_details.chmod("shelf/deneme.chart.txt", 0o644) }
+      add_note()
+      if meddling is :hide_chart { file_details.chmod("shelf/deneme.chart.txt", 0) }
+    }
+    :remove_chart => io.remove("shelf/deneme.chart.txt")
+    :save_another => io.save("shelf/deneme.json", shelf.encode(another))
+    :damage_design => io.save("shelf/deneme.json", "[")
+    :remove_design => io.remove("shelf/deneme.json")
+  }
+}
+
+fn is_in_a_file(text: Str) -> Bool { Fs.files.any((_, bytes) => bytes.contains(text)) }
+
+// Presses a key, which may only lose notes or another's design if it's a yes to a question on them.
+fn Screen.press_with_care(edit self, key: Str) -> Text {
+  question = @press("")
+  at_stake = [
+    (note, "deneme.chart.txt"),
+    (shelf.encode(another)[..], "Something else is saved"),
+  ].filter(((contents, _)) => is_in_a_file(contents))
+  text = @press(key)
+  for (contents, words) in at_stake {
+    expect is_in_a_file(contents) or (key == "y" and question.contains(words))
+  }
+
+  text
+}
+
+// These bring a window to the Enter that saves over deneme or renames it.
+const ways_to_write = ["o\r5s", "5sdeneme", "on\x15lale"]
+
+test "whatever was done to a design's files, one question covers all that would be lost" {
+  var screen = with_deneme()
+  _ = screen.press(each(ways_to_write))
+  meddle(each(:nothing, :save_another, :damage_design, :remove_design))
+  meddle(each(:nothing, :write_in_chart, :hide_chart, :remove_chart))
+  before = copy Fs.files
+  if not has_words(screen.press_with_care("\r"), "y replace") { return }
+  expect Fs.files == before
+
+  answer = each("y", "n", "\x1b")
+  text = screen.press_with_care(answer)
+  expect if answer == "y" {
+    text.contains("Saved") or text.contains("Renamed")
+  } else {
+    Fs.files == before
+  }
+}
+
+test "a yes doesn't cover what came to be at stake while the question was open" {
+  var screen = with_deneme()
+  _ = screen.press(each(ways_to_write))
+  meddle(each(:write_in_chart, :save_another))
+  if each(true, false) { meddle(:remove_chart) }
+  var text = screen.press_with_care("\r")
+  meddle(each(Meddling.all))
+  for _ in 0..2 {
+    if has_words(text, "y replace") { text = screen.press_with_care("y") }
+  }
+
+  expect not has_words(text, "y replace")
 }
