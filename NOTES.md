@@ -1,8 +1,7 @@
 # Notes
 
 ## Open questions about the spec
-- **Should a rename be able to replace another design?** Here it can't. A name that's taken is refused, since replacing would lose that design (rule 6). It could ask instead, as a save does.
-- **Should a rename keep notes that were added to the chart?** Here it writes the chart afresh, as a save does, so they're lost with no question. Keeping the old text would also keep a chart that no longer shows its design (rule 7).
+None.
 
 ## Rules that must always hold
 1. Every tile on the wall is my tile, turned or mirrored exactly as the table says.
@@ -10,7 +9,7 @@
 3. A ribbon is called a loop only if it closes, broken only if it stops, and endless only if it does neither, however little of the wall I can see.
 4. A ribbon has one color along its whole length, and that color tells me its kind.
 5. A challenge is met when the wall has the loop that it asks for, and only then.
-6. A design that I saved comes back as I left it, and I never lose work without being asked.
+6. A design that I saved comes back as I left it, and I never lose a design, or anything that I wrote in its chart, without being asked.
 7. A setter who follows the chart lays the wall that I saved.
 8. Pieces, joints and gaps add up to exactly my wall's width and height.
 9. The order, less spares, is exactly the tiles that the plan uses.
@@ -32,16 +31,19 @@
 - The chart asks for mirrored tiles only if no turn of the tile looks the same. Otherwise it gives that turn.
 - A name can't be empty, begin with a dot, or hold a slash, a backslash or a control character. Spaces around it are dropped.
 - A save asks before it replaces anything but the design that this window last opened or saved under that name, and its chart. It doesn't ask if the file already holds the same design.
+- A save or a rename asks, naming the chart, if that can't be read or isn't what the program would write for the design now in its file. If this window's own design file is gone, the chart is compared with the design that was there. A missing chart asks nothing.
+- One question covers both another design and a chart's notes. A yes covers only what was asked about, so whatever comes to be at stake while it's open is asked about in turn.
+- Declining a question about just a chart goes back to the wall after a save, and to the list after a rename. It doesn't make a saved design count as unsaved.
 - No earlier version of a design is kept.
 - A save that's refused leaves the old design and its chart as they were. A crash or a failing disk may leave a design with no chart, and saving again writes it.
 - A design whose file is read-only or a link can only be saved under another name.
-- If a save under the design's own name fails, or finds something else there, the design counts as unsaved until a save succeeds, even after an undo.
+- If a save under the design's own name fails, or finds something else in its design's file, the design counts as unsaved until a save succeeds, even after an undo.
 - Quitting or opening asks about unsaved changes. A saved design counts as unsaved too if its file is then found to be gone, unreadable or different. Until then, the wall's title doesn't show that.
 - Opening a design ends the undo history.
 - After Ctrl-C, a hangup or SIGTERM, a design that counts as unsaved, by the same check, is saved as `unsaved`, or as `unsaved-2` and so on if anything has that name. If that fails, the design's JSON is printed, so it's lost if the terminal has closed. Another Ctrl-C or signal doesn't stop this.
 
 ### Renaming
-- A new name follows the rules for saving. It's refused if a design, a chart or anything else has either of its files' names, and what was typed stays. On a disk that ignores case, that includes a name that differs only in case.
+- A new name follows the rules for saving. It's refused if a design, a chart or anything else has either of its files' names, and what was typed stays. That comes before any question about notes. On a disk that ignores case, that includes a name that differs only in case.
 - Entering the present name changes nothing. The list is read from the folder again whenever the box closes, and keeps that design selected.
 - The chart is made from the design's file, whatever is on the wall, and even if it had no chart. So a file that can't be opened can't be renamed. One that's read-only or a link can, and stays so.
 - Renaming doesn't open a design, save one or count as a step to undo. If this window last opened or saved that design, its title and `s` follow the new name. Other windows keep the old one.

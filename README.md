@@ -25,7 +25,7 @@ Saving as `lale` writes `lale.json`, and `lale.chart.txt` for the tile setter. T
 
 To rename a design, select it in the list, press `n`, edit the name and press Enter, or Esc to go back. Both files get the new name, and the chart is headed with it. A name that's already taken is refused.
 
-**Saving or renaming rewrites the chart.** Any notes that you've added to that file are lost with no question, so keep them somewhere else.
+Saving or renaming writes the chart afresh. If you've added notes to it, or it can't be read, you're asked first: `y` goes ahead and drops them, and `n` or Esc changes nothing. A chart that an earlier version of this program wrote may be asked about needlessly.
 
 ## A real wall
 Press `w`, and give the wall's width and height, the tile's side, the joint, a percentage of spares and where to cut. Tab or Up and Down move among the fields, Left and Right choose a cut, Enter applies them and Esc changes nothing. Once there are measurements, the box has a button that removes them.

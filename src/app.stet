@@ -31,9 +31,10 @@ pub type Dialog =
   | measurements(form: Form)
   | unsaved(leaving: Leaving)
   | save(typed: Text)
-  | replace(name: Name)
+  | replace(name: Name, replacing: Replacing, drops_notes: Bool)  // what a yes would allow
   | open(names: List<Name>, selected: Size)
   | rename(from: Name, typed: Text)
+  | rename_without_notes(from: Name, typed: Text)
 
 // It's in doubt once its file has been found not to hold it, or a later save under that name has
 // failed.
@@ -282,7 +283,13 @@ pub fn App.save_as(edit self, folder: Path, typed: Str) {
   )
 }
 
-pub fn App.save(edit self, folder: Path, name: Name, replacing: Replacing) {
+pub fn App.save(
+  edit self,
+  folder: Path,
+  name: Name,
+  replacing: Replacing,
+  drops_notes: Bool = false,
+) {
   claim @design() == (old self).design()
 
   // Unless the shelf took the design, the program stays open and unsaved changes stay unsaved.
@@ -290,13 +297,17 @@ pub fn App.save(edit self, folder: Path, name: Name, replacing: Replacing) {
     or (@has_quit == old @has_quit
       and (@has_unsaved_changes() or not (old self).has_unsaved_changes()))
 
-  shelf.save(folder, name, @wall, replacing) catch e {
-    if edit @saved is some(last) and last.name == name { last.is_in_doubt = true }
+  shelf.save(folder, name, @wall, replacing, drops_notes) catch e {
     match e {
-      shelf.Taken(_) => @dialog = :replace(name)
+      shelf.Taken { has_notes } => @dialog = :replace(name, :anything, has_notes)
+      shelf.HasNotes(_) => {
+        @dialog = :replace(name, replacing, true)
+        return
+      }
       io.Error(reason) => @complain("Not saved: {reason.unquoted()}")
     }
 
+    if edit @saved is some(last) and last.name == name { last.is_in_doubt = true }
     return
   }
 
@@ -317,7 +328,7 @@ pub fn App.list_designs(edit self, folder: Path, selecting: Name? = none) {
 }
 
 // Goes back to the list, unless the design couldn't be given that name.
-pub fn App.rename(edit self, folder: Path, from: Name, typed: Str) {
+pub fn App.rename(edit self, folder: Path, from: Name, typed: Str, drops_notes: Bool = false) {
   // The wall, its history and whether it counts as saved all stay as they were.
   claim identical(self, App { ..old self, dialog: @dialog, notice: @notice, saved: @saved })
   claim @has_unsaved_changes() == (old self).has_unsaved_changes()
@@ -331,8 +342,12 @@ pub fn App.rename(edit self, folder: Path, from: Name, typed: Str) {
   to = Name.of(trimmed) else return @complain(bad_name)
 
   @notice = Notice { text: "Renamed {from} to {to}." }
-  shelf.rename(folder, from, to) catch e {
+  shelf.rename(folder, from, to, drops_notes) catch e {
     match e {
+      shelf.HasNotes(_) => {
+        (@dialog, @notice) = (:rename_without_notes(from, typed), none)
+        return
+      }
       shelf.Taken(_) => return @complain("Something else is saved as {to}.")
       json.Error(reason) => return @complain("Not renamed, since it can't be opened: {reason}")
       io.Error(reason) => return @complain("Not renamed: {reason.unquoted()}")

@@ -5,7 +5,7 @@ import ./app { App, Leaving, Notice }
 import ./challenge { Challenge }
 import ./fit { Cut }
 import ./form { Field, Form, Refused }
-import ./shelf { Name }
+import ./shelf { Name, Replacing }
 
 pub fn show(edit app: App, folder: Path) {
   match app.dialog {
@@ -14,9 +14,11 @@ pub fn show(edit app: App, folder: Path) {
     :measurements(form) => measurements(edit app, form)
     :unsaved(leaving) => unsaved(edit app, folder, leaving)
     :save(typed) => save(edit app, folder, typed)
-    :replace(name) => confirm_replace(edit app, folder, name)
+    :replace(name, replacing, drops_notes) =>
+      confirm_replace(edit app, folder, name, replacing, drops_notes)
     :open(names, selected) => open(edit app, folder, names, selected)
     :rename(from, typed) => rename(edit app, folder, from, typed)
+    :rename_without_notes(from, typed) => confirm_rename(edit app, folder, from, typed)
   }
 }
 
@@ -121,13 +123,28 @@ fn save(edit app: App, folder: Path, typed: Str) {
   })
 }
 
-fn confirm_replace(edit app: App, folder: Path, name: Name) {
+fn confirm_replace(
+  edit app: App,
+  folder: Path,
+  name: Name,
+  replacing: Replacing,
+  drops_notes: Bool,
+) {
   ui.dialog("replace", "Replace it?", () => {
-    ui.text("Something else is saved as {name}.")
-    if ui.is_pressed(:char('y'), help: "replace") { app.save(folder, name, :anything) }
-    if ui.is_pressed(:char('n'), help: "rename") { app.dialog = :save(name) }
+    is_taken = replacing is :anything
+    if is_taken { ui.text("Something else is saved as {name}.") }
+    if drops_notes { warn_of_notes(name) }
+    if ui.is_pressed(:char('y'), help: "replace") { app.save(folder, name, replacing, drops_notes) }
+    if ui.is_pressed(:char('n'), help: if is_taken { "rename" } else { "keep it" }) {
+      app.dialog = if is_taken { :save(name) } else { :closed }
+    }
+
     footer(edit app)
   })
+}
+
+fn warn_of_notes(name: Name) {
+  ui.text("{name}.chart.txt may have notes in it. They'll be lost if the chart is written afresh.")
 }
 
 fn open(edit app: App, folder: Path, names: [Name], selected: Size) {
@@ -149,6 +166,23 @@ fn rename(edit app: App, folder: Path, from: Name, typed: Str) {
 
     // This comes before the footer's Esc, which would close the list too.
     if ui.is_pressed(:escape, help: "back") { app.list_designs(folder, from) }
+    footer(edit app)
+  })
+}
+
+fn confirm_rename(edit app: App, folder: Path, from: Name, typed: Str) {
+  ui.dialog("replace", "Replace it?", () => {
+    warn_of_notes(from)
+    if ui.is_pressed(:char('y'), help: "replace") {
+      // If the rename is refused after all, the box is there to say why.
+      app.dialog = :rename(from, typed)
+      app.rename(folder, from, typed, drops_notes: true)
+    }
+
+    if ui.is_pressed(:char('n'), help: "keep it") or ui.is_pressed(:escape, help: "back") {
+      app.list_designs(folder, from)
+    }
+
     footer(edit app)
   })
 }

@@ -17,8 +17,12 @@ fn is_name(text: Str) -> Bool {
 // What a save may overwrite. `only` holds the design that this window last opened or saved.
 pub type Replacing = nothing | only(Design) | anything
 
-// The name already holds something that the painter hasn't agreed to replace.
-pub data Taken {}
+// The name already holds something that the painter hasn't agreed to replace. A save also says
+// whether the chart there may have notes, so that one question can cover both.
+pub data Taken { has_notes: Bool = false }
+
+// All that's in the way is a chart that may have notes, which the painter hasn't agreed to drop.
+pub data HasNotes {}
 
 // The design has its new name, but the rename then failed, so its old chart may be left.
 pub data Unfinished { cause: io.Error }
@@ -53,14 +57,23 @@ pub fn holds(folder: Path, name: Name, design: Design) -> Bool {
   found == design
 }
 
-pub fn save(folder: Path, name: Name, wall: Wall, replacing: Replacing) {
-  claim before io.save(_, _) { may_write returned true }
-  claim before io.remove(_, _) { may_write returned true }
+pub fn save(folder: Path, name: Name, wall: Wall, replacing: Replacing, drops_notes: Bool = false) {
+  claim before io.save(_, _) {
+    may_write returned true and (drops_notes or has_notes returned false)
+  }
+
+  claim before io.remove(_, _) {
+    may_write returned true and (drops_notes or has_notes returned false)
+  }
+
   claim never uses files except [files.read, io.make_folders, io.lock, io.save, io.remove]
 
   io.make_folders(folder)
   _lock = io.lock("{folder}/", wait: max_lock_wait)
-  if not may_write(folder, name, wall.design, replacing) { fail Taken {} }
+  known = if replacing is :only(design) { design } else { none }
+  is_noted = has_notes(folder, name, known)
+  if not may_write(folder, name, wall.design, replacing) { fail Taken { has_notes: is_noted } }
+  if is_noted and not drops_notes { fail HasNotes {} }
 
   replace_design(folder, name, wall.design)
   io.save(chart_path(folder, name), chart.write(name, wall))
@@ -92,13 +105,14 @@ fn read_if_there(path: Path) -> List<u8>? {
 
 // Moves a design's file to a name that's free, and writes its chart afresh. The new chart comes
 // first and the old one goes last, so that a crash can't leave the design without one.
-pub fn rename(folder: Path, from: Name, to: Name) {
+pub fn rename(folder: Path, from: Name, to: Name, drops_notes: Bool = false) {
   // No file is written over, and all that's ever removed is a chart under one of the two names.
   claim never uses files except [files.read, io.lock, io.save_new, io.rename_new, io.remove]
   claim before io.remove(removed, _) {
     chart_path(name: from) returned removed or chart_path(name: to) returned removed
   }
 
+  claim before io.remove(_, _) { drops_notes or has_notes(name: from) returned false }
   claim if succeeds { io.rename_new returned _ }
 
   _lock = io.lock("{folder}/", wait: max_lock_wait)
@@ -111,6 +125,8 @@ pub fn rename(folder: Path, from: Name, to: Name) {
   if io.exists(new_file) or (has_chart and read_if_there(chart_file) != new_chart.bytes) {
     fail Taken {}
   }
+
+  if not drops_notes and has_notes(folder, from) { fail HasNotes {} }
 
   {
     if not has_chart { io.save_new(chart_file, new_chart) }
@@ -135,7 +151,11 @@ pub fn rescue(folder: Path, wall: Wall) -> Name {
     if files.has("{name}.json") or files.has("{name}.chart.txt") { continue }
 
     // Another window may have taken the name since the folder was listed.
-    save(folder, name, wall, :nothing) catch Taken {} { continue }
+    save(folder, name, wall, :nothing) catch e {
+      if e is io.Error(reason) { fail reason }
+      continue
+    }
+
     return name
   }
 }
@@ -148,4 +168,18 @@ fn may_write(folder: Path, name: Name, design: Design, replacing: Replacing) -> 
   // The file already has this design if an earlier try got that far and then failed.
   found = json.decode_saved<Design>(bytes) catch _ { return false }
   found == design or (replacing is :only(known) and found == known)
+}
+
+// Whether there's a chart that can't be read, or isn't the one that the design beside it would get.
+// If that design's file is gone, `known` stands in for it.
+fn has_notes(folder: Path, name: Name, known: Design? = none) -> Bool {
+  if not io.exists(chart_path(folder, name)) { return false }
+  found = io.read(chart_path(folder, name)) catch _ { return true }
+  design = if io.exists(design_path(folder, name)) {
+    load(folder, name) catch _ { return true }
+  } else {
+    known else return true
+  }
+
+  found != chart.write(name, Wall.new(design)).bytes
 }

@@ -56,7 +56,7 @@ test "a file with a bad measurement, or a first tile that isn't in its table, is
   io.make_folders("shelf")
   io.save("shelf/a.json", encode(stripes().design.with_measurements(site.usual)).replace(good, bad))
   expect load("shelf", "a") fails json.Error { .. }
-  expect save("shelf", "a", rings(), :nothing) fails Taken {}
+  expect save("shelf", "a", rings(), :nothing) fails Taken { has_notes: false }
 }
 
 test "a name can't leave the folder, hide a file or upset the terminal" {
@@ -66,8 +66,8 @@ test "a name can't leave the folder, hide a file or upset the terminal" {
 test "a save replaces only what the painter has agreed to" {
   expect names("shelf").is_empty()
   save("shelf", "a", rings(), :nothing)
-  expect save("shelf", "a", weave(), :nothing) fails Taken {}
-  expect save("shelf", "a", weave(), :only(stripes().design)) fails Taken {}
+  expect save("shelf", "a", weave(), :nothing) fails Taken { has_notes: false }
+  expect save("shelf", "a", weave(), :only(stripes().design)) fails Taken { has_notes: false }
   expect load("shelf", "a") == rings().design
 
   save("shelf", "a", weave(), :only(rings().design))
@@ -88,14 +88,14 @@ test "a file that isn't a design is refused, and left alone" {
   io.make_folders("shelf")
   io.save("shelf/a.json", text)
   expect load("shelf", "a") fails json.Error { .. }
-  expect save("shelf", "a", rings(), :nothing) fails Taken {}
+  expect save("shelf", "a", rings(), :nothing) fails Taken { has_notes: false }
   expect io.read_text("shelf/a.json") == text
 }
 
 test "a chart whose design is gone isn't replaced without asking" {
   save("shelf", "a", rings(), :nothing)
   io.remove("shelf/a.json")
-  expect save("shelf", "a", weave(), :nothing) fails Taken {}
+  expect save("shelf", "a", weave(), :nothing) fails Taken { has_notes: true }
 
   // The window that saved it may put it back.
   save("shelf", "a", weave(), :only(rings().design))
@@ -130,7 +130,7 @@ test "whichever call fails, a save that leaves the old design leaves its chart a
 
   passing_calls = each(0..=80)
   Fs.failing_calls = [passing_calls]
-  is_saved = is_saved_over_rings(weave())
+  is_saved = is_saved_over_rings(weave(), drops_notes: true)
 
   // The last failure comes too late for the save, so each of its calls has had a turn.
   if passing_calls == 80 { expect not Fs.failing_calls.is_empty() }
@@ -188,8 +188,8 @@ test "whatever fails, the design is the old one or the new one, and never has th
   )
 }
 
-fn is_saved_over_rings(wall: Wall) -> Bool {
-  save("shelf", "a", wall, :only(rings().design)) catch _ { return false }
+fn is_saved_over_rings(wall: Wall, drops_notes: Bool = false) -> Bool {
+  save("shelf", "a", wall, :only(rings().design), drops_notes) catch _ { return false }
   true
 }
 
@@ -234,9 +234,10 @@ test "a rename gives the design its own chart, whatever it had" {
   io.remove("shelf/a.chart.txt")
   if each(none, chart.write("by hand", rings()), chart.write("a", weave())) is some(text) {
     io.save("shelf/a.chart.txt", text)
+    expect rename("shelf", "a", "b") fails HasNotes {}
   }
 
-  rename("shelf", "a", "b")
+  rename("shelf", "a", "b", drops_notes: true)
   expect holds_only("b", rings())
 }
 
@@ -276,7 +277,7 @@ test "a rename is refused if anything has the new name, and changes nothing" {
 test "on a disk that ignores case, a change of case is refused, and loses nothing" {
   Fs.ignores_case = true
   save("shelf", "lale", rings(), :nothing)
-  expect rename("shelf", "lale", "Lale") fails Taken {}
+  expect rename("shelf", "lale", "Lale") fails Taken { has_notes: false }
   expect holds_only("lale", rings())
 }
 

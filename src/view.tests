@@ -743,7 +743,7 @@ test "if the old chart can't be removed, the list says so, and the title follows
   var screen = with_three_designs()
   io.remove("shelf/deneme.chart.txt")
   io.make_folders("shelf/deneme.chart.txt/notes")
-  text = screen.press("o\ro{rename_to("lale")}")
+  text = screen.press("o\ro{rename_to("lale")}y")
   expect text.contains("Renamed, but the old chart may be left") and text.contains("Wall: lale")
   expect screen.lists(["karanfil", "lale", "zambak"], "lale")
 }
@@ -809,6 +809,15 @@ test "neither a save nor a rename asks about a chart that's untouched or missing
   if each(true, false) { io.remove("shelf/deneme.chart.txt") }
   (keys, message) = each(("o\r5s\r", "Saved deneme.json"), ("o{rename_to("lale")}", "Renamed"))
   expect screen.press(keys).contains(message)
+}
+
+test "the longest question fits a terminal of 80 by 24" {
+  name = "w".repeat(245)
+  _ = screen_after("s{name}\r")
+  io.save("shelf/{name}.chart.txt", note)
+  text = screen_after("5s{name}\r")
+  expect text.contains("Something else") and text.contains("afresh.") and not text.contains("…")
+  expect has_words(text, "y replace n rename escape back")
 }
 
 // What may be done to deneme's files behind a window's back.
