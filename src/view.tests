@@ -898,3 +898,42 @@ test "a yes doesn't cover what came to be at stake while the question was open" 
 
   expect not has_words(text, "y replace")
 }
+
+// Moves a file to another folder, and leaves a link to it.
+fn move_and_link(file: Literal, to_setter: Bool) {
+  (folder, from_shelf): (Path, Path) = if to_setter {
+    ("setter", "../setter")
+  } else {
+    ("shelf/orders", "orders")
+  }
+
+  io.make_folders(folder)
+  io.rename("shelf/{file}", "{folder}/{file}")
+  file_details.make_symlink("{from_shelf}/{file}", "shelf/{file}")
+}
+
+fn is_link(file: Str) -> Bool {
+  file_details.metadata("shelf/{file}", follow: false)?.kind == :link
+}
+
+test "a design whose files are links can only be saved under another name" {
+  var screen = with_deneme()
+  move_and_link("deneme.json", to_setter: false)
+  move_and_link("deneme.chart.txt", to_setter: false)
+  before = copy Fs.files
+  text = screen.press("o\r5s\r")
+  expect is_link("deneme.json") and is_link("deneme.chart.txt") and Fs.files == before
+  expect text.contains("Not saved: deneme.json is a link.")
+  expect screen.press("\x15lale\r").contains("Saved lale.json")
+}
+
+test "a save is refused, with no question, if just the chart is a link" {
+  var screen = with_deneme()
+  move_and_link("deneme.chart.txt", to_setter: true)
+  before = copy Fs.files
+  expect screen.press(each(ways_to_write[..2]) + "\r")
+    .contains("Not saved: deneme.chart.txt is a link.")
+  expect is_link("deneme.chart.txt") and Fs.files == before
+  _ = screen.escape()
+  expect screen.press("q").contains("Save first?")
+}
