@@ -937,3 +937,76 @@ test "a save is refused, with no question, if just the chart is a link" {
   _ = screen.escape()
   expect screen.press("q").contains("Save first?")
 }
+
+type Oddity =
+  | plain
+  | edited
+  | private
+  | read_only
+  | unreadable
+  | folder
+  | near_link
+  | far_link
+  | broken_link
+
+fn Oddity.give_to(self, file: Literal) {
+  path: Path = "shelf/{file}"
+  match self {
+    :plain => {}
+    :edited => io.append_lines(path, "{note}\n")
+    :private => file_details.chmod(path, 0o600)
+    :read_only => file_details.chmod(path, 0o444)
+    :unreadable => file_details.chmod(path, 0)
+    :near_link | :far_link => move_and_link(file, to_setter: self is :far_link)
+    :folder | :broken_link => {
+      io.remove(path)
+      if self is :folder {
+        io.make_folders("{path}/drafts")
+      } else {
+        file_details.make_symlink("gone", path)
+      }
+    }
+  }
+}
+
+// Tells each file from a copy of it, and has its permissions and the time of its last change.
+fn shelf_entries() -> List<(Text, Int, Int, system.FileTime)> {
+  io.list_names("shelf").map(file => {
+    found = file_details.metadata("shelf/{file}", follow: false) else panic("it was listed")
+    (file, found.inode, found.mode, found.modified)
+  })
+}
+
+test "whatever its files are, a save leaves every link alone, and all else unless it succeeds" {
+  var screen = with_deneme()
+  _ = screen.press("o\r5s")
+  each(Oddity.all).give_to("deneme.json")
+  each(Oddity.all).give_to("deneme.chart.txt")
+
+  // The disk may have no room, or room for the design but not for its chart.
+  match each(0..3) {
+    0 => {}
+    1 => Fs.free_bytes = 0
+    else => Fs.max_file_size = 1000
+  }
+
+  (contents, entries) = (copy Fs.files, shelf_entries())
+  links = io.list_names("shelf").filter(file => is_link(file))
+  var text = screen.press("\r")
+  if not links.is_empty() { expect links.any(file => text.contains("{file} is a link")) }
+  if has_words(text, "y replace") { text = screen.press("y") }
+
+  if text.contains("Saved deneme.json") {
+    expect links.is_empty() and files().keys() == ["deneme.chart.txt", "deneme.json"]
+  } else {
+    expect text.contains("Not saved") and Fs.files == contents and shelf_entries() == entries
+  }
+}
+
+test "a yes doesn't replace a chart that became a link while the question was open" {
+  var screen = with_deneme()
+  add_note()
+  _ = screen.press("o\r5s\r")
+  move_and_link("deneme.chart.txt", to_setter: each(true, false))
+  expect screen.press("y").contains("is a link") and is_link("deneme.chart.txt")
+}
