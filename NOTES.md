@@ -1,7 +1,7 @@
 # Notes
 
 ## Open questions about the spec
-None.
+- **Should a rename leave alone a chart that's a link?** A save is refused then, but a rename removes the link and writes a plain chart under the new name. It asks first only if the chart can't be read or has notes. What the link led to is kept, and goes stale.
 
 ## Rules that must always hold
 1. Every tile on the wall is my tile, turned or mirrored exactly as the table says.
@@ -15,6 +15,7 @@ None.
 9. The order, less spares, is exactly the tiles that the plan uses.
 10. A renamed design opens exactly as it did under its old name.
 11. After a rename, the list shows just what's in the folder.
+12. A save that's refused, or a question that I decline, leaves every file and link as it was.
 
 ## Other rules
 - A tile is square, with 1 to 8 cells a side. The table has 1 to 4 rows and columns, and repeats forever in every direction.
@@ -35,8 +36,9 @@ None.
 - One question covers both another design and a chart's notes. A yes covers only what was asked about, so whatever comes to be at stake while it's open is asked about in turn.
 - Declining a question about just a chart goes back to the wall after a save, and to the list after a rename. It doesn't make a saved design count as unsaved.
 - No earlier version of a design is kept.
-- A save that's refused leaves the old design and its chart as they were. A crash or a failing disk may leave a design with no chart, and saving again writes it.
-- A design whose file is read-only or a link can only be saved under another name.
+- A save is refused unless there's room for both new files beside the old ones. A crash or a failing disk may leave a design with no chart, and the hidden files `.new-chart` and `.old-chart`. Saving again writes the chart and removes those. A signal doesn't stop a save halfway.
+- A save never replaces or removes a symbolic link. If either of a name's files is one, even a broken one, the save is refused before any question, and names that file, or the design's if both are. That doesn't make a saved design count as unsaved.
+- A design whose file is read-only, or whose chart's name is a folder's, can only be saved under another name.
 - If a save under the design's own name fails, or finds something else in its design's file, the design counts as unsaved until a save succeeds, even after an undo.
 - Quitting or opening asks about unsaved changes. A saved design counts as unsaved too if its file is then found to be gone, unreadable or different. Until then, the wall's title doesn't show that.
 - Opening a design ends the undo history.

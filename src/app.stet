@@ -299,14 +299,14 @@ pub fn App.save(
 
   shelf.save(folder, name, @wall, replacing, drops_notes) catch e {
     match e {
+      shelf.Linked { file } => @complain("Not saved: {file} is a link. Try another name.")
       shelf.Taken { has_notes } => @dialog = :replace(name, :anything, has_notes)
-      shelf.HasNotes(_) => {
-        @dialog = :replace(name, replacing, true)
-        return
-      }
+      shelf.HasNotes(_) => @dialog = :replace(name, replacing, true)
       io.Error(reason) => @complain("Not saved: {reason.unquoted()}")
     }
 
+    // A link or a chart's notes say nothing about what the design's file holds.
+    if e is shelf.Linked(_) | shelf.HasNotes(_) { return }
     if edit @saved is some(last) and last.name == name { last.is_in_doubt = true }
     return
   }

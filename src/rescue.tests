@@ -40,3 +40,15 @@ test "however it's stopped, and whenever it's stopped again, the work is rescued
     expect window.wait_for_exit(10s) is not none and is_rescued()
   })
 }
+
+test "a signal that comes during a save doesn't leave the design without its chart" with scenarios {
+  with_unsaved_work(window => {
+    window.type_text("sa\r")
+    expect becomes_true(10s, () => window.terminal_output().contains("Saved a.json"))
+    window.type_text("2s\r")
+    scenarios.wait(200ms * each(0..8))
+    window.signal(:term)
+    expect window.wait_for_exit(10s) is not none
+    expect scenarios.read_file("designs/a.chart.txt") is not none
+  })
+}

@@ -1,7 +1,10 @@
 // The folder of saved designs. Each is a file NAME.json, with its chart beside it in
 // NAME.chart.txt.
+import file_details
 import io
 import json
+import system { FileKind }
+import tasks
 import ./chart
 import ./design { Design }
 import ./wall { Wall }
@@ -23,6 +26,9 @@ pub data Taken { has_notes: Bool = false }
 
 // All that's in the way is a chart that may have notes, which the painter hasn't agreed to drop.
 pub data HasNotes {}
+
+// One of the name's files is a link, which a save would replace.
+pub data Linked { file: Text }
 
 // The design has its new name, but the rename then failed, so its old chart may be left.
 pub data Unfinished { cause: io.Error }
@@ -58,45 +64,61 @@ pub fn holds(folder: Path, name: Name, design: Design) -> Bool {
 }
 
 pub fn save(folder: Path, name: Name, wall: Wall, replacing: Replacing, drops_notes: Bool = false) {
-  claim before io.save(_, _) {
-    may_write returned true and (drops_notes or has_notes returned false)
+  claim before write_files(_, _, _) {
+    refuse_links returned _
+      and may_write returned true
+      and (drops_notes or has_notes returned false)
   }
 
-  claim before io.remove(_, _) {
-    may_write returned true and (drops_notes or has_notes returned false)
-  }
-
-  claim never uses files except [files.read, io.make_folders, io.lock, io.save, io.remove]
+  claim never uses files except [files.read, io.make_folders, io.lock, write_files]
 
   io.make_folders(folder)
   _lock = io.lock("{folder}/", wait: max_lock_wait)
+  refuse_links(folder, name)
   known = if replacing is :only(design) { design } else { none }
   is_noted = has_notes(folder, name, known)
   if not may_write(folder, name, wall.design, replacing) { fail Taken { has_notes: is_noted } }
   if is_noted and not drops_notes { fail HasNotes {} }
 
-  replace_design(folder, name, wall.design)
-  io.save(chart_path(folder, name), chart.write(name, wall))
+  // A signal mustn't stop it while the old chart is set aside.
+  tasks.uncanceled(forever, () => write_files(folder, name, wall))
 }
 
-// The old chart goes first, so that a crash can't leave it beside a design that it doesn't show. It
-// comes back if the design isn't replaced after all.
-fn replace_design(folder: Path, name: Name, design: Design) {
-  (design_file, chart_file) = (design_path(folder, name), chart_path(folder, name))
-  old_design = read_if_there(design_file)
+fn refuse_links(folder: Path, name: Name) {
+  if kind_at(design_path(folder, name)) == :link { fail Linked { file: "{name}.json" } }
+  if kind_at(chart_path(folder, name)) == :link { fail Linked { file: "{name}.chart.txt" } }
+}
 
-  // A chart that can't be read doesn't stop a save, though it can't be put back.
-  old_chart = read_if_there(chart_file) catch _ { none }
+fn kind_at(path: Path) -> FileKind? { file_details.metadata(path, follow: false)?.kind }
+
+// The new chart is written first, in case there's no room for it. The old one is then set aside, so
+// that a crash can't leave it beside a design that it doesn't show. It comes back if the design
+// isn't replaced after all.
+fn write_files(folder: Path, name: Name, wall: Wall) {
+  claim never uses files except [files.read, io.save, io.rename, io.remove]
+
+  (design_file, chart_file) = (design_path(folder, name), chart_path(folder, name))
+  (new_chart, old_chart): (Path, Path) = ("{folder}/.new-chart", "{folder}/.old-chart")
+  old_design = read_if_there(design_file)
+  chart_kind = kind_at(chart_file)
+  if chart_kind == :folder { fail io.error(chart_file, :is_folder) }
+
   {
-    io.remove(chart_file)
-    io.save(design_file, encode(design))
+    io.save(new_chart, chart.write(name, wall))
+    if chart_kind is not none { io.rename(chart_file, old_chart) }
+    io.save(design_file, encode(wall.design))
   } catch e {
-    if old_chart is some(bytes) and read_if_there(design_file) == old_design {
-      io.save(chart_file, bytes)
+    is_set_aside = chart_kind is not none and not io.exists(chart_file)
+    if is_set_aside and read_if_there(design_file) == old_design {
+      io.rename(old_chart, chart_file)
     }
 
+    io.remove(new_chart)
     fail e
   }
+
+  io.rename(new_chart, chart_file)
+  io.remove(old_chart, durable: false)
 }
 
 fn read_if_there(path: Path) -> List<u8>? {
@@ -152,8 +174,14 @@ pub fn rescue(folder: Path, wall: Wall) -> Name {
 
     // Another window may have taken the name since the folder was listed.
     save(folder, name, wall, :nothing) catch e {
-      if e is io.Error(reason) { fail reason }
-      continue
+      io.Error(cause) = e else continue
+
+      // A save needs room for the chart too, but here the design alone is worth having.
+      if cause.reason is :full | :too_large {
+        io.save_new(design_path(folder, name), encode(wall.design))
+      }
+
+      fail cause
     }
 
     return name

@@ -1,8 +1,6 @@
-import file_details
 import file_trees
 import sim
 import system { FakeDisk, FakeLog }
-import tasks
 import ./samples { Sample }
 import ./site { Site }
 
@@ -111,15 +109,16 @@ test "a save that stopped before its chart is finished by the next, which doesn'
 
 test "a design that's read-only, or is a link, keeps its chart when a save is refused" {
   save("shelf", "a", rings(), :nothing)
+  wall = each(rings(), weave())
   if each(true, false) {
     file_details.chmod("shelf/a.json", 0o444)
+    expect save("shelf", "a", wall, :only(rings().design)) fails io.Error { reason: :denied, .. }
   } else {
     io.rename("shelf/a.json", "shelf/approved.json")
     file_details.make_symlink("approved.json", "shelf/a.json")
+    expect save("shelf", "a", wall, :only(rings().design)) fails Linked { file: "a.json" }
   }
 
-  wall = each(rings(), weave())
-  expect save("shelf", "a", wall, :only(rings().design)) fails io.Error { reason: :denied, .. }
   expect io.read_text("shelf/a.chart.txt") == chart.write("a", rings())
 }
 
@@ -128,12 +127,12 @@ test "whichever call fails, a save that leaves the old design leaves its chart a
   noted = chart.write("a", rings()) + "Start at the door."
   io.save("shelf/a.chart.txt", noted)
 
-  passing_calls = each(0..=80)
+  passing_calls = each(0..=140)
   Fs.failing_calls = [passing_calls]
   is_saved = is_saved_over_rings(weave(), drops_notes: true)
 
   // The last failure comes too late for the save, so each of its calls has had a turn.
-  if passing_calls == 80 { expect not Fs.failing_calls.is_empty() }
+  if passing_calls == 140 { expect not Fs.failing_calls.is_empty() }
   Fs.failing_calls = []
   if load("shelf", "a") == rings().design {
     expect not is_saved and io.read_text("shelf/a.chart.txt") == noted
@@ -164,6 +163,13 @@ test "a rescue goes past whatever has its name, and leaves that alone" {
   before = copy Fs.files
   expect rescue("shelf", rings()) == "unsaved-2" and load("shelf", "unsaved-2") == rings().design
   expect before.all((file, bytes) => Fs.files.get(file) == bytes)
+}
+
+test "a rescue keeps the design even if there's no room for its chart" {
+  room = encode(rings().design).size
+  if each(true, false) { Fs.free_bytes = room } else { Fs.max_file_size = room }
+  expect rescue("shelf", rings()) fails io.Error { .. }
+  expect load("shelf", "unsaved") == rings().design
 }
 
 // Whether the design is whole and is one of these, and any chart beside it is its own.
@@ -244,7 +250,8 @@ test "a rename gives the design its own chart, whatever it had" {
 test "a rename keeps a design's bytes, and a file that's read-only or a link stays so" {
   io.make_folders("shelf")
   io.save("shelf/approved", unmeasured_file + "\n")
-  if each(true, false) {
+  is_read_only = each(true, false)
+  if is_read_only {
     io.rename("shelf/approved", "shelf/a.json")
     file_details.chmod("shelf/a.json", 0o444)
   } else {
@@ -253,7 +260,11 @@ test "a rename keeps a design's bytes, and a file that's read-only or a link sta
 
   rename("shelf", "a", "b")
   expect names("shelf") == ["b"] and io.read_text("shelf/b.json") == unmeasured_file + "\n"
-  expect save("shelf", "b", rings(), :anything) fails io.Error { reason: :denied, .. }
+  if is_read_only {
+    expect save("shelf", "b", rings(), :anything) fails io.Error { reason: :denied, .. }
+  } else {
+    expect save("shelf", "b", rings(), :anything) fails Linked { file: "b.json" }
+  }
 }
 
 type Outcome = renamed | unfinished | refused

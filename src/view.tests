@@ -262,16 +262,20 @@ test "a save that fails partway doesn't leave the older design counting as saved
   _ = screen.press("1sa\r")
   older = copy screen.app.design()
 
-  // There's room for the new design, but not for its chart.
-  Fs.max_file_size = 1000
-  expect screen.press("2s\r").contains("Not saved:")
-  expect shelf.load("shelf", "a") != older
+  // The disk fails later at each try, until that's after the design has been replaced.
+  _ = screen.press("2s")
+  var syncs = 0
+  while shelf.load("shelf", "a") == older {
+    Fs.syncs_before_failure = syncs
+    expect screen.press("\r").contains("Not saved:")
+    syncs += 1
+  }
 
   screen.session.send_event(:key(:escape, :plain))
   expect screen.press("u").contains("(not saved)") and screen.app.design() == older
   expect screen.press("q").contains("Save first?") and not screen.session.has_quit()
 
-  Fs.max_file_size = 1_000_000
+  Fs.syncs_before_failure = none
   _ = screen.press("s\ry")
   expect screen.session.has_quit() and shelf.load("shelf", "a") == older
 }
