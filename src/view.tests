@@ -1014,3 +1014,43 @@ test "a yes doesn't replace a chart that became a link while the question was op
   move_and_link("deneme.chart.txt", to_setter: each(true, false))
   expect screen.press("y").contains("is a link") and is_link("deneme.chart.txt")
 }
+
+// Has just saved lale, and has the list open with deneme selected.
+fn listing_after_lale() -> Screen {
+  var screen = with_deneme()
+  _ = screen.press("5slale\ro")
+  screen
+}
+
+test "Enter in the list asks if another window has replaced the design, and s returns to the list" {
+  var first = listing_after_lale(), second = Screen.new()
+  mine = copy first.app.design()
+  _ = second.press("o{down}\r6s\r")
+  expect first.press("\r").contains("Save first?") and first.app.design() == mine
+  _ = first.press("s 2\r")
+  expect first.lists(["deneme", "lale 2", "lale"], "deneme")
+  expect first.press("\r").contains("Wall: deneme") and first.app.dialog is :closed
+  expect shelf.load("shelf", "lale 2") == mine
+    and shelf.load("shelf", "lale") == second.app.design()
+}
+
+test "Enter in the list asks if the design's file was removed, and Esc keeps it on the wall" {
+  var screen = listing_after_lale()
+  mine = copy screen.app.design()
+  io.remove("shelf/lale.json")
+  text = screen.press("\r")
+  expect text.contains("Save first?") and not text.contains("…")
+  if each(true, false) {
+    expect screen.escape().contains("Wall: lale") and screen.app.design() == mine
+    expect screen.press("q").contains("Save first?")
+  } else {
+    expect screen.press("d").contains("Wall: deneme") and screen.app.dialog is :closed
+    expect screen.app.design() == App.new().design()
+  }
+}
+
+test "Enter in the list doesn't ask if the design is in its file, or was discarded on the way" {
+  var screen = with_deneme()
+  _ = screen.press(each("5slale\ro", "5od", "5od{rename_to("a")}{rename_to("deneme")}"))
+  expect screen.press("\r").contains("Wall: deneme") and screen.app.dialog is :closed
+}
