@@ -1054,3 +1054,37 @@ test "Enter in the list doesn't ask if the design is in its file, or was discard
   _ = screen.press(each("5slale\ro", "5od", "5od{rename_to("a")}{rename_to("deneme")}"))
   expect screen.press("\r").contains("Wall: deneme") and screen.app.dialog is :closed
 }
+
+// Each of these paints and saves deneme, and then quits or opens the first design in the list. Some
+// keys answer questions that may not come, and otherwise do nothing.
+const ways_to_leave = [
+  "5s\r q d",
+  "5s\r o \r d",
+  "5 o s \r y \r d",
+  "5 o d \x1b s\r y o \r d",
+  "5s\r o n \x1b \r d",
+  "5s\r o \r s \r y \r d",
+]
+
+test "whenever its file is lost, a design is only given up if it's in a file or was discarded" {
+  var screen = with_deneme()
+  _ = screen.press("sa\ro{down}\r")
+  keys = each(ways_to_leave).split(' ').list()
+  (lost_before, loss) =
+    (each(1..keys.size), each(Meddling.save_another, :damage_design, :remove_design))
+  var is_discarded = false
+  for turn, key in keys {
+    if turn == lost_before { meddle(loss) }
+    if screen.app.dialog is :closed { is_discarded = false }
+    if key == "d" and screen.press("").contains("Save first?") { is_discarded = true }
+
+    mine = copy screen.app.design()
+    is_left = screen.press(key).contains("Wall: a ") or screen.session.has_quit()
+    if is_left {
+      expect is_discarded or is_in_a_file(shelf.encode(mine))
+      return
+    }
+  }
+
+  panic("the design was never left")
+}
