@@ -41,6 +41,7 @@
 - A design whose file is read-only, or whose chart's name is a folder's, can only be saved under another name.
 - If a save under the design's own name fails, or finds something else in its design's file, the design counts as unsaved until a save succeeds, even after an undo.
 - Quitting or opening asks about unsaved changes. A saved design counts as unsaved too if its file is then found to be gone, unreadable or different. Until then, the wall's title doesn't show that.
+- That's checked when `o` is pressed, and again at Enter in the list, unless the painter chose to discard on her way there. At that question, `d` opens the selected design, `s` saves and returns to the list with it still selected, and Esc goes back to the wall.
 - Opening a design ends the undo history.
 - After Ctrl-C, a hangup or SIGTERM, a design that counts as unsaved, by the same check, is saved as `unsaved`, or as `unsaved-2` and so on if anything has that name. If that fails, the design's JSON is printed, so it's lost if the terminal has closed. Another Ctrl-C or signal doesn't stop this.
 

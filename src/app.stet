@@ -22,8 +22,8 @@ const bad_name = "A name can't be empty, begin with a dot or have a slash."
 // The panel that the arrow keys move in.
 pub type Focus = tile | layout | wall
 
-// The two ways to leave a design behind.
-pub type Leaving = to_open | to_quit
+// The steps that may leave a design behind.
+pub type Leaving = to_list | to_open(Name) | to_quit
 
 pub type Dialog =
   | closed
@@ -68,6 +68,8 @@ pub type App {
   pub readonly saved: Saved? = none,
   // What to do once the save that's being asked about has succeeded.
   after_save: Leaving? = none,
+  // Whether the painter chose to discard on her way to the list, the last time that she went there.
+  is_listed_by_discard: Bool = false,
   pub readonly has_quit: Bool = false,
   pub readonly challenge: Challenge? = none,
   pub readonly won: Set<Challenge> = Set(),
@@ -243,26 +245,44 @@ pub fn App.would_lose_work(edit self, folder: Path) -> Bool {
 }
 
 pub fn App.ask_to_leave(edit self, folder: Path, leaving: Leaving) {
+  spec has_answered = leaving is :to_open(_) and (old @is_listed_by_discard)
+
   // With unsaved changes, all that happens is that the painter is asked.
-  claim if (old self).has_unsaved_changes() {
+  claim if (old self).has_unsaved_changes() and not has_answered {
     identical(self, App { ..old self, dialog: :unsaved(leaving) })
   }
 
   // A design that was saved is only left unasked once it has been read back from its file.
   claim before App.leave(_, _, _) {
-    if (old self).saved is some(last) {
+    if not has_answered and (old self).saved is some(last) {
       any shelf.load(name: name) returned found {
         name == last.name and found == (old self).design()
       }
     }
   }
 
-  if @would_lose_work(folder) { @dialog = :unsaved(leaving) } else { @leave(folder, leaving) }
+  is_discarded = leaving is :to_open(_) and @is_listed_by_discard
+  if not is_discarded and @would_lose_work(folder) {
+    @dialog = :unsaved(leaving)
+  } else {
+    @leave(folder, leaving)
+  }
 }
 
-pub fn App.leave(edit self, folder: Path, leaving: Leaving) {
+pub fn App.discard(edit self, folder: Path, leaving: Leaving) {
+  // If the design can't be opened, the list is there to say why.
+  if leaving is :to_open(name) { @list_designs(folder, name) }
+  @leave(folder, leaving)
+  @is_listed_by_discard = leaving is :to_list
+}
+
+fn App.leave(edit self, folder: Path, leaving: Leaving) {
   match leaving {
-    :to_open => @list_designs(folder)
+    :to_list => {
+      @is_listed_by_discard = false
+      @list_designs(folder)
+    }
+    :to_open(name) => @open(folder, name)
     :to_quit => @has_quit = true
   }
 }
@@ -314,7 +334,12 @@ pub fn App.save(
   @saved = Saved { name, design: @design() }
   @notice = Notice { text: "Saved {name}.json and {name}.chart.txt in {folder.display()}" }
   @dialog = :closed
-  if @after_save.take() is some(leaving) { @leave(folder, leaving) }
+  leaving = @after_save.take() else return
+  if leaving is :to_open(selected) {
+    @list_designs(folder, selected)
+  } else {
+    @leave(folder, leaving)
+  }
 }
 
 pub fn App.list_designs(edit self, folder: Path, selecting: Name? = none) {
@@ -360,7 +385,7 @@ pub fn App.rename(edit self, folder: Path, from: Name, typed: Str, drops_notes: 
   @list_designs(folder, to)
 }
 
-pub fn App.open(edit self, folder: Path, name: Name) {
+fn App.open(edit self, folder: Path, name: Name) {
   design = shelf.load(folder, name) catch e { return @complain("Can't open {name}: {e}") }
   @saved = Saved { name, design }
   @earlier.clear()

@@ -108,7 +108,7 @@ fn unsaved(edit app: App, folder: Path, leaving: Leaving) {
     }
 
     if ui.is_pressed(:char('s'), help: "save") { app.ask_for_name(leaving) }
-    if ui.is_pressed(:char('d'), help: "discard") { app.leave(folder, leaving) }
+    if ui.is_pressed(:char('d'), help: "discard") { app.discard(folder, leaving) }
     footer(edit app)
   })
 }
@@ -151,7 +151,7 @@ fn open(edit app: App, folder: Path, names: [Name], selected: Size) {
   ui.dialog("open", "Open a design", () => {
     row = ui.list("designs", names.size, selected, height: :at_most(12), i => ui.label(names[i]))
     app.dialog = :open(names, row)
-    if ui.is_pressed(:enter, help: "open") { app.open(folder, names[row]) }
+    if ui.is_pressed(:enter, help: "open") { app.ask_to_leave(folder, :to_open(names[row])) }
     if ui.is_pressed(:char('n'), help: "rename") { app.dialog = :rename(names[row], names[row]) }
     footer(edit app)
   })

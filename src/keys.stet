@@ -52,7 +52,7 @@ pub fn handle(edit app: App, folder: Path) {
   if is_typed('r') { app.redo() }
   if is_typed('z') { app.next_zoom() }
   if is_typed('s') { app.ask_for_name() }
-  if is_typed('o') { app.ask_to_leave(folder, :to_open) }
+  if is_typed('o') { app.ask_to_leave(folder, :to_list) }
   if is_typed('q') { app.ask_to_leave(folder, :to_quit) }
 }
 

@@ -1059,11 +1059,11 @@ test "Enter in the list doesn't ask if the design is in its file, or was discard
 // keys answer questions that may not come, and otherwise do nothing.
 const ways_to_leave = [
   "5s\r q d",
-  "5s\r o \r d",
-  "5 o s \r y \r d",
-  "5 o d \x1b s\r y o \r d",
-  "5s\r o n \x1b \r d",
-  "5s\r o \r s \r y \r d",
+  "5s\r o \r d \r",
+  "5 o s \r y \r d \r",
+  "5 o d \x1b s\r y o \r d \r",
+  "5s\r o d n \x1b \r d \r",
+  "5s\r o \r s \r y \r d \r",
 ]
 
 test "whenever its file is lost, a design is only given up if it's in a file or was discarded" {
@@ -1087,4 +1087,13 @@ test "whenever its file is lost, a design is only given up if it's in a file or 
   }
 
   panic("the design was never left")
+}
+
+test "if the design can't be opened after a discard, the list says why, and mine stays" {
+  var screen = listing_after_lale()
+  io.remove("shelf/lale.json")
+  meddle(:damage_design)
+  text = screen.press("\rd")
+  expect text.contains("Can't open deneme") and text.contains("Wall: lale (not saved)")
+  expect screen.lists(["deneme"], "deneme")
 }
