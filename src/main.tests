@@ -3,6 +3,8 @@ import sockets { FakeSignals }
 import system { FakeDisk, FakeEnv, FakeLog, FakeStdin, FakeStdout }
 import tasks
 import unix { FakeTerminal }
+import extra/tui
+import ./readback
 
 with Env = FakeEnv.new(),
   Fs, Disk, FileInfo, FileControl = FakeDisk.new(),
@@ -92,4 +94,20 @@ test "designs are kept in the folder that's named" {
   Env.arguments = ["workshop"]
   Stdin.after(1s, "1sa\rq")
   expect main() == 0 and shelf.names("workshop") == ["a"] and shelf.names("designs").is_empty()
+}
+
+test "with 16 colors, no ribbon is drawn in the ground's blue" {
+  run_as_written()
+  Env.vars["TERM"] = each("xterm", "screen")
+
+  // The marker is on a loop, on a band, or on a wall that has broken ribbons.
+  Stdin.after(1s, each("\t\t", "\t\t\x1b[C", "5\t\t") + each("", "z", "zz"))
+  Stdin.after(2s, "\x03")
+  _ = main()
+
+  var pane = tui.Pane.new(80, 24, 0)
+  _ = pane.push(Stdout.out.cut_bytes("\x1b[?1049l").0)
+  glyphs = readback.glyphs(pane.frame(0)).flat_map(row => row)
+  expect glyphs.any(((char, style)) => char == ' ' and style.background == :blue)
+  expect glyphs.all(((char, style)) => char == ' ' or style.color != :blue)
 }
