@@ -255,3 +255,109 @@ test "whatever is around it, each cell that can be painted looks different in th
     for index, look in looks { expect looks.find(look) == index }
   }
 }
+
+// A color that's seen on one of a cell's ribbons, which is the one that touches `side`.
+data Speck { side: Side, color: tui.Color, ground: tui.Color }
+
+data Reading { zoom: Zoom, glyphs: List<List<(Char, tui.Style)>>, pixels: List<List<tui.Color>> }
+
+fn Reading.new(frame: Frame, zoom: Zoom) -> Reading {
+  Reading { zoom, glyphs: readback.glyphs(frame), pixels: readback.pixels(frame) }
+}
+
+// Looks at one cell. Where its ribbons should be comes from their shape, and not from their colors.
+fn Reading.specks(self, column: Int, row: Int, cell: Cell) -> List<Speck> {
+  top = Side.all.first_where(side => cell.touches(side) and not cell.passes_under(side))
+    else return []
+
+  var found = List<Speck>()
+  if @zoom is :lines {
+    for x, side in [top, Side.east] {
+      tui.Style { color, background, .. } = @glyphs[row][2 * column + x].1
+      if cell.touches(side) { found.push(Speck { side, color, ground: background }) }
+    }
+
+    return found
+  }
+
+  size = @zoom.cell_size
+  var frame = Frame.new((size, size / 2))
+  ink = Ink { color: white, tip: white, line: :round }
+  brush.paint(edit frame, @zoom, (0, 0), (_, _) => Patch.in_one_ink(cell, rgb(0, 0, 0), ink))
+  shape = readback.pixels(frame)
+  lower = Side.all.first_where(side => cell.touches(side) and cell.passes_under(side)) else top
+  ground = @pixels[row * size][column * size]
+  for y in 0..size {
+    for x in 0..size {
+      if shape[y][x] == shape[0][0] { continue }
+      from_top = (2 * (if top.dx == 0 { x } else { y }) + 1 - size).abs()
+      side = if from_top < @zoom.ribbon_width { top } else { lower }
+      found.push_unique(Speck { side, color: @pixels[row * size + y][column * size + x], ground })
+    }
+  }
+
+  found
+}
+
+// Returns the color that the terminal is asked for.
+fn shown(color: tui.Color, palette: ColorSupport) -> tui.Color {
+  codes = tui.format_runs([tui.Run { text: "x", style: tui.Style { color } }], palette)
+  tui.Style {}.after_codes(codes.cut('m').0.trim_prefix("\x1b[")).color
+}
+
+// With 16 colors, each of these hues has a dark color and a bright one.
+table hues(kind: Kind) -> List<(tui.Color, tui.Color)> {
+  :closed  => [(:green, :numbered(10)), (:cyan, :numbered(14))]
+  :endless => [(:yellow, :numbered(11))]
+  :broken  => [(:red, :numbered(9))]
+}
+
+const palettes: List<ColorSupport> = [:ansi16, :ansi256, :true_color]
+
+test "every ribbon can be told from its ground, and with 16 colors from the other kinds too" (
+  sample: Sample,
+  zoom: Zoom,
+  focus: u8,
+  entry: Side,
+) {
+  wall = Wall.new(sample.design())
+  marked = wall.ribbon_at(0, 0, entry)
+  spotlight = [Spotlight.cell(0, 0), :entry(0, 0), :marker(marked), :marker(marked)][focus % 4]
+  for palette in palettes {
+    reading = Reading.new(drawn(wall, zoom, (0, 0), spotlight), zoom)
+    for row in 0..2 * reach {
+      for column in 0..2 * reach {
+        (x, y) = (column - reach, row - reach)
+        cell = wall.design.cell_at(x, y)
+        for speck in reading.specks(column, row, cell) {
+          color = shown(speck.color, palette)
+          expect color != shown(speck.ground, palette)
+          if palette is not :ansi16 { continue }
+
+          ribbon = wall.ribbon_at(x, y, speck.side) else panic("a ribbon wasn't followed")
+          (dark, bright) = hues(wall.kind(ribbon))
+              .first_where(hue => color == hue.0 or color == hue.1)
+            else panic("a ribbon that's {wall.kind(ribbon)} has the color {color}")
+
+          // The marker's ribbon is the only bright one, though it may be in shadow at a crossing.
+          if spotlight is not :marker(some(_)) { continue }
+          if ribbon != marked { expect color == dark }
+          if ribbon == marked and not cell.passes_under(speck.side) { expect color == bright }
+        }
+      }
+    }
+  }
+}
+
+test "in the editor, every ribbon can be told from its ground" {
+  (cell, zoom, palette) = (each(Cell.all), each(Zoom.lines, Zoom.near), each(palettes))
+  var frame = Frame.new((2 * zoom.cell_size, zoom.cell_size))
+  draw_tile(edit frame, Tile.of("{cell.symbol.repeat(2)} {cell.symbol.repeat(2)}"), zoom, (0, 0))
+
+  // These cells have the cursor's ground and both of the others.
+  for (column, row) in [(0, 0), (1, 0), (1, 1)] {
+    for speck in Reading.new(frame, zoom).specks(column, row, cell) {
+      expect shown(speck.color, palette) != shown(speck.ground, palette)
+    }
+  }
+}
