@@ -16,6 +16,7 @@
 10. A renamed design opens exactly as it did under its old name.
 11. After a rename, the list shows just what's in the folder.
 12. A save that's refused, or a question that I decline, leaves every file and link as it was.
+13. Every ribbon on the screen can be told from the ground under it, with 16 colors or more.
 
 ## Other rules
 - A tile is square, with 1 to 8 cells a side. The table has 1 to 4 rows and columns, and repeats forever in every direction.
@@ -25,6 +26,7 @@
 - A ribbon's length is the number of cells that it passes through. A cell where it crosses itself counts twice.
 - A copy of a loop elsewhere on the wall is another ribbon, so crossing it isn't crossing itself.
 - Each kind has a few shades, which ribbons may share. Zoomed out, each kind also has its own line, which works without color.
+- With 16 colors, loops are cyan or green, bands are yellow and broken ribbons are red. They're bright, and turn dark in a shadow or when the marker is on another ribbon. So a faded ribbon shows no shadow. Loose ends aren't pale, and the seams and the glow don't show.
 - Zoomed out, loose ends aren't marked, so a straight that cuts a broken ribbon looks like a crossing.
 - A tile grows and shrinks at its right and bottom. A table that grows carries on its pattern.
 - A tile that's too large to be glazed in the editor is drawn there in lines, with `┿` and `╂` for its crossings.

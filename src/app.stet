@@ -1,4 +1,5 @@
 // What the painter is working on, and what she can do to it.
+import colors { ColorSupport }
 import io
 import json
 import unicode
@@ -55,6 +56,7 @@ fn Cursor.kept_within(self, width: Size, height: Size) -> Cursor {
 
 pub type App {
   pub readonly wall: Frozen<Wall>,
+  pub readonly palette: ColorSupport,
   pub readonly zoom: Zoom = :near,
   pub readonly focus: Focus = :tile,
   pub readonly tile_cursor: Cursor = Cursor {},
@@ -79,7 +81,9 @@ pub type App {
 }
   claim @wall.design.is_on_wall(@marker.x, @marker.y)
 
-pub fn App.new() -> App { App { wall: Frozen.of(Wall.new(opening_design)) } }
+pub fn App.new(palette: ColorSupport = :true_color) -> App {
+  App { wall: Frozen.of(Wall.new(opening_design)), palette }
+}
 
 pub fn App.design(self) -> read Design { @wall.design }
 

@@ -22,7 +22,8 @@ pub table Line | symbols: [Str; 6] {
 }
 
 // How to draw the ribbon at one side of a cell. `tip` is the color of its last pixels there.
-pub data Ink { color: Rgb, tip: Rgb, line: Line }
+// If there's a `dark`, it's used where a color would otherwise be mixed with the ground.
+pub data Ink { color: Rgb, tip: Rgb, line: Line, dark: Rgb? = none }
 
 // `inks` is in Side's order, and has an ink for each side that the cell touches.
 pub data Patch {
@@ -154,7 +155,7 @@ fn pixel(patch: Patch, zoom: Zoom, x: Int, y: Int) -> Rgb? {
     color = if toward_side == size - 1 { ink.tip } else { ink.color }
     if not patch.cell.passes_under(side) { return color }
     is_in_shadow = toward_side == zoom.ribbon_width + 1
-    found = if is_in_shadow { color.halfway_to(patch.ground) } else { color }
+    found = if is_in_shadow { ink.dark else color.halfway_to(patch.ground) } else { color }
   }
 
   found

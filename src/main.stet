@@ -48,7 +48,7 @@ fn rescue(app: App, folder: Path) -> Bool {
 
 // Returns the exit code, and any signal that the program should end by instead.
 fn run(folder: Path) -> (u8, SignalKind?) {
-  var app = App.new()
+  var app = App.new(terminal.palette(:output))
   (exit_code, received): (u8, SignalKind?) = match run_on_screen(edit app, folder) {
     (:quit, signal) => (0, signal)
     (:interrupted, signal) => (130, signal)  // as a shell reports Ctrl-C

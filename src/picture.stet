@@ -1,4 +1,5 @@
 // Chooses the colors of the wall, which are those of İznik ware.
+import colors { ColorSupport }
 import extra/tui { Frame }
 import ./brush { Ink, Line, Patch, Rgb, Zoom, rgb }
 import ./cell { Cell, Side }
@@ -12,6 +13,7 @@ const grounds = [rgb(14, 24, 66), rgb(24, 40, 96)]
 const cursor_ground = rgb(168, 72, 168)
 const glow = rgb(104, 56, 152)
 const white = rgb(255, 255, 255)
+const gray = rgb(128, 128, 128)
 const plaster = Patch { cell: :blank, ground: rgb(128, 124, 116), grain: rgb(168, 164, 156) }
 
 // Each kind has its own line too, for those who can't see the colors.
@@ -97,6 +99,26 @@ fn wall_patch(wall: Wall, colors: [Rgb], x: Int, y: Int) -> Patch {
 // or the marker in the middle and the ribbon that it's on.
 pub type Spotlight = cell(x: Size, y: Size) | entry(x: Size, y: Size) | marker(Ribbon?)
 
+// On a terminal of 16 colors, a mixture may come out as the ground or as another kind. So each kind
+// has a dark color there, for its shadows and faded ribbons.
+table dark_shade(kind: Kind) -> Rgb {
+  :closed  => rgb(0, 170, 170)
+  :endless => rgb(170, 170, 0)
+  :broken  => rgb(170, 0, 0)
+}
+
+// There these would come out as a blue like the ground's, and as the dark red.
+const unclear_shades = [shades(:closed)[2], shades(:broken)[2]]
+
+fn keep_to_16_colors(edit patch: Patch, wall: Wall, x: Int, y: Int) {
+  for side in Side.all {
+    ink = patch.inks[Int(side)] else continue
+    kind = wall.kind(wall.ribbon_at(x, y, side) else panic("only a ribbon has an ink"))
+    color = if unclear_shades.has(ink.color) { shades(kind)[0] } else { ink.color }
+    patch.inks[Int(side)] = Ink { ..ink, color, tip: color, dark: dark_shade(kind) }
+  }
+}
+
 // Fades every ribbon but one, which gets a heavy line.
 fn single_out(edit patch: Patch, wall: Wall, x: Int, y: Int, ribbon: Ribbon) {
   for side in Side.all {
@@ -104,7 +126,7 @@ fn single_out(edit patch: Patch, wall: Wall, x: Int, y: Int, ribbon: Ribbon) {
     patch.inks[Int(side)] = if wall.ribbon_at(x, y, side) == ribbon {
       Ink { ..ink, line: :heavy }
     } else {
-      Ink { ..ink, color: faded(ink.color), tip: faded(ink.tip) }
+      Ink { ..ink, color: ink.dark else faded(ink.color), tip: ink.dark else faded(ink.tip) }
     }
   }
 }
@@ -120,6 +142,7 @@ pub fn draw_wall(
   zoom: Zoom,
   middle: (Int, Int),
   spotlight: Spotlight,
+  palette: ColorSupport = :true_color,
 ) {
   colors = trail_colors(wall)
   (column, row) = (frame.columns / 2, frame.rows / 2)
@@ -128,6 +151,7 @@ pub fn draw_wall(
   brush.paint(edit frame, zoom, origin, (x, y) => {
     if area is some(tiled) and not tiled.has(x, y) { return plaster }
     var patch = wall_patch(wall, colors, x, y)
+    if palette is :ansi16 { keep_to_16_colors(edit patch, wall, x, y) }
     lit = patch.ground.halfway_to(glow)
     match spotlight {
       :cell(at_x, at_y) => if wall.design.source_at(x, y) == (at_x, at_y) { patch.ground = lit }
@@ -145,8 +169,20 @@ pub fn draw_wall(
 }
 
 // Draws the edited tile. Its ribbons are all white, since each copy of one may have its own fate.
-pub fn draw_tile(edit frame: Frame, tile: Tile, zoom: Zoom, cursor: (Size, Size)?) {
-  ink = Ink { color: white, tip: white, line: :round }
+pub fn draw_tile(
+  edit frame: Frame,
+  tile: Tile,
+  zoom: Zoom,
+  cursor: (Size, Size)?,
+  palette: ColorSupport = :true_color,
+) {
+  ink = Ink {
+    color: white,
+    tip: white,
+    line: :round,
+    dark: if palette is :ansi16 { gray } else { none },
+  }
+
   brush.paint(edit frame, zoom, (0, 0), (x, y) => {
     cell = if 0 <= x < tile.size() and 0 <= y < tile.size() { tile.at(x, y) } else { Cell.blank }
     ground = if cursor == (x, y) { cursor_ground } else { grounds[(x + y).floor_mod(2)] }

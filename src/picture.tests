@@ -1,4 +1,3 @@
-import colors { ColorSupport }
 import ./readback
 import ./samples { Sample }
 import ./site { Measurements, Site }
@@ -86,9 +85,10 @@ fn drawn(
   zoom: Zoom,
   middle: (Int, Int),
   spotlight: Spotlight = :marker(none),
+  palette: ColorSupport = :true_color,
 ) -> Frame {
   var frame = Frame.new((2 * reach * zoom.cell_size, reach * zoom.cell_size))
-  draw_wall(edit frame, wall, zoom, middle, spotlight)
+  draw_wall(edit frame, wall, zoom, middle, spotlight, palette)
   frame
 }
 
@@ -324,7 +324,7 @@ test "every ribbon can be told from its ground, and with 16 colors from the othe
   marked = wall.ribbon_at(0, 0, entry)
   spotlight = [Spotlight.cell(0, 0), :entry(0, 0), :marker(marked), :marker(marked)][focus % 4]
   for palette in palettes {
-    reading = Reading.new(drawn(wall, zoom, (0, 0), spotlight), zoom)
+    reading = Reading.new(drawn(wall, zoom, (0, 0), spotlight, palette), zoom)
     for row in 0..2 * reach {
       for column in 0..2 * reach {
         (x, y) = (column - reach, row - reach)
@@ -352,7 +352,8 @@ test "every ribbon can be told from its ground, and with 16 colors from the othe
 test "in the editor, every ribbon can be told from its ground" {
   (cell, zoom, palette) = (each(Cell.all), each(Zoom.lines, Zoom.near), each(palettes))
   var frame = Frame.new((2 * zoom.cell_size, zoom.cell_size))
-  draw_tile(edit frame, Tile.of("{cell.symbol.repeat(2)} {cell.symbol.repeat(2)}"), zoom, (0, 0))
+  pair = cell.symbol.repeat(2)
+  draw_tile(edit frame, Tile.of("{pair} {pair}"), zoom, (0, 0), palette)
 
   // These cells have the cursor's ground and both of the others.
   for (column, row) in [(0, 0), (1, 0), (1, 1)] {

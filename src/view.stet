@@ -60,7 +60,7 @@ fn tile_panel(app: App, zoom: Zoom) {
     ui.row(() => {
       ui.spacer()
       ui.canvas(width: :fixed(columns), height: :fixed(columns / 2), (edit frame) => {
-        picture.draw_tile(edit frame, tile, zoom, cursor)
+        picture.draw_tile(edit frame, tile, zoom, cursor, app.palette)
         keep_even_behind_dialog(edit frame, app)
       })
 
@@ -105,7 +105,8 @@ fn wall_panel(app: App) {
     if app.challenge is some(challenge) { challenge_line(challenge, app.wall) }
     if Plan.of(app.design()) is some(plan) { order_lines(plan) }
     ui.canvas((edit frame) => {
-      picture.draw_wall(edit frame, app.wall, app.zoom, (app.marker.x, app.marker.y), spotlight)
+      middle = (app.marker.x, app.marker.y)
+      picture.draw_wall(edit frame, app.wall, app.zoom, middle, spotlight, app.palette)
       keep_even_behind_dialog(edit frame, app)
     })
 

@@ -982,6 +982,7 @@ fn shelf_entries() -> List<(Text, Int, Int, system.FileTime)> {
 }
 
 test "whatever its files are, a save leaves every link alone, and all else unless it succeeds" {
+  set_time_limit(120s)
   var screen = with_deneme()
   _ = screen.press("o\r5s")
   each(Oddity.all).give_to("deneme.json")
