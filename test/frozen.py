@@ -2,7 +2,6 @@
 # Ends the built program, PROGRAM, while its terminal takes no output, and checks that the design is
 # rescued. A simulated terminal can't freeze, and Stet has no call that stops a real one's output.
 import fcntl
-import itertools
 import os
 import select
 import struct
@@ -11,8 +10,9 @@ import tempfile
 import termios
 import time
 from concurrent.futures import ProcessPoolExecutor
+from itertools import product
 from pathlib import Path
-from signal import SIGHUP, SIGTERM
+from signal import SIGHUP, SIGINT, SIGTERM
 
 PAINTED = b'[["across","upright",'
 
@@ -51,9 +51,31 @@ class Window:
     def stop_output(self):
         termios.tcflow(self.device, termios.TCOOFF)
 
-    def resume(self):
+    # This is how a connection stalls. The terminal's buffer fills up in the middle of a frame.
+    def stop_reading(self):
+        for _ in range(9):
+            self.press(b"z")
+            time.sleep(0.1)
+
+    def stop_and_suspend(self):
+        self.stop_output()
+        self.press(b"\x1a")
+        time.sleep(0.5)
+
+    # The first signal is the one that the program should end by.
+    def end_by(self, signals):
+        self.signal = signals[0]
+        for signal in signals:
+            self.program.send_signal(signal)
+            time.sleep(7)
+
+    def wait_for_end(self):
+        exit_code = self.program.wait(30)
+        assert exit_code == -self.signal, f"it ended with {exit_code}"
+
+    def resume(self, until=b"\x1b[?1049l"):
         termios.tcflow(self.device, termios.TCOON)
-        self.wait_for(b"\x1b[?1049l")
+        self.wait_for(until)
 
     def close(self):
         os.close(self.terminal)
@@ -70,25 +92,51 @@ def saved_as_unsaved():
         return window.files()
 
 
-def check(signal, thaw, is_painted):
+def check_rescue(freeze, signals, thaw, is_painted=True):
     expected = saved_as_unsaved() if is_painted else {}
     with Window() as window:
         window.wait_for(b"Tile")
         if is_painted:
             window.press(b"5", until=b"not saved")
 
-        window.stop_output()
-        window.program.send_signal(signal)
-        time.sleep(7)
+        freeze(window)
+        window.end_by(signals)
+
+        # The terminal may never come back, so the design has to be safe before it does.
+        deadline = time.monotonic() + 30
+        while window.files() != expected:
+            assert time.monotonic() < deadline, f"the folder holds {list(window.files())}"
+            time.sleep(0.1)
+
         thaw(window)
-        assert window.program.wait(30) == -signal
-        assert window.files() == expected, f"the folder holds {list(window.files())}"
+        window.wait_for_end()
+        assert window.files() == expected
+
+
+# If the design can't be saved, the program has to live until it can print it.
+def check_print(freeze, signals):
+    with Window() as window:
+        fcntl.flock(os.open(window.folder, os.O_RDONLY), fcntl.LOCK_EX)
+        window.wait_for(b"Tile")
+        window.press(b"5", until=b"not saved")
+        freeze(window)
+        window.end_by(signals)
+        window.resume(until=PAINTED)
+        window.wait_for_end()
 
 
 if __name__ == "__main__":
-    cases = list(itertools.product([SIGTERM, SIGHUP], [Window.resume, Window.close], [True, False]))
+    freezes = [Window.stop_output, Window.stop_reading, Window.stop_and_suspend]
+    endings = [[SIGTERM], [SIGHUP], [SIGINT], [SIGTERM, SIGINT]]
+    thaws = [Window.resume, Window.close]
+    cases = [
+        *product([check_rescue], freezes, endings, thaws),
+        *product([check_rescue], [Window.stop_output], endings, thaws, [False]),
+        *product([check_print], freezes, endings),
+    ]
+
     with ProcessPoolExecutor(len(cases)) as pool:
-        runs = [(case, pool.submit(check, *case)) for case in cases]
+        runs = [(case, pool.submit(*case)) for case in cases]
 
     failures = [f"{case}: {run.exception()!r}" for case, run in runs if run.exception()]
     if failures:
