@@ -46,6 +46,7 @@
 - That's checked when `o` is pressed, and again at Enter in the list, unless the painter chose to discard on her way there. At that question, `d` opens the selected design, `s` saves and returns to the list with it still selected, and Esc goes back to the wall.
 - Opening a design ends the undo history.
 - After Ctrl-C, a hangup or SIGTERM, a design that counts as unsaved, by the same check, is saved as `unsaved`, or as `unsaved-2` and so on if anything has that name. If that fails, the design's JSON is printed, so it's lost if the terminal has closed. Another Ctrl-C or signal doesn't stop this.
+- The rescue doesn't wait for a terminal that's frozen. The program then waits, with no time limit and whatever signals come, until the terminal takes output or closes. It waits even if there was nothing to rescue.
 
 ### Renaming
 - A new name follows the rules for saving. It's refused if a design, a chart or anything else has either of its files' names, and what was typed stays. That comes before any question about notes. On a disk that ignores case, that includes a name that differs only in case.

@@ -5,10 +5,12 @@ import cli
 import io
 import screen_io { ScreenIo }
 import sockets
+import tasks
 import terminal
 import unix { SignalKind }
 import extra/term_ui as ui
 import ./app { App }
+import ./outbox { Backlog, Outbox, Unsent }
 import ./shelf
 import ./view
 
@@ -19,26 +21,32 @@ data Options {
 
 Options is cli.Cli { folder as "FOLDER" }
 
-// How long the view has to finish after a signal such as SIGTERM.
-const time_to_stop = 5s
+const stop_signals: List<SignalKind> = [:int, :term, :hup, :quit]
 
-// Takes over the terminal, runs the view until it ends, and then puts the terminal back. Returns
-// how it ended, and any signal that stopped it.
-fn run_on_screen(edit app: App, folder: Path) -> (ui.Ending, SignalKind?) {
-  terminal.full_screen(time_to_stop, screen => with ScreenIo = screen.io() {
+// Runs the view until it ends, and rescues any unsaved work without waiting for the terminal.
+// Returns how the view ended, and sets `is_lost` if the rescue failed.
+fn run_view(edit app: App, folder: Path, edit is_lost: Bool) -> ui.Ending {
+  ending = with ScreenIo = Outbox {} {
     ui.run(
       edit app,
       ui.Options { uses_mouse: false },
       (edit draft, edit provider) => with ui.View = edit provider { view.show(edit draft, folder) },
     )
-  })
+  }
+
+  // Neither the signal that ended the view nor another one can stop this.
+  sockets.ignore_signals(stop_signals, () => tasks.uncanceled(forever, () => {
+    is_lost = not app.has_quit and app.would_lose_work(folder) and not rescue(app, folder)
+    _ = outbox.wait_until_sent()
+  }))
+
+  ending
 }
 
 // Keeps the work of a painter who was never asked about it. Returns whether it was saved.
 fn rescue(app: App, folder: Path) -> Bool {
   name = shelf.rescue(folder, app.wall) catch e {
     Log.line("onetile: can't save your changes, so the design is printed here: {e}")
-    Console.print(shelf.encode(app.design()))
     return false
   }
 
@@ -46,17 +54,22 @@ fn rescue(app: App, folder: Path) -> Bool {
   true
 }
 
-// Returns the exit code, and any signal that the program should end by instead.
+// Takes over the terminal, runs the view, and then puts the terminal back. Returns the exit code,
+// and any signal that the program should end by instead.
 fn run(folder: Path) -> (u8, SignalKind?) {
-  var app = App.new(terminal.palette(:output))
-  (exit_code, received): (u8, SignalKind?) = match run_on_screen(edit app, folder) {
-    (:quit, signal) => (0, signal)
-    (:interrupted, signal) => (130, signal)  // as a shell reports Ctrl-C
-  } catch e {
+  var app = App.new(terminal.palette(:output)), is_lost = false
+
+  // A signal sets no time limit, since a frozen terminal may take any time to come back.
+  (exit_code, received): (u8, SignalKind?) = terminal.full_screen(forever, screen => {
+    with ScreenIo = screen.io(), Unsent = Backlog.new() {
+      ending = outbox.send_during(() => run_view(edit app, folder, edit is_lost))
+      if ending is :quit { u8(0) } else { 130 }  // as a shell reports Ctrl-C
+    }
+  }) catch e {
     (io.report(1, "onetile: can't use the terminal: {e}"), none)
   }
 
-  is_lost = not app.has_quit and app.would_lose_work(folder) and not rescue(app, folder)
+  if is_lost { Console.print(shelf.encode(app.design())) }
   (if is_lost { 1 } else { exit_code }, received)
 }
 
@@ -64,10 +77,9 @@ fn main() -> u8 {
   options = cli.read<Options>("onetile") catch e { return cli.report(e) }
   folder: Path = if options.folder is some(named) { named.path() } else { "designs" }
 
-  // The screen still gets these signals while it's shown. Once it's gone, none can stop the rescue.
-  (exit_code, received) = sockets.ignore_signals([:int, :term, :hup, :quit], () => run(folder))
+  // The screen still gets these signals while it's shown. Once it's gone, none can stop the print.
+  (exit_code, received) = sockets.ignore_signals(stop_signals, () => run(folder))
 
-  // This starts a countdown to the signal's exit, so it has to come after the rescue.
   if received is some(signal) { Signals.exit_with_signal(signal) }
   exit_code
 }

@@ -19,7 +19,7 @@ test "pressing Ctrl-C twice doesn't stop the rescue" with scenarios {
     window.type_text("\x03")
     scenarios.wait(50ms)
 
-    // The terminal has been put back by now, so the second one comes as a signal.
+    // The second one comes as a signal if the terminal has been put back by then.
     window.signal(:int)
     expect window.wait_for_exit(10s) == 130
     expect scenarios.read_file("designs/unsaved.json") is not none

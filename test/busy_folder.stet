@@ -1,5 +1,5 @@
 // Stops the built program, PROGRAM, while its folder is locked, and checks that it lives to print
-// the design. A simulated machine doesn't have the time limit that follows a signal.
+// the design.
 import exec
 import io
 import net
@@ -33,12 +33,6 @@ fn main() {
   wait_for(terminal, "not saved")
   :done = Exec.signal(child, :term, false) else panic("it can't be signaled")
 
-  // The wait for the lock ends at about the time limit, so Ctrl-S holds up the print until well
-  // after it, and Ctrl-Q lets it go.
-  _ = tasks.sleep(1s)
-  terminal.add("\x13".bytes)
-  _ = tasks.sleep(5s)
-  terminal.add("\x11".bytes)
   wait_for(terminal, `[["south_east",`)
   if not exec.wait_for_end(child) is :killed(_) { panic("it didn't end by the signal") }
 }
