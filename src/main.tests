@@ -101,7 +101,7 @@ test "with 16 colors, no ribbon is drawn in the ground's blue" {
   Env.vars["TERM"] = each("xterm", "screen")
 
   // The marker is on a loop, on a band, or on a wall that has broken ribbons.
-  Stdin.after(1s, each("\t\t", "\t\t\x1b[C", "5\t\t") + each("", "z", "zz"))
+  Stdin.after(1s, each("\t\t", "\t\t\x1b[B", "5\t\t") + each("", "z", "zz"))
   Stdin.after(2s, "\x03")
   _ = main()
 
