@@ -6,7 +6,7 @@ A pattern toy for the terminal. Paint one tile with bends, straights and crossin
     tmp/main            # keeps designs in ./designs
     tmp/main workshop   # keeps them in ./workshop
 
-It needs a terminal of 80 by 24 or more. A larger one shows more of the wall.
+It needs a terminal of 80 by 24 or more. A larger one shows more of the wall. With only 16 colors, each kind of ribbon keeps its own hue, and the marker's ribbon is the bright one.
 
 ## Keys
 Tab moves among the three panels, and the arrows move inside one.
@@ -26,6 +26,10 @@ Saving as `lale` writes `lale.json`, and `lale.chart.txt` for the tile setter. T
 To rename a design, select it in the list, press `n`, edit the name and press Enter, or Esc to go back. Both files get the new name, and the chart is headed with it. A name that's already taken is refused.
 
 Saving or renaming writes the chart afresh. If you've added notes to it, or it can't be read, you're asked first: `y` goes ahead and drops them, and `n` or Esc changes nothing. A chart that an earlier version of this program wrote may be asked about needlessly.
+
+If either of a name's files is a link, saving under that name is refused, so use another.
+
+If the program is ended by Ctrl-C, a hangup or SIGTERM, unsaved work is saved as `unsaved`, even while the terminal is frozen. The program itself then waits until output resumes or the terminal closes. If the design can't be saved, it's printed once output resumes, and is lost if the terminal closes instead.
 
 ## A real wall
 Press `w`, and give the wall's width and height, the tile's side, the joint, a percentage of spares and where to cut. Tab or Up and Down move among the fields, Left and Right choose a cut, Enter applies them and Esc changes nothing. Once there are measurements, the box has a button that removes them.
@@ -64,22 +68,26 @@ Using the width across and the height down, adding the spares to the number show
 
 For saving, opening and renaming:
 - A design's saved text holds the whole design. Writing it to a file and opening that are only tested.
-- A save changes a file only after checking that it may replace what's there. That the check gives the right answer is only tested.
+- A save changes a file only after checking that neither file is a link, that it may replace the design there, and that the chart has no notes or may lose them. That the checks give the right answers, and that only your `y` lets notes go, are only tested.
 - If a save reports a failure, the program doesn't quit, the design on the screen stays, and unsaved changes still count as unsaved. The files may have changed even so.
-- With unsaved changes, `q` and `o` only bring up the question. Telling whether there are any is only tested.
-- Once a design has been saved or opened, `q` and `o` skip that question only if its file holds what's on the screen. That's proved for the moment when you press the key. **If the file is replaced or removed while the list is open, opening another design loses yours with no question** (see REVIEWS.md).
-- A rename only writes to names that are free, and removes nothing but a chart. That it picks the right file to remove is only tested.
+- With unsaved changes, `q`, `o` and Enter in the list only bring up the question. Telling whether there are any is only tested.
+- Once a design has been saved or opened, those keys skip the question only if its file holds what's on the screen when you press them.
+- The exception to both is Enter after you've chosen to discard on your way to the list. That an earlier discard doesn't count is only tested.
+- A rename only writes to names that are free, and removes nothing but a chart, after the same check for notes. That it picks the right file to remove is only tested.
 - A rename doesn't change the wall, the undo history or whether your changes count as saved. Renaming another design doesn't change the name in the wall's title.
 
 ## What's only tested
 - The drawn wall is read back at each zoom, for each cell's place, line and color, and for which ribbon is on top. Each of the nine cells has to look different in the editor. The legend, the cursors and the words that describe a ribbon have examples.
+- With 16, 256 or all colors, and any panel in focus, every ribbon has to differ from the ground under it, on the wall and in the editor. With 16, it also has to have its kind's hue.
 - A simulated setter reads the chart's text and lays the wall from it. That has to match both the design and the chart's picture of the finished wall.
 - For a real wall, the setter also joins the plan's strips and makes the cuts. He has to fill the wall exactly with the design's tiles, have only the spares left, and agree with the chart's pictures. The largest wall's chart has to print in 80 columns.
 - The plaster is read back at each zoom. The box of measurements, the first tile, the warnings, and the marker's middle, corners, column and row have examples.
-- Saving is tried with crashes, a failing disk and two windows at once. The design is always the old one or the new one, and never has another design's chart. After a failed save, it only counts as saved if it's the one in the file. A save that's refused, or meets one failure before it replaces the design, leaves the old chart.
+- Saving is tried with crashes, a failing disk and two windows at once. The design is always the old one or the new one, and never has another design's chart. After a failed save, it only counts as saved if it's the one in the file. A save that meets one failure before it replaces the design leaves the old chart.
+- A save that's refused leaves the very same files and links. That's tried with links, folders, files that are read-only or can't be read, and a full disk.
+- A chart's notes and another window's design are only lost by a `y` to a question that named them, whether they came before it or while it was open. Declining changes no file.
 - A renamed design opens as it did, with the chart that a save would write, and the list then shows what's in the folder. Renaming is tried with names that are taken, crashes, a failing disk and two windows at once. The design always has just one of the two names, with its chart, though a crash or a failing disk may leave a spare chart under the other.
 - Each challenge has a solution that's accepted, and near misses that aren't. Choosing one and ticking it are tested too.
-- The keys, undo, opening a design, the answers to the questions about unsaved work, and the rescue after an interruption. The rescue is tried with a second signal, a busy folder and other files in its way.
+- The keys, undo, opening a design, the answers to the questions about unsaved work, and the rescue after an interruption. The rescue is tried with a second signal, a busy folder, a frozen terminal and other files in its way. Quitting and opening are tried with the design's file lost before each key.
 
 The ribbons are also compared with a separate flood fill of the wall, in case the claims misread the spec.
 
