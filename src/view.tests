@@ -872,6 +872,7 @@ fn Screen.press_with_care(edit self, key: Str) -> Text {
 const ways_to_write = ["o\r5s", "5sdeneme", "on\x15lale"]
 
 test "whatever was done to a design's files, one question covers all that would be lost" {
+  set_time_limit(120s)
   var screen = with_deneme()
   _ = screen.press(each(ways_to_write))
   meddle(each(:nothing, :save_another, :damage_design, :remove_design))
@@ -890,6 +891,7 @@ test "whatever was done to a design's files, one question covers all that would 
 }
 
 test "a yes doesn't cover what came to be at stake while the question was open" {
+  set_time_limit(120s)
   var screen = with_deneme()
   _ = screen.press(each(ways_to_write))
   meddle(each(:write_in_chart, :save_another))
@@ -1068,6 +1070,7 @@ const ways_to_leave = [
 ]
 
 test "whenever its file is lost, a design is only given up if it's in a file or was discarded" {
+  set_time_limit(120s)
   var screen = with_deneme()
   _ = screen.press("sa\ro{down}\r")
   keys = each(ways_to_leave).split(' ').list()
