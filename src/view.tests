@@ -8,33 +8,11 @@ import ./readback
 import ./site { Measurements }
 import ./tile { Tile }
 import ./shelf
+import ./window {
+  Screen, down, has_words, left, measure, rename_to, right, screen_after, up, with_deneme,
+}
 
 with Fs, Disk, FileInfo, FileControl = FakeDisk.new(), Log = FakeLog.new()
-
-const up = "\x1b[A"
-const down = "\x1b[B"
-const right = "\x1b[C"
-const left = "\x1b[D"
-
-// A Session runs the view with no terminal.
-type Screen { app: App, session: ui.Session }
-
-fn Screen.new(size: (Int, Int) = (80, 24)) -> Screen {
-  Screen { app: App.new(), session: ui.Session.new(size) }
-}
-
-fn Screen.frame_after(edit self, keys: Str) -> Frame {
-  @session.send_keys(keys, uses_alt: false)
-  @session.render((edit provider) => with ui.View = edit provider { show(edit @app, "shelf") })
-}
-
-// Returns the text on the screen after these keys are typed.
-fn Screen.press(edit self, keys: Str) -> Text { @frame_after(keys).text() }
-
-fn screen_after(keys: Str) -> Text {
-  var screen = Screen.new()
-  screen.press(keys)
-}
 
 test "the wall is glazed at first, and can be zoomed out to lines" {
   expect not screen_after("").contains("╔") and screen_after("zz").contains("╔")
@@ -271,7 +249,7 @@ test "a save that fails partway doesn't leave the older design counting as saved
     syncs += 1
   }
 
-  screen.session.send_event(:key(:escape, :plain))
+  _ = screen.escape()
   expect screen.press("u").contains("(not saved)") and screen.app.design() == older
   expect screen.press("q").contains("Save first?") and not screen.session.has_quit()
 
@@ -285,7 +263,7 @@ test "a design that another window is found to have replaced counts as unsaved" 
   _ = first.press("1sa\r")
   _ = second.press("2sa\ry")
   expect first.press("s\r").contains("Something else is saved as a")
-  first.session.send_event(:key(:escape, :plain))
+  _ = first.escape()
   expect first.press("q").contains("Save first?") and not first.session.has_quit()
 }
 
@@ -302,7 +280,7 @@ test "leaving asks if another window has replaced the saved design" {
 test "a quit that was called off doesn't follow a later save" {
   var screen = Screen.new()
   _ = screen.press("1qs")
-  screen.session.send_event(:key(:escape, :plain))
+  _ = screen.escape()
   expect screen.press("sa\r").contains("Saved a.json") and not screen.session.has_quit()
 }
 
@@ -355,28 +333,6 @@ test "no run of keys panics, or quits with unsaved work that wasn't discarded" (
       return
     }
   }
-}
-
-// The keys that open the box, retype its first few numbers, and apply them. Each cut is a number of
-// steps to the right of the one that's shown.
-fn measure(numbers: Str, cut_across: Int = 0, cut_down: Int = 0) -> Text {
-  typed = numbers.words().list()
-  fields = List.filled_by(5, i => if i < typed.size { "\x15{typed[i]}" } else { "" })
-  cuts =
-    [cut_across, cut_down].map(steps => (if steps < 0 { left } else { right }).repeat(steps.abs()))
-  "w{(fields + cuts).join("\t")}\r"
-}
-
-fn Screen.escape(edit self) -> Text {
-  @session.send_event(:key(:escape, :plain))
-  @press("")
-}
-
-// Whether a line has these words in a row, however far apart.
-fn has_words(text: Str, words: Str) -> Bool {
-  text.replace("│", " ")
-    .lines()
-    .any(line => " {line.words().list().join(" ")} ".contains(" {words} "))
 }
 
 test "the box offers the usual measurements, and then the present ones" {
@@ -459,8 +415,6 @@ test "the screen warns of each sliver, with its edge and size" {
     .contains("Sliver of 23 mm at the left. Sliver of 8 mm at the top.")
   expect screen.press(measure("1877", 0, 1)).contains("Sliver of 8 mm at the bottom.")
 }
-
-fn Screen.marker(self) -> (Int, Int) { (@app.marker.x, @app.marker.y) }
 
 test "e takes the marker to each corner in turn, where the arrows stop" {
   var screen = Screen.new()
@@ -596,17 +550,6 @@ fn with_three_designs() -> Screen {
 
 fn files() -> Map<Text, List<u8>> {
   Map.of(io.list_names("shelf"), file => (file, io.read("shelf/{file}")))
-}
-
-fn rename_to(typed: Str) -> Text { "n\x15{typed}\r" }
-
-// Whether the list is open with just these names, and with that one selected.
-fn Screen.lists(edit self, names: [Str], selected: Str) -> Bool {
-  text = @press("")
-  :open(listed, row) = @app.dialog else return false
-  listed.join("/") == names.join("/")
-    and listed[row] == selected
-    and names.all(name => has_words(text, name))
 }
 
 test "n renames the selected design, without opening it" {
@@ -768,12 +711,6 @@ test "in a long list, a renamed design is in view with the message and the keys,
 }
 
 const note = "Start at the door."
-
-// Saves the opening design from another window, and then starts afresh.
-fn with_deneme() -> Screen {
-  _ = screen_after("sdeneme\r")
-  Screen.new()
-}
 
 fn add_note() { io.append_lines("shelf/deneme.chart.txt", "{note}\n") }
 
