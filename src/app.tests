@@ -1,5 +1,6 @@
 import sim
 import system { FakeDisk, FakeLog }
+import ./disk { spoil }
 
 with Fs, Disk, FileInfo, FileControl = FakeDisk.new(), Log = FakeLog.new()
 
@@ -35,14 +36,15 @@ type Act = paint(Cell) | undo | save | replace | open | remove_file | damage_fil
 data Turn { in_second_window: Bool, under_second_name: Bool, act: Act }
 
 fn play(edit app: App, act: Act, name: Name) {
+  file: Literal = if name == "a" { "a.json" } else { "b.json" }
   match act {
     :paint(cell) => app.paint(cell)
     :undo => app.undo()
     :save => app.save_as("shelf", name)
     :replace => app.save("shelf", name, :anything)
     :open => app.open("shelf", name)
-    :remove_file => io.remove("shelf/{name}.json")
-    :damage_file => io.save("shelf/{name}.json", "[")
+    :remove_file => spoil(file, :removed)
+    :damage_file => spoil(file, :damaged)
   }
 }
 

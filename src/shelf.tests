@@ -1,6 +1,7 @@
 import file_trees
 import sim
 import system { FakeDisk, FakeLog }
+import ./disk { Spoil, note, spoil }
 import ./samples { Sample }
 import ./site { Site }
 
@@ -92,7 +93,7 @@ test "a file that isn't a design is refused, and left alone" {
 
 test "a chart whose design is gone isn't replaced without asking" {
   save("shelf", "a", rings(), :nothing)
-  io.remove("shelf/a.json")
+  spoil("a.json", :removed)
   expect save("shelf", "a", weave(), :nothing) fails Taken { has_notes: true }
 
   // The window that saved it may put it back.
@@ -102,7 +103,7 @@ test "a chart whose design is gone isn't replaced without asking" {
 
 test "a save that stopped before its chart is finished by the next, which doesn't ask" {
   save("shelf", "a", rings(), :nothing)
-  io.remove("shelf/a.chart.txt")
+  spoil("a.chart.txt", :removed)
   save("shelf", "a", rings(), :nothing)
   expect io.read_text("shelf/a.chart.txt") == chart.write("a", rings())
 }
@@ -111,7 +112,7 @@ test "a design that's read-only, or is a link, keeps its chart when a save is re
   save("shelf", "a", rings(), :nothing)
   wall = each(rings(), weave())
   if each(true, false) {
-    file_details.chmod("shelf/a.json", 0o444)
+    spoil("a.json", :read_only)
     expect save("shelf", "a", wall, :only(rings().design)) fails io.Error { reason: :denied, .. }
   } else {
     io.rename("shelf/a.json", "shelf/approved.json")
@@ -124,7 +125,7 @@ test "a design that's read-only, or is a link, keeps its chart when a save is re
 
 test "whichever call fails, a save that leaves the old design leaves its chart as it was" {
   save("shelf", "a", rings(), :nothing)
-  noted = chart.write("a", rings()) + "Start at the door."
+  noted = chart.write("a", rings()) + note
   io.save("shelf/a.chart.txt", noted)
 
   passing_calls = each(0..=140)
@@ -141,25 +142,19 @@ test "whichever call fails, a save that leaves the old design leaves its chart a
   }
 }
 
-type Obstacle = other_text | same_design | unreadable | folder | broken_link
-
-fn Obstacle.put_at(self, path: Path) {
-  io.make_folders("shelf")
-  match self {
-    :other_text => io.save(path, "shopping list")
-    :same_design => io.save(path, encode(rings().design))
-    :unreadable => {
-      io.save(path, "private")
-      file_details.chmod(path, 0)
-    }
-    :folder => io.make_folders(path)
-    :broken_link => file_details.make_symlink("gone", path)
-  }
+// What may be in the way where one of a name's files would go.
+fn each_obstacle() -> Spoil {
+  each(
+    :holding("shopping list"),
+    :holding(encode(rings().design)),
+    :noted_and_unreadable,
+    :empty_folder,
+    :broken_link,
+  )
 }
 
 test "a rescue goes past whatever has its name, and leaves that alone" {
-  path: Path = if each(true, false) { "shelf/unsaved.json" } else { "shelf/unsaved.chart.txt" }
-  each(Obstacle.all).put_at(path)
+  spoil(each("unsaved.json", "unsaved.chart.txt"), each_obstacle())
   before = copy Fs.files
   expect rescue("shelf", rings()) == "unsaved-2" and load("shelf", "unsaved-2") == rings().design
   expect before.all((file, bytes) => Fs.files.get(file) == bytes)
@@ -237,7 +232,7 @@ test "a renamed design opens as it did, with the chart that a save would write" 
 
 test "a rename gives the design its own chart, whatever it had" {
   save("shelf", "a", rings(), :nothing)
-  io.remove("shelf/a.chart.txt")
+  spoil("a.chart.txt", :removed)
   if each(none, chart.write("by hand", rings()), chart.write("a", weave())) is some(text) {
     io.save("shelf/a.chart.txt", text)
     expect rename("shelf", "a", "b") fails HasNotes {}
@@ -253,7 +248,7 @@ test "a rename keeps a design's bytes, and a file that's read-only or a link sta
   is_read_only = each(true, false)
   if is_read_only {
     io.rename("shelf/approved", "shelf/a.json")
-    file_details.chmod("shelf/a.json", 0o444)
+    spoil("a.json", :read_only)
   } else {
     file_details.make_symlink("approved", "shelf/a.json")
   }
@@ -279,8 +274,7 @@ fn try_rename(from: Name, to: Name) -> Outcome {
 
 test "a rename is refused if anything has the new name, and changes nothing" {
   save("shelf", "a", rings(), :nothing)
-  path: Path = if each(true, false) { "shelf/b.json" } else { "shelf/b.chart.txt" }
-  each(Obstacle.all).put_at(path)
+  spoil(each("b.json", "b.chart.txt"), each_obstacle())
   before = (copy Fs.files, io.list_names("shelf"))
   expect try_rename("a", "b") == :refused and (Fs.files, io.list_names("shelf")) == before
 }
@@ -294,7 +288,7 @@ test "on a disk that ignores case, a change of case is refused, and loses nothin
 
 test "a design that's gone or damaged isn't renamed" {
   save("shelf", "a", rings(), :nothing)
-  if each(true, false) { io.remove("shelf/a.json") } else { io.save("shelf/a.json", "[") }
+  spoil("a.json", each(:removed, :damaged))
   before = copy Fs.files
   expect try_rename("a", "b") == :refused and Fs.files == before
 }

@@ -3,6 +3,7 @@ import io
 import system { FakeDisk, FakeLog }
 import ./chart
 import ./design { Design }
+import ./disk { Spoil, files, is_link, note, spoil }
 import ./layout { Layout, Preset }
 import ./readback
 import ./site { Measurements }
@@ -220,7 +221,7 @@ test "a bad name, a full disk or a damaged file is explained, and the work stays
 
   Fs.free_bytes = 1_000_000
   expect screen.press("\r").contains("Saved a.json")
-  io.save("shelf/a.json", "[")
+  spoil("a.json", :damaged)
   expect screen.press("o").contains("Save first?") and screen.press("d\r").contains("Can't open a")
   expect screen.app.design().tile.at(0, 0) == :south_east
 }
@@ -548,10 +549,6 @@ fn with_three_designs() -> Screen {
   Screen.new()
 }
 
-fn files() -> Map<Text, List<u8>> {
-  Map.of(io.list_names("shelf"), file => (file, io.read("shelf/{file}")))
-}
-
 test "n renames the selected design, without opening it" {
   var screen = with_three_designs()
   (before, deneme) = (files(), shelf.load("shelf", "deneme"))
@@ -608,7 +605,7 @@ test "a new name that's not allowed, or is taken, is refused, and what was typed
 
 test "the box offers the present name, and entering that, or Esc, changes nothing" {
   var screen = with_three_designs()
-  io.save("shelf/deneme.chart.txt", "Start at the door.")
+  spoil("deneme.chart.txt", :holding(note))
   before = files()
   row = each(0..3)
   list = screen.press("o{down.repeat(row)}")
@@ -620,7 +617,7 @@ test "the box offers the present name, and entering that, or Esc, changes nothin
 test "a name that was given spaces by hand keeps them until they're deleted" {
   var screen = with_three_designs()
   io.rename("shelf/deneme.json", "shelf/deneme .json")
-  io.remove("shelf/deneme.chart.txt")
+  spoil("deneme.chart.txt", :removed)
   before = files()
   expect not screen.press("on\r").contains("Renamed") and files() == before
   expect screen.press("n\x7f\r").contains("Renamed") and files().has("deneme.json")
@@ -632,7 +629,7 @@ test "a renamed design keeps its real wall, and has the chart that saving it wou
   expect screen.press("o{down}{down}{rename_to("hamam")}\r").contains(" A↑ *B↑")
   expect screen.app.design() == zambak and zambak.site?.measurements.width == 1850
   renamed = files()
-  io.remove("shelf/hamam.chart.txt")
+  spoil("hamam.chart.txt", :removed)
   expect screen.press("s\r").contains("Saved hamam.json") and files() == renamed
 }
 
@@ -657,7 +654,7 @@ test "after a rename, the list shows what other windows have done to the folder"
   var screen = with_three_designs()
   _ = screen.press("on")
   _ = screen_after("7sbulut\ro{down}{down}{rename_to("nar")}")
-  io.remove("shelf/zambak.json")
+  spoil("zambak.json", :removed)
   _ = screen.press("\x15lale\r")
   expect screen.lists(["bulut", "lale", "nar"], "lale")
 }
@@ -674,8 +671,8 @@ test "a rename that fails is explained, and the open design keeps its name" {
   _ = screen.press("o\ron")
   match each(0..3) {
     0 => Fs.free_bytes = 0
-    1 => io.save("shelf/deneme.json", "[")
-    else => io.remove("shelf/deneme.json")
+    1 => spoil("deneme.json", :damaged)
+    else => spoil("deneme.json", :removed)
   }
 
   before = files()
@@ -688,8 +685,7 @@ test "a rename that fails is explained, and the open design keeps its name" {
 
 test "if the old chart can't be removed, the list says so, and the title follows the design" {
   var screen = with_three_designs()
-  io.remove("shelf/deneme.chart.txt")
-  io.make_folders("shelf/deneme.chart.txt/notes")
+  spoil("deneme.chart.txt", :full_folder)
   text = screen.press("o\ro{rename_to("lale")}y")
   expect text.contains("Renamed, but the old chart may be left") and text.contains("Wall: lale")
   expect screen.lists(["karanfil", "lale", "zambak"], "lale")
@@ -710,13 +706,9 @@ test "in a long list, a renamed design is in view with the message and the keys,
   expect box.contains("A name can't") and box.count("back") == 1 and not box.contains("…")
 }
 
-const note = "Start at the door."
-
-fn add_note() { io.append_lines("shelf/deneme.chart.txt", "{note}\n") }
-
 test "a save asks before it drops a chart's notes, even if nothing was painted" {
   var screen = with_deneme()
-  add_note()
+  spoil("deneme.chart.txt", :noted)
   before = files()
   painted = each("5", "")
   text = screen.press("o\r{painted}s\r")
@@ -733,7 +725,7 @@ test "a save asks before it drops a chart's notes, even if nothing was painted" 
 
 test "a rename asks before it drops a chart's notes" {
   var screen = with_deneme()
-  add_note()
+  spoil("deneme.chart.txt", :noted)
   before = files()
   text = screen.press("o{rename_to("lale")}")
   expect text.contains("deneme.chart.txt") and not text.contains("…")
@@ -747,7 +739,7 @@ test "a rename asks before it drops a chart's notes" {
 
 test "neither a save nor a rename asks about a chart that's untouched or missing" {
   var screen = with_deneme()
-  if each(true, false) { io.remove("shelf/deneme.chart.txt") }
+  if each(true, false) { spoil("deneme.chart.txt", :removed) }
   (keys, message) = each(("o\r5s\r", "Saved deneme.json"), ("o{rename_to("lale")}", "Renamed"))
   expect screen.press(keys).contains(message)
 }
@@ -761,42 +753,20 @@ test "the longest question fits a terminal of 80 by 24" {
   expect has_words(text, "y replace n rename escape back")
 }
 
-// What may be done to deneme's files behind a window's back.
-type Meddling =
-  | nothing
-  | write_in_chart
-  | hide_chart
-  | remove_chart
-  | save_another
-  | damage_design
-  | remove_design
+const another = shelf.encode(Design.of("┿", "A↑"))
 
-const another = Design.of("┿", "A↑")
-
-fn meddle(meddling: Meddling) {
-  match meddling {
-    :nothing => {}
-    :write_in_chart | :hide_chart => {
-      if io.exists("shelf/deneme.chart.txt") { file_details.chmod("shelf/deneme.chart.txt", 0o644) }
-      add_note()
-      if meddling is :hide_chart { file_details.chmod("shelf/deneme.chart.txt", 0) }
-    }
-    :remove_chart => io.remove("shelf/deneme.chart.txt")
-    :save_another => io.save("shelf/deneme.json", shelf.encode(another))
-    :damage_design => io.save("shelf/deneme.json", "[")
-    :remove_design => io.remove("shelf/deneme.json")
-  }
-}
+// What may be done to each of a design's files while a window has it.
+const design_spoils: List<Spoil> = [:untouched, :holding(another), :damaged, :removed]
+const chart_spoils: List<Spoil> = [:untouched, :noted, :noted_and_unreadable, :removed]
 
 fn is_in_a_file(text: Str) -> Bool { Fs.files.any((_, bytes) => bytes.contains(text)) }
 
 // Presses a key, which may only lose notes or another's design if it's a yes to a question on them.
 fn Screen.press_with_care(edit self, key: Str) -> Text {
   question = @press("")
-  at_stake = [
-    (note, "deneme.chart.txt"),
-    (shelf.encode(another)[..], "Something else is saved"),
-  ].filter(((contents, _)) => is_in_a_file(contents))
+  at_stake = [(note, "deneme.chart.txt"), (another[..], "Something else is saved")].filter(
+    ((contents, _)) => is_in_a_file(contents)
+  )
   text = @press(key)
   for (contents, words) in at_stake {
     expect is_in_a_file(contents) or (key == "y" and question.contains(words))
@@ -812,8 +782,8 @@ test "whatever was done to a design's files, one question covers all that would 
   set_time_limit(120s)
   var screen = with_deneme()
   _ = screen.press(each(ways_to_write))
-  meddle(each(:nothing, :save_another, :damage_design, :remove_design))
-  meddle(each(:nothing, :write_in_chart, :hide_chart, :remove_chart))
+  spoil("deneme.json", each(design_spoils))
+  spoil("deneme.chart.txt", each(chart_spoils))
   before = copy Fs.files
   if not has_words(screen.press_with_care("\r"), "y replace") { return }
   expect Fs.files == before
@@ -831,10 +801,17 @@ test "a yes doesn't cover what came to be at stake while the question was open" 
   set_time_limit(120s)
   var screen = with_deneme()
   _ = screen.press(each(ways_to_write))
-  meddle(each(:write_in_chart, :save_another))
-  if each(true, false) { meddle(:remove_chart) }
+  if each(true, false) {
+    spoil("deneme.chart.txt", :noted)
+  } else {
+    spoil("deneme.json", :holding(another))
+  }
+
+  if each(true, false) { spoil("deneme.chart.txt", :removed) }
   var text = screen.press_with_care("\r")
-  meddle(each(Meddling.all))
+  (file, spoils): (Literal, List<Spoil>) =
+    each(("deneme.json", design_spoils), ("deneme.chart.txt", chart_spoils))
+  spoil(file, each(spoils))
   for _ in 0..2 {
     if has_words(text, "y replace") { text = screen.press_with_care("y") }
   }
@@ -842,27 +819,10 @@ test "a yes doesn't cover what came to be at stake while the question was open" 
   expect not has_words(text, "y replace")
 }
 
-// Moves a file to another folder, and leaves a link to it.
-fn move_and_link(file: Literal, to_setter: Bool) {
-  (folder, from_shelf): (Path, Path) = if to_setter {
-    ("setter", "../setter")
-  } else {
-    ("shelf/orders", "orders")
-  }
-
-  io.make_folders(folder)
-  io.rename("shelf/{file}", "{folder}/{file}")
-  file_details.make_symlink("{from_shelf}/{file}", "shelf/{file}")
-}
-
-fn is_link(file: Str) -> Bool {
-  file_details.metadata("shelf/{file}", follow: false)?.kind == :link
-}
-
 test "a design whose files are links can only be saved under another name" {
   var screen = with_deneme()
-  move_and_link("deneme.json", to_setter: false)
-  move_and_link("deneme.chart.txt", to_setter: false)
+  spoil("deneme.json", :near_link)
+  spoil("deneme.chart.txt", :near_link)
   before = copy Fs.files
   text = screen.press("o\r5s\r")
   expect is_link("deneme.json") and is_link("deneme.chart.txt") and Fs.files == before
@@ -872,7 +832,7 @@ test "a design whose files are links can only be saved under another name" {
 
 test "a save is refused, with no question, if just the chart is a link" {
   var screen = with_deneme()
-  move_and_link("deneme.chart.txt", to_setter: true)
+  spoil("deneme.chart.txt", :far_link)
   before = copy Fs.files
   expect screen.press(each(ways_to_write[..2]) + "\r")
     .contains("Not saved: deneme.chart.txt is a link.")
@@ -881,36 +841,17 @@ test "a save is refused, with no question, if just the chart is a link" {
   expect screen.press("q").contains("Save first?")
 }
 
-type Oddity =
-  | plain
-  | edited
-  | private
-  | read_only
-  | unreadable
-  | folder
-  | near_link
-  | far_link
-  | broken_link
-
-fn Oddity.give_to(self, file: Literal) {
-  path: Path = "shelf/{file}"
-  match self {
-    :plain => {}
-    :edited => io.append_lines(path, "{note}\n")
-    :private => file_details.chmod(path, 0o600)
-    :read_only => file_details.chmod(path, 0o444)
-    :unreadable => file_details.chmod(path, 0)
-    :near_link | :far_link => move_and_link(file, to_setter: self is :far_link)
-    :folder | :broken_link => {
-      io.remove(path)
-      if self is :folder {
-        io.make_folders("{path}/drafts")
-      } else {
-        file_details.make_symlink("gone", path)
-      }
-    }
-  }
-}
+const oddities: List<Spoil> = [
+  :untouched,
+  :noted,
+  :private,
+  :read_only,
+  :unreadable,
+  :full_folder,
+  :near_link,
+  :far_link,
+  :broken_link,
+]
 
 // Tells each file from a copy of it, and has its permissions and the time of its last change.
 fn shelf_entries() -> List<(Text, Int, Int, system.FileTime)> {
@@ -924,8 +865,8 @@ test "whatever its files are, a save leaves every link alone, and all else unles
   set_time_limit(120s)
   var screen = with_deneme()
   _ = screen.press("o\r5s")
-  each(Oddity.all).give_to("deneme.json")
-  each(Oddity.all).give_to("deneme.chart.txt")
+  spoil("deneme.json", each(oddities))
+  spoil("deneme.chart.txt", each(oddities))
 
   // The disk may have no room, or room for the design but not for its chart.
   match each(0..3) {
@@ -949,9 +890,9 @@ test "whatever its files are, a save leaves every link alone, and all else unles
 
 test "a yes doesn't replace a chart that became a link while the question was open" {
   var screen = with_deneme()
-  add_note()
+  spoil("deneme.chart.txt", :noted)
   _ = screen.press("o\r5s\r")
-  move_and_link("deneme.chart.txt", to_setter: each(true, false))
+  spoil("deneme.chart.txt", each(:near_link, :far_link))
   expect screen.press("y").contains("is a link") and is_link("deneme.chart.txt")
 }
 
@@ -977,7 +918,7 @@ test "Enter in the list asks if another window has replaced the design, and s re
 test "Enter in the list asks if the design's file was removed, and Esc keeps it on the wall" {
   var screen = listing_after_lale()
   mine = copy screen.app.design()
-  io.remove("shelf/lale.json")
+  spoil("lale.json", :removed)
   text = screen.press("\r")
   expect text.contains("Save first?") and not text.contains("…")
   if each(true, false) {
@@ -1011,11 +952,11 @@ test "whenever its file is lost, a design is only given up if it's in a file or 
   var screen = with_deneme()
   _ = screen.press("sa\ro{down}\r")
   keys = each(ways_to_leave).split(' ').list()
-  (lost_before, loss) =
-    (each(1..keys.size), each(Meddling.save_another, :damage_design, :remove_design))
+  lost_before = each(1..keys.size)
+  loss = each(Spoil.holding(shelf.encode(Design.of("┿", "A↑"))), :damaged, :removed)
   var is_discarded = false
   for turn, key in keys {
-    if turn == lost_before { meddle(loss) }
+    if turn == lost_before { spoil("deneme.json", loss) }
     if screen.app.dialog is :closed { is_discarded = false }
     if key == "d" and screen.press("").contains("Save first?") { is_discarded = true }
 
@@ -1032,8 +973,8 @@ test "whenever its file is lost, a design is only given up if it's in a file or 
 
 test "if the design can't be opened after a discard, the list says why, and mine stays" {
   var screen = listing_after_lale()
-  io.remove("shelf/lale.json")
-  meddle(:damage_design)
+  spoil("lale.json", :removed)
+  spoil("deneme.json", :damaged)
   text = screen.press("\rd")
   expect text.contains("Can't open deneme") and text.contains("Wall: lale (not saved)")
   expect screen.lists(["deneme"], "deneme")
