@@ -1,10 +1,15 @@
 // Looks into the folder "shelf", and spoils its files behind the program's back.
 import file_details
 import io
+import system { FakeDisk }
+
+with Fs, Disk, FileInfo, FileControl = FakeDisk.new()
 
 pub fn files() -> Map<Text, List<u8>> {
   Map.of(io.list_names("shelf"), file => (file, io.read("shelf/{file}")))
 }
+
+pub fn is_in_a_file(text: Str) -> Bool { Fs.files.any((_, bytes) => bytes.contains(text)) }
 
 pub fn is_link(file: Str) -> Bool {
   file_details.metadata("shelf/{file}", follow: false)?.kind == :link
