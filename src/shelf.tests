@@ -11,6 +11,18 @@ fn rings() -> Wall { Wall.new(Design.of("╭╮ ╰╯", "A↑")) }
 fn weave() -> Wall { Wall.new(Design.of("┿", "A↑,A→")) }
 fn stripes() -> Wall { Wall.new(Design.of("─", "B↓")) }
 
+// What a name's files hold of a design. It's wrong if either of them holds anything else.
+type Holding = no_design | no_chart | whole | wrong
+
+fn holding(name: Str, wall: Wall) -> Holding {
+  saved = Fs.files.get("shelf/{name}.json") else return :no_design
+  if saved != encode(wall.design) { return :wrong }
+  found = Fs.files.get("shelf/{name}.chart.txt") else return :no_chart
+  if found == chart.write(name, wall) { :whole } else { :wrong }
+}
+
+fn file_count() -> Size { io.list_names("shelf").size }
+
 test "a design comes back as it was saved, and has its chart" (sample: Sample) {
   wall = Wall.new(sample.design())
   save("shelf", "lâle 1", wall, :nothing)
@@ -98,7 +110,7 @@ test "a chart whose design is gone isn't replaced without asking" {
 
   // The window that saved it may put it back.
   save("shelf", "a", weave(), :only(rings().design))
-  expect holds_one_of([weave()])
+  expect holding("a", weave()) is :whole
 }
 
 test "a save that stopped before its chart is finished by the next, which doesn't ask" {
@@ -138,7 +150,7 @@ test "whichever call fails, a save that leaves the old design leaves its chart a
   if load("shelf", "a") == rings().design {
     expect not is_saved and io.read_text("shelf/a.chart.txt") == noted
   } else {
-    expect holds_one_of([weave()])
+    expect holding("a", weave()) is :no_chart | :whole
   }
 }
 
@@ -167,18 +179,10 @@ test "a rescue keeps the design even if there's no room for its chart" {
   expect load("shelf", "unsaved") == rings().design
 }
 
-// Whether the design is whole and is one of these, and any chart beside it is its own.
-fn holds_one_of(walls: [Wall]) -> Bool {
-  saved = Fs.files.get("shelf/a.json") else return false
-  wall = walls.first_where(each => saved == encode(each.design)) else return false
-  found = Fs.files.get("shelf/a.chart.txt") else return true
-  found == chart.write("a", wall)
-}
-
 test "whatever fails, the design is the old one or the new one, and never has the wrong chart" {
   save("shelf", "a", rings(), :nothing)
   always(
-    () => holds_one_of([rings(), weave()]),
+    () => [rings(), weave()].any(wall => holding("a", wall) is :no_chart | :whole),
     () => {
       simulate(() => sim.with_crashes(() => {
         save("shelf", "a", weave(), :only(rings().design)) catch _ {}
@@ -200,7 +204,7 @@ test "of two windows that save over the same design at once, only one does" {
   saved = simulate(() => tasks.map(walls, wall => is_saved_over_rings(wall)))
   expect not (saved[0] and saved[1])
   for i, wall in walls {
-    if saved[i] { expect holds_one_of([wall]) }
+    if saved[i] { expect holding("a", wall) is :whole }
   }
 }
 
@@ -210,13 +214,6 @@ test "two windows that are rescued at once get different names" {
   for i, wall in walls { expect load("shelf", rescued[i]) == wall.design }
 }
 
-// Whether the folder holds this design and its chart under this name, and nothing else.
-fn holds_only(name: Name, wall: Wall) -> Bool {
-  io.list_names("shelf") == ["{name}.chart.txt", "{name}.json"]
-    and load("shelf", name) == wall.design
-    and io.read_text("shelf/{name}.chart.txt") == chart.write(name, wall)
-}
-
 test "a renamed design opens as it did, with the chart that a save would write" (
   sample: Sample,
   real: Site?,
@@ -224,10 +221,11 @@ test "a renamed design opens as it did, with the chart that a save would write" 
   wall = Wall.new(if real is some(given) { sample.design_for(given) } else { sample.design() })
   long_name: Name = "çini ".repeat(20) + "2"
   save("shelf", "a", wall, :nothing)
-  rename("shelf", "a", long_name)
-  expect holds_only(long_name, wall)
-  rename("shelf", long_name, "b")
-  expect holds_only("b", wall)
+  steps: List<(Name, Name)> = [("a", long_name), (long_name, "b")]
+  for (from, to) in steps {
+    rename("shelf", from, to)
+    expect holding(to, wall) is :whole and file_count() == 2 and load("shelf", to) == wall.design
+  }
 }
 
 test "a rename gives the design its own chart, whatever it had" {
@@ -239,7 +237,7 @@ test "a rename gives the design its own chart, whatever it had" {
   }
 
   rename("shelf", "a", "b", drops_notes: true)
-  expect holds_only("b", rings())
+  expect holding("b", rings()) is :whole and file_count() == 2
 }
 
 test "a rename keeps a design's bytes, and a file that's read-only or a link stays so" {
@@ -283,7 +281,7 @@ test "on a disk that ignores case, a change of case is refused, and loses nothin
   Fs.ignores_case = true
   save("shelf", "lale", rings(), :nothing)
   expect rename("shelf", "lale", "Lale") fails Taken { has_notes: false }
-  expect holds_only("lale", rings())
+  expect holding("lale", rings()) is :whole and file_count() == 2
 }
 
 test "a design that's gone or damaged isn't renamed" {
@@ -297,15 +295,10 @@ test "a rename that stopped after the new chart is finished by the next" {
   save("shelf", "a", rings(), :nothing)
   io.save("shelf/b.chart.txt", chart.write("b", rings()))
   rename("shelf", "a", "b")
-  expect holds_only("b", rings())
+  expect holding("b", rings()) is :whole and file_count() == 2
 }
 
-// Whether the rings have this name and not the other, and have their chart.
-fn is_named(name: Str, other: Str) -> Bool {
-  Fs.files.get("shelf/{name}.json") == encode(rings().design).bytes
-    and Fs.files.get("shelf/{name}.chart.txt") == chart.write(name, rings()).bytes
-    and not Fs.files.has("shelf/{other}.json")
-}
+fn rings_as_a_and_b() -> (Holding, Holding) { (holding("a", rings()), holding("b", rings())) }
 
 test "whichever call fails, a rename says which name the design has" {
   save("shelf", "a", rings(), :nothing)
@@ -317,12 +310,12 @@ test "whichever call fails, a rename says which name the design has" {
   if passing_calls == 80 { expect not Fs.failing_calls.is_empty() }
   Fs.failing_calls = []
   match outcome {
-    :renamed => expect holds_only("b", rings())
-    :unfinished => expect is_named("b", "a")
+    :renamed => expect holding("b", rings()) is :whole and file_count() == 2
+    :unfinished => expect rings_as_a_and_b() is (:no_design, :whole)
     :refused => {
       // A failing disk can leave the hidden file that io writes a chart to first.
       left = io.list_names("shelf").filter(file => not file_trees.is_unfinished(file))
-      expect is_named("a", "b") and left == ["a.chart.txt", "a.json"]
+      expect rings_as_a_and_b() is (:whole, :no_design) and left == ["a.chart.txt", "a.json"]
     }
   }
 }
@@ -330,7 +323,7 @@ test "whichever call fails, a rename says which name the design has" {
 test "whatever fails in a rename, the design has just one of the names, and its chart" {
   save("shelf", "a", rings(), :nothing)
   always(
-    () => is_named("a", "b") or is_named("b", "a"),
+    () => rings_as_a_and_b() is (:whole, :no_design) | (:no_design, :whole),
     () => {
       simulate(() => sim.with_crashes(() => { _ = try_rename("a", "b") }))
       Disk.restart(Sim.below(9))
