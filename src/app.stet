@@ -6,7 +6,7 @@ import unicode
 import ./brush { Zoom }
 import ./cell { Cell, Side }
 import ./challenge { Challenge }
-import ./design { Corner, Design }
+import ./design { Corner, Design, opening_design }
 import ./form { Form }
 import ./layout { Entry, Layout, LayoutSize }
 import ./pose { Pose }
@@ -15,8 +15,6 @@ import ./site { Measurements }
 import ./tile { Tile, TileSize }
 import ./trail { Step }
 import ./wall { Ribbon, Wall }
-
-const opening_design = Design.of("╯│╭─ ─╂╯· ─╯╭─ ╮·│╭", "A↑,B↑ B↓,A↓")
 
 const bad_name = "A name can't be empty, begin with a dot or have a slash."
 

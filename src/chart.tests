@@ -1,4 +1,4 @@
-import ./design { Design }
+import ./design { Design, opening_design }
 import ./layout { Entry }
 import ./samples { Sample }
 import ./site { Measurements, Site }
@@ -247,9 +247,7 @@ test "a setter who follows a measured chart fills the wall exactly, with the des
   }
 }
 
-const opening = Design.of("╯│╭─ ─╂╯· ─╯╭─ ╮·│╭", "A↑,B↑ B↓,A↓")
-
-fn chart_for(measurements: Measurements, design: Design = opening) -> Text {
+fn chart_for(measurements: Measurements, design: Design = opening_design) -> Text {
   write("test", Wall.new(design.with_measurements(measurements)))
 }
 
@@ -279,7 +277,7 @@ test "the chart gives the measurements, the order and each edge's cut" {
 
 test "the chart gives the gaps, and starts from the first tile" {
   measurements = Measurements { ..site.usual, width: 609, height: 606 }
-  design = opening.with_measurements(measurements).starting_from(Entry { column: 1, row: 0 })
+  design = opening_design.with_measurements(measurements).starting_from(Entry { column: 1, row: 0 })
   chart = chart_for(measurements, design)
   expect chart.contains("left, leave a gap of 1 mm")
     and chart.contains("right, leave a gap of 2 mm")
@@ -310,7 +308,8 @@ test "the largest wall's chart prints in 80 columns, even under a long name" {
     spare_percent: 50,
   }
 
-  design = opening.with_layout(layout.Layout.of(table_picture)).with_measurements(measurements)
+  design =
+    opening_design.with_layout(layout.Layout.of(table_picture)).with_measurements(measurements)
   chart = write("lâle ".repeat(30), Wall.new(design))
   expect chart.lines().all(line => line.char_count() <= 80) and chart.contains(order)
   labels = follow_plan(chart.lines()).labels

@@ -144,6 +144,9 @@ pub fn Design.of(tile_picture: Str, layout_picture: Str) -> Design {
   Design { tile: Tile.of(tile_picture), layout: Layout.of(layout_picture) }
 }
 
+// What the program starts with.
+pub const opening_design = Design.of("╯│╭─ ─╂╯· ─╯╭─ ╮·│╭", "A↑,B↑ B↓,A↓")
+
 test "the table repeats in every direction" {
   design = Design.of("╯· ·─", "A↑,B↑ A→,A↓")
   rows = List.filled_by(5, y => List.filled_by(6, x => design.cell_at(x - 2, y - 1).symbol))

@@ -1,3 +1,4 @@
+import ./design { opening_design }
 import ./readback
 import ./samples { Sample }
 import ./site { Measurements, Site }
@@ -33,26 +34,25 @@ test "bands that run different ways get different shades" {
   expect Set.of(trail_colors(weave)).size == 2
 }
 
-// Returns the escape codes that ask a terminal for this color.
-fn codes_for(color: Rgb, palette: ColorSupport) -> Text {
-  tui.format_runs([tui.Run { text: "x", style: tui.Style { color: color.color() } }], palette)
+// Returns the color that the terminal is asked for.
+fn shown(color: tui.Color, palette: ColorSupport) -> tui.Color {
+  codes = tui.format_runs([tui.Run { text: "x", style: tui.Style { color } }], palette)
+  tui.Style {}.after_codes(codes.cut('m').0.trim_prefix("\x1b[")).color
 }
 
 // Those from 16 to 231 make a cube, with six levels each of red, green and blue.
 fn in_256_colors(color: Rgb) -> Rgb {
-  codes = codes_for(color, :ansi256)
-  (_, some(rest)) = codes.cut_last(';') else panic("it has no color")
-  number = rest.cut('m').0.to_int() else panic("it has no number")
+  :numbered(number) = shown(color.color(), :ansi256) else panic("it has no number")
   levels: [u8; 6] = [0, 95, 135, 175, 215, 255]
   rgb(levels[(number - 16) / 36], levels[(number - 16) / 6 % 6], levels[(number - 16) % 6])
 }
 
 test "bands are gold on a terminal of 256 colors" {
   for shade in trail_colors(Wall.new(Design.of("─── ─── ───", "A↑"))) {
-    shown = in_256_colors(shade)
+    seen = in_256_colors(shade)
 
     // Its hue is nearer to yellow than to red.
-    expect 2 * Int(shown.green) > Int(shown.red) + shown.blue
+    expect 2 * Int(seen.green) > Int(seen.red) + seen.blue
   }
 }
 
@@ -69,11 +69,11 @@ test "on every terminal with color, a shade looks more like its own kind than li
   for shade in shades(kind) {
     expect distance(shade, own_key) < distance(shade, other_key)
 
-    shown = in_256_colors(shade)
-    expect distance(shown, in_256_colors(own_key)) < distance(shown, in_256_colors(other_key))
+    seen = in_256_colors(shade)
+    expect distance(seen, in_256_colors(own_key)) < distance(seen, in_256_colors(other_key))
 
     // Terminals choose their own 16 colors, so all that's known is that two of them differ.
-    expect shades(other).all(each => codes_for(each, :ansi16) != codes_for(shade, :ansi16))
+    expect shades(other).all(each => shown(each.color(), :ansi16) != shown(shade.color(), :ansi16))
   }
 }
 
@@ -178,8 +178,7 @@ test "the copies of a cell glow where the table puts them, and so do those of an
 
 test "a wall of 1850 by 1000 leaves 38 by 20 cells, with plaster all around" {
   zoom = each(Zoom.all)
-  design = Design.of("╯│╭─ ─╂╯· ─╯╭─ ╮·│╭", "A↑,B↑ B↓,A↓")
-  wall = Wall.new(design.with_measurements(Measurements { ..site.usual, width: 1850 }))
+  wall = Wall.new(opening_design.with_measurements(Measurements { ..site.usual, width: 1850 }))
 
   // The frame has one more cell than the 40 by 20 of the whole tiles, on each side.
   (columns, rows) = (zoom.cell_size, zoom.cell_size / 2)
@@ -297,12 +296,6 @@ fn Reading.specks(self, column: Int, row: Int, cell: Cell) -> List<Speck> {
   }
 
   found
-}
-
-// Returns the color that the terminal is asked for.
-fn shown(color: tui.Color, palette: ColorSupport) -> tui.Color {
-  codes = tui.format_runs([tui.Run { text: "x", style: tui.Style { color } }], palette)
-  tui.Style {}.after_codes(codes.cut('m').0.trim_prefix("\x1b[")).color
 }
 
 // With 16 colors, each of these hues has a dark color and a bright one.

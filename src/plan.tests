@@ -1,8 +1,7 @@
+import ./design { opening_design }
 import ./layout { Entry }
 import ./samples { Sample }
 import ./site { Site }
-
-const opening = Design.of("╯│╭─ ─╂╯· ─╯╭─ ╮·│╭", "A↑,B↑ B↓,A↓")
 
 fn plan_of(design: Design) -> Plan { Plan.of(design) else panic("it has no measurements") }
 
@@ -22,15 +21,15 @@ fn Plan.orders(self) -> List<(Int, Int)> {
 }
 
 test "the table repeats from the wall's top left, and each face's spares are rounded up" {
-  plan = plan_of(sized(opening, 1850, 1000))
+  plan = plan_of(sized(opening_design, 1850, 1000))
   expect (plan.columns(), plan.rows()) == (10, 5) and plan.orders() == [(25, 3), (25, 3)]
   expect plan.picture().words().list()[..2].map(row => row.first_bytes(9)) == ["A↑,B↑", "B↓,A↓"]
-  expect plan_of(sized(opening, 609, 606)).orders() == [(5, 1), (4, 1)]
-  expect plan_of(sized(opening, 150, 100)).orders() == [(1, 1), (0, 0)]
+  expect plan_of(sized(opening_design, 609, 606)).orders() == [(5, 1), (4, 1)]
+  expect plan_of(sized(opening_design, 150, 100)).orders() == [(1, 1), (0, 0)]
 }
 
 test "the wall can start from another entry" {
-  plan = plan_of(sized(opening, 609, 606).starting_from(Entry { column: 1, row: 0 }))
+  plan = plan_of(sized(opening_design, 609, 606).starting_from(Entry { column: 1, row: 0 }))
   expect plan.picture() == "B↑,A↑,B↑ A↓,B↓,A↓ B↑,A↑,B↑" and plan.orders() == [(4, 1), (5, 1)]
 }
 
