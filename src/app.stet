@@ -10,7 +10,7 @@ import ./design { Corner, Design, opening_design }
 import ./form { Form }
 import ./layout { Entry, Layout, LayoutSize }
 import ./pose { Pose }
-import ./shelf { Name, Replacing }
+import ./shelf { Consent, Name }
 import ./site { Measurements }
 import ./tile { Tile, TileSize }
 import ./trail { Step }
@@ -30,10 +30,10 @@ pub type Dialog =
   | measurements(form: Form)
   | unsaved(leaving: Leaving)
   | save(typed: Text)
-  | replace(name: Name, replacing: Replacing, drops_notes: Bool)  // what a yes would allow
+  | replace(name: Name, consent: Consent)  // what a yes would allow
   | open(names: List<Name>, selected: Size)
   | rename(from: Name, typed: Text)
-  | rename_without_notes(from: Name, typed: Text)
+  | rename_without_notes(from: Name, typed: Text, consent: Consent)
 
 // It's in doubt once its file has been found not to hold it, or a later save under that name has
 // failed.
@@ -297,21 +297,16 @@ pub fn App.ask_for_name(edit self, after_save: Leaving? = none) {
 // Saves under a name that's free, or that holds what this window last saw there. Otherwise it asks.
 pub fn App.save_as(edit self, folder: Path, typed: Str) {
   name = Name.of(unicode.trim(typed)) else return @complain(bad_name)
-  is_same_file = @saved?.name == name
-  @save(
-    folder,
-    name,
-    if is_same_file and @saved is some(last) { :only(last.design) } else { :nothing },
-  )
+  consent = if @saved is some(last) and last.name == name {
+    Consent { replacing: :only(last.design) }
+  } else {
+    Consent {}
+  }
+
+  @save(folder, name, consent)
 }
 
-pub fn App.save(
-  edit self,
-  folder: Path,
-  name: Name,
-  replacing: Replacing,
-  drops_notes: Bool = false,
-) {
+pub fn App.save(edit self, folder: Path, name: Name, consent: Consent) {
   claim @design() == (old self).design()
 
   // Unless the shelf took the design, the program stays open and unsaved changes stay unsaved.
@@ -319,22 +314,26 @@ pub fn App.save(
     or (@has_quit == old @has_quit
       and (@has_unsaved_changes() or not (old self).has_unsaved_changes()))
 
-  shelf.save(folder, name, @wall, replacing, drops_notes) catch e {
+  // A link or a chart's notes say nothing about what the design's file holds, but the rest do.
+  shelf.save(folder, name, @wall, consent) catch e {
     match e {
       shelf.Linked { file } => @complain("Not saved: {file} is a link. Try another name.")
-      shelf.Taken { has_notes } => @dialog = :replace(name, :anything, has_notes)
-      shelf.HasNotes(_) => @dialog = :replace(name, replacing, true)
-      io.Error(reason) => @complain("Not saved: {reason.unquoted()}")
+      shelf.Unasked { consent: needed } => {
+        if needed.replacing is :anything { @doubt_file(name) }
+        @dialog = :replace(name, needed)
+      }
+      io.Error(reason) => {
+        @doubt_file(name)
+        @complain("Not saved: {reason.unquoted()}")
+      }
     }
 
-    // A link or a chart's notes say nothing about what the design's file holds.
-    if e is shelf.Linked(_) | shelf.HasNotes(_) { return }
-    if edit @saved is some(last) and last.name == name { last.is_in_doubt = true }
     return
   }
 
   @saved = Saved { name, design: @design() }
-  @notice = Notice { text: "Saved {name}.json and {name}.chart.txt in {folder.display()}" }
+  files = "{shelf.design_file(name)} and {shelf.chart_file(name)}"
+  @notice = Notice { text: "Saved {files} in {folder.display()}" }
   @dialog = :closed
   leaving = @after_save.take() else return
   if leaving is :to_open(selected) {
@@ -342,6 +341,10 @@ pub fn App.save(
   } else {
     @leave(folder, leaving)
   }
+}
+
+fn App.doubt_file(edit self, name: Name) {
+  if edit @saved is some(last) and last.name == name { last.is_in_doubt = true }
 }
 
 pub fn App.list_designs(edit self, folder: Path, selecting: Name? = none) {
@@ -355,7 +358,7 @@ pub fn App.list_designs(edit self, folder: Path, selecting: Name? = none) {
 }
 
 // Goes back to the list, unless the design couldn't be given that name.
-pub fn App.rename(edit self, folder: Path, from: Name, typed: Str, drops_notes: Bool = false) {
+pub fn App.rename(edit self, folder: Path, from: Name, typed: Str, consent: Consent = Consent {}) {
   // The wall, its history and whether it counts as saved all stay as they were.
   claim identical(self, App { ..old self, dialog: @dialog, notice: @notice, saved: @saved })
   claim @has_unsaved_changes() == (old self).has_unsaved_changes()
@@ -369,10 +372,10 @@ pub fn App.rename(edit self, folder: Path, from: Name, typed: Str, drops_notes: 
   to = Name.of(trimmed) else return @complain(bad_name)
 
   @notice = Notice { text: "Renamed {from} to {to}." }
-  shelf.rename(folder, from, to, drops_notes) catch e {
+  shelf.rename(folder, from, to, consent) catch e {
     match e {
-      shelf.HasNotes(_) => {
-        (@dialog, @notice) = (:rename_without_notes(from, typed), none)
+      shelf.Unasked { consent: needed } => {
+        (@dialog, @notice) = (:rename_without_notes(from, typed, needed), none)
         return
       }
       shelf.Taken(_) => return @complain("Something else is saved as {to}.")

@@ -41,7 +41,7 @@ fn play(edit app: App, act: Act, name: Name) {
     :paint(cell) => app.paint(cell)
     :undo => app.undo()
     :save => app.save_as("shelf", name)
-    :replace => app.save("shelf", name, :anything)
+    :replace => app.save("shelf", name, Consent { replacing: :anything })
     :open => app.open("shelf", name)
     :remove_file => spoil(file, :removed)
     :damage_file => spoil(file, :damaged)

@@ -5,7 +5,7 @@ import ./app { App, Leaving, Notice }
 import ./challenge { Challenge }
 import ./fit { Cut }
 import ./form { Field, Form, Refused }
-import ./shelf { Name, Replacing }
+import ./shelf { Consent, Name }
 
 pub fn show(edit app: App, folder: Path) {
   match app.dialog {
@@ -14,11 +14,11 @@ pub fn show(edit app: App, folder: Path) {
     :measurements(form) => measurements(edit app, form)
     :unsaved(leaving) => unsaved(edit app, folder, leaving)
     :save(typed) => save(edit app, folder, typed)
-    :replace(name, replacing, drops_notes) =>
-      confirm_replace(edit app, folder, name, replacing, drops_notes)
+    :replace(name, consent) => confirm_replace(edit app, folder, name, consent)
     :open(names, selected) => open(edit app, folder, names, selected)
     :rename(from, typed) => rename(edit app, folder, from, typed)
-    :rename_without_notes(from, typed) => confirm_rename(edit app, folder, from, typed)
+    :rename_without_notes(from, typed, consent) =>
+      confirm_rename(edit app, folder, from, typed, consent)
   }
 }
 
@@ -102,7 +102,7 @@ fn apply(edit app: App, form: Form) {
 fn unsaved(edit app: App, folder: Path, leaving: Leaving) {
   ui.dialog("unsaved", "Save first?", () => {
     if app.saved is some(last) and last.is_in_doubt {
-      ui.text("{last.name}.json may no longer hold this design.")
+      ui.text("{shelf.design_file(last.name)} may no longer hold this design.")
     } else {
       ui.text("This design has changes that aren't saved.")
     }
@@ -123,18 +123,12 @@ fn save(edit app: App, folder: Path, typed: Str) {
   })
 }
 
-fn confirm_replace(
-  edit app: App,
-  folder: Path,
-  name: Name,
-  replacing: Replacing,
-  drops_notes: Bool,
-) {
+fn confirm_replace(edit app: App, folder: Path, name: Name, consent: Consent) {
   ui.dialog("replace", "Replace it?", () => {
-    is_taken = replacing is :anything
+    is_taken = consent.replacing is :anything
     if is_taken { ui.text("Something else is saved as {name}.") }
-    if drops_notes { warn_of_notes(name) }
-    if ui.is_pressed(:char('y'), help: "replace") { app.save(folder, name, replacing, drops_notes) }
+    if consent.drops_notes { warn_of_notes(name) }
+    if ui.is_pressed(:char('y'), help: "replace") { app.save(folder, name, consent) }
     if ui.is_pressed(:char('n'), help: if is_taken { "rename" } else { "keep it" }) {
       app.dialog = if is_taken { :save(name) } else { :closed }
     }
@@ -144,7 +138,9 @@ fn confirm_replace(
 }
 
 fn warn_of_notes(name: Name) {
-  ui.text("{name}.chart.txt may have notes in it. They'll be lost if the chart is written afresh.")
+  ui.text(
+    "{shelf.chart_file(name)} may have notes in it. They'll be lost if the chart is written afresh."
+  )
 }
 
 fn open(edit app: App, folder: Path, names: [Name], selected: Size) {
@@ -170,13 +166,13 @@ fn rename(edit app: App, folder: Path, from: Name, typed: Str) {
   })
 }
 
-fn confirm_rename(edit app: App, folder: Path, from: Name, typed: Str) {
+fn confirm_rename(edit app: App, folder: Path, from: Name, typed: Str, consent: Consent) {
   ui.dialog("replace", "Replace it?", () => {
     warn_of_notes(from)
     if ui.is_pressed(:char('y'), help: "replace") {
       // If the rename is refused after all, the box is there to say why.
       app.dialog = :rename(from, typed)
-      app.rename(folder, from, typed, drops_notes: true)
+      app.rename(folder, from, typed, consent)
     }
 
     if ui.is_pressed(:char('n'), help: "keep it") or ui.is_pressed(:escape, help: "back") {

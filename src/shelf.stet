@@ -17,15 +17,17 @@ fn is_name(text: Str) -> Bool {
     and not text.chars.any(char => char is '/' | '\\' or char.is_unsafe_to_print())
 }
 
-// What a save may overwrite. `only` holds the design that this window last opened or saved.
+// Which design a save may overwrite. `only` holds the one that this window last opened or saved.
 pub type Replacing = nothing | only(Design) | anything
 
-// The name already holds something that the painter hasn't agreed to replace. A save also says
-// whether the chart there may have notes, so that one question can cover both.
-pub data Taken { has_notes: Bool = false }
+// All that a save or a rename may lose. A rename never replaces a design, whatever this says.
+pub data Consent { replacing: Replacing = :nothing, drops_notes: Bool = false }
 
-// All that's in the way is a chart that may have notes, which the painter hasn't agreed to drop.
-pub data HasNotes {}
+// More would be lost than the painter has agreed to. This is what to ask her for.
+pub data Unasked { consent: Consent }
+
+// Something already has the name that a rename would give.
+pub data Taken {}
 
 // One of the name's files is a link, which a save would replace.
 pub data Linked { file: Text }
@@ -36,8 +38,13 @@ pub data Unfinished { cause: io.Error }
 // The screen is frozen while a save or a rename waits for another window's.
 const max_lock_wait = 5s
 
-fn design_path(folder: Path, name: Name) -> Path { "{folder}/{name}.json" }
-fn chart_path(folder: Path, name: Name) -> Path { "{folder}/{name}.chart.txt" }
+const design_ending = ".json"
+
+pub fn design_file(name: Name) -> Text { "{name}{design_ending}" }
+pub fn chart_file(name: Name) -> Text { "{name}.chart.txt" }
+
+fn design_path(folder: Path, name: Name) -> Path { "{folder}/{design_file(name)}" }
+fn chart_path(folder: Path, name: Name) -> Path { "{folder}/{chart_file(name)}" }
 
 pub fn encode(design: Design) -> Text {
   claim json.try_decode<Design>(result) == design
@@ -50,7 +57,7 @@ fn file_names(folder: Path) -> List<Text> {
 }
 
 pub fn names(folder: Path) -> List<Name> {
-  file_names(folder).filter_map(file => Name.of(try file.strip_suffix(".json")))
+  file_names(folder).filter_map(file => Name.of(try file.strip_suffix(design_ending)))
 }
 
 pub fn load(folder: Path, name: Name) -> Design {
@@ -63,11 +70,11 @@ pub fn holds(folder: Path, name: Name, design: Design) -> Bool {
   found == design
 }
 
-pub fn save(folder: Path, name: Name, wall: Wall, replacing: Replacing, drops_notes: Bool = false) {
+pub fn save(folder: Path, name: Name, wall: Wall, consent: Consent = Consent {}) {
   claim before write_files(_, _, _) {
     refuse_links returned _
       and may_write returned true
-      and (drops_notes or has_notes returned false)
+      and (consent.drops_notes or has_notes returned false)
   }
 
   claim never uses files except [files.read, io.make_folders, io.lock, write_files]
@@ -75,18 +82,66 @@ pub fn save(folder: Path, name: Name, wall: Wall, replacing: Replacing, drops_no
   io.make_folders(folder)
   _lock = io.lock("{folder}/", wait: max_lock_wait)
   refuse_links(folder, name)
-  known = if replacing is :only(design) { design } else { none }
-  is_noted = has_notes(folder, name, known)
-  if not may_write(folder, name, wall.design, replacing) { fail Taken { has_notes: is_noted } }
-  if is_noted and not drops_notes { fail HasNotes {} }
+  found = look_up(folder, name)
+  is_noted = has_notes(folder, name, found.charted(consent.replacing))
+  if not may_write(found, wall.design, consent.replacing) {
+    // One question covers both the design and the notes.
+    fail Unasked { consent: Consent { replacing: :anything, drops_notes: is_noted } }
+  }
+
+  if is_noted and not consent.drops_notes {
+    fail Unasked { consent: Consent { ..consent, drops_notes: true } }
+  }
 
   // A signal mustn't stop it while the old chart is set aside.
   tasks.uncanceled(forever, () => write_files(folder, name, wall))
 }
 
+// What a save finds in place of a name's design.
+type Found = nothing | just_a_chart | design(Design) | other_text | unreadable(io.Error)
+
+fn look_up(folder: Path, name: Name) -> Found {
+  contents = read_if_there(design_path(folder, name)) catch e { return :unreadable(e) }
+  bytes = contents else {
+    return if io.exists(chart_path(folder, name)) { :just_a_chart } else { :nothing }
+  }
+
+  :design(json.decode_saved<Design>(bytes) catch _ { return :other_text })
+}
+
+// Returns the design that the name's chart should show. If its file is gone, that's the one that
+// this window last saw there.
+fn Found.charted(self, replacing: Replacing) -> Design? {
+  match (self, replacing) {
+    (:design(design), _) | (:just_a_chart, :only(design)) => design
+    else => none
+  }
+}
+
+fn may_write(found: Found, design: Design, replacing: Replacing) -> Bool {
+  if replacing is :anything { return true }
+  match found {
+    :nothing => true
+    :just_a_chart => replacing is :only(_)
+
+    // The file already has this design if an earlier try got that far and then failed.
+    :design(there) => there == design or (replacing is :only(known) and there == known)
+    :other_text => false
+    :unreadable(cause) => fail cause
+  }
+}
+
+// Whether there's a chart that can't be read, or isn't the one that this design would get.
+fn has_notes(folder: Path, name: Name, charted: Design?) -> Bool {
+  if not io.exists(chart_path(folder, name)) { return false }
+  design = charted else return true
+  found = io.read(chart_path(folder, name)) catch _ { return true }
+  found != chart.write(name, Wall.new(design)).bytes
+}
+
 fn refuse_links(folder: Path, name: Name) {
-  if kind_at(design_path(folder, name)) == :link { fail Linked { file: "{name}.json" } }
-  if kind_at(chart_path(folder, name)) == :link { fail Linked { file: "{name}.chart.txt" } }
+  if kind_at(design_path(folder, name)) == :link { fail Linked { file: design_file(name) } }
+  if kind_at(chart_path(folder, name)) == :link { fail Linked { file: chart_file(name) } }
 }
 
 fn kind_at(path: Path) -> FileKind? { file_details.metadata(path, follow: false)?.kind }
@@ -97,27 +152,25 @@ fn kind_at(path: Path) -> FileKind? { file_details.metadata(path, follow: false)
 fn write_files(folder: Path, name: Name, wall: Wall) {
   claim never uses files except [files.read, io.save, io.rename, io.remove]
 
-  (design_file, chart_file) = (design_path(folder, name), chart_path(folder, name))
+  (design_at, chart_at) = (design_path(folder, name), chart_path(folder, name))
   (new_chart, old_chart): (Path, Path) = ("{folder}/.new-chart", "{folder}/.old-chart")
-  old_design = read_if_there(design_file)
-  chart_kind = kind_at(chart_file)
-  if chart_kind == :folder { fail io.error(chart_file, :is_folder) }
+  old_design = read_if_there(design_at)
+  chart_kind = kind_at(chart_at)
+  if chart_kind == :folder { fail io.error(chart_at, :is_folder) }
 
   {
     io.save(new_chart, chart.write(name, wall))
-    if chart_kind is not none { io.rename(chart_file, old_chart) }
-    io.save(design_file, encode(wall.design))
+    if chart_kind is not none { io.rename(chart_at, old_chart) }
+    io.save(design_at, encode(wall.design))
   } catch e {
-    is_set_aside = chart_kind is not none and not io.exists(chart_file)
-    if is_set_aside and read_if_there(design_file) == old_design {
-      io.rename(old_chart, chart_file)
-    }
+    is_set_aside = chart_kind is not none and not io.exists(chart_at)
+    if is_set_aside and read_if_there(design_at) == old_design { io.rename(old_chart, chart_at) }
 
     io.remove(new_chart)
     fail e
   }
 
-  io.rename(new_chart, chart_file)
+  io.rename(new_chart, chart_at)
   io.remove(old_chart, durable: false)
 }
 
@@ -127,36 +180,39 @@ fn read_if_there(path: Path) -> List<u8>? {
 
 // Moves a design's file to a name that's free, and writes its chart afresh. The new chart comes
 // first and the old one goes last, so that a crash can't leave the design without one.
-pub fn rename(folder: Path, from: Name, to: Name, drops_notes: Bool = false) {
+pub fn rename(folder: Path, from: Name, to: Name, consent: Consent = Consent {}) {
   // No file is written over, and all that's ever removed is a chart under one of the two names.
   claim never uses files except [files.read, io.lock, io.save_new, io.rename_new, io.remove]
   claim before io.remove(removed, _) {
     chart_path(name: from) returned removed or chart_path(name: to) returned removed
   }
 
-  claim before io.remove(_, _) { drops_notes or has_notes(name: from) returned false }
+  claim before io.remove(_, _) { consent.drops_notes or has_notes(name: from) returned false }
   claim if succeeds { io.rename_new returned _ }
 
   _lock = io.lock("{folder}/", wait: max_lock_wait)
   (old_file, new_file) = (design_path(folder, from), design_path(folder, to))
-  chart_file = chart_path(folder, to)
-  new_chart = chart.write(to, Wall.new(load(folder, from)))
+  chart_at = chart_path(folder, to)
+  design = load(folder, from)
+  new_chart = chart.write(to, Wall.new(design))
 
   // This very chart is already there if an earlier try got that far.
-  has_chart = io.exists(chart_file)
-  if io.exists(new_file) or (has_chart and read_if_there(chart_file) != new_chart.bytes) {
+  has_chart = io.exists(chart_at)
+  if io.exists(new_file) or (has_chart and read_if_there(chart_at) != new_chart.bytes) {
     fail Taken {}
   }
 
-  if not drops_notes and has_notes(folder, from) { fail HasNotes {} }
+  if not consent.drops_notes and has_notes(folder, from, design) {
+    fail Unasked { consent: Consent { ..consent, drops_notes: true } }
+  }
 
   {
-    if not has_chart { io.save_new(chart_file, new_chart) }
+    if not has_chart { io.save_new(chart_at, new_chart) }
     io.rename_new(old_file, new_file)
   } catch e {
     // Either call may have made its change before it failed.
     if io.exists(new_file) and not io.exists(old_file) { fail Unfinished { cause: e } }
-    if not has_chart and read_if_there(chart_file) == new_chart.bytes { io.remove(chart_file) }
+    if not has_chart and read_if_there(chart_at) == new_chart.bytes { io.remove(chart_at) }
     fail e
   }
 
@@ -170,10 +226,10 @@ pub fn rescue(folder: Path, wall: Wall) -> Name {
   loop {
     name: Name = if number == 1 { "unsaved" } else { "unsaved-{number}" }
     number += 1
-    if files.has("{name}.json") or files.has("{name}.chart.txt") { continue }
+    if files.has(design_file(name)) or files.has(chart_file(name)) { continue }
 
     // Another window may have taken the name since the folder was listed.
-    save(folder, name, wall, :nothing) catch e {
+    save(folder, name, wall) catch e {
       io.Error(cause) = e else continue
 
       // A save needs room for the chart too, but here the design alone is worth having.
@@ -186,28 +242,4 @@ pub fn rescue(folder: Path, wall: Wall) -> Name {
 
     return name
   }
-}
-
-fn may_write(folder: Path, name: Name, design: Design, replacing: Replacing) -> Bool {
-  if replacing is :anything { return true }
-  bytes = read_if_there(design_path(folder, name))
-    else return replacing is :only(_) or not io.exists(chart_path(folder, name))
-
-  // The file already has this design if an earlier try got that far and then failed.
-  found = json.decode_saved<Design>(bytes) catch _ { return false }
-  found == design or (replacing is :only(known) and found == known)
-}
-
-// Whether there's a chart that can't be read, or isn't the one that the design beside it would get.
-// If that design's file is gone, `known` stands in for it.
-fn has_notes(folder: Path, name: Name, known: Design? = none) -> Bool {
-  if not io.exists(chart_path(folder, name)) { return false }
-  found = io.read(chart_path(folder, name)) catch _ { return true }
-  design = if io.exists(design_path(folder, name)) {
-    load(folder, name) catch _ { return true }
-  } else {
-    known else return true
-  }
-
-  found != chart.write(name, Wall.new(design)).bytes
 }

@@ -11,6 +11,10 @@ fn rings() -> Wall { Wall.new(Design.of("╭╮ ╰╯", "A↑")) }
 fn weave() -> Wall { Wall.new(Design.of("┿", "A↑,A→")) }
 fn stripes() -> Wall { Wall.new(Design.of("─", "B↓")) }
 
+const over_anything = Consent { replacing: :anything }
+
+fn over(wall: Wall) -> Consent { Consent { replacing: :only(wall.design) } }
+
 // What a name's files hold of a design. It's wrong if either of them holds anything else.
 type Holding = no_design | no_chart | whole | wrong
 
@@ -25,7 +29,7 @@ fn file_count() -> Size { io.list_names("shelf").size }
 
 test "a design comes back as it was saved, and has its chart" (sample: Sample) {
   wall = Wall.new(sample.design())
-  save("shelf", "lâle 1", wall, :nothing)
+  save("shelf", "lâle 1", wall)
   expect names("shelf") == ["lâle 1"]
   expect load("shelf", "lâle 1") == wall.design
   expect io.read_text("shelf/lâle 1.chart.txt") == chart.write("lâle 1", wall)
@@ -36,7 +40,7 @@ test "a design comes back with its measurements, first tile and chart" (
   real: Site,
 ) {
   wall = Wall.new(sample.design_for(real))
-  save("shelf", "a", wall, :nothing)
+  save("shelf", "a", wall)
   expect load("shelf", "a") == wall.design
   expect io.read_text("shelf/a.chart.txt") == chart.write("a", Wall.new(load("shelf", "a")))
 }
@@ -67,7 +71,9 @@ test "a file with a bad measurement, or a first tile that isn't in its table, is
   io.make_folders("shelf")
   io.save("shelf/a.json", encode(stripes().design.with_measurements(site.usual)).replace(good, bad))
   expect load("shelf", "a") fails json.Error { .. }
-  expect save("shelf", "a", rings(), :nothing) fails Taken { has_notes: false }
+  expect save("shelf", "a", rings()) fails Unasked {
+    consent: Consent { replacing: :anything, drops_notes: false },
+  }
 }
 
 test "a name can't leave the folder, hide a file or upset the terminal" {
@@ -76,13 +82,19 @@ test "a name can't leave the folder, hide a file or upset the terminal" {
 
 test "a save replaces only what the painter has agreed to" {
   expect names("shelf").is_empty()
-  save("shelf", "a", rings(), :nothing)
-  expect save("shelf", "a", weave(), :nothing) fails Taken { has_notes: false }
-  expect save("shelf", "a", weave(), :only(stripes().design)) fails Taken { has_notes: false }
+  save("shelf", "a", rings())
+  expect save("shelf", "a", weave()) fails Unasked {
+    consent: Consent { replacing: :anything, drops_notes: false },
+  }
+
+  expect save("shelf", "a", weave(), over(stripes())) fails Unasked {
+    consent: Consent { replacing: :anything, drops_notes: false },
+  }
+
   expect load("shelf", "a") == rings().design
 
-  save("shelf", "a", weave(), :only(rings().design))
-  save("shelf", "a", stripes(), :anything)
+  save("shelf", "a", weave(), over(rings()))
+  save("shelf", "a", stripes(), over_anything)
   expect load("shelf", "a") == stripes().design
 }
 
@@ -99,44 +111,49 @@ test "a file that isn't a design is refused, and left alone" {
   io.make_folders("shelf")
   io.save("shelf/a.json", text)
   expect load("shelf", "a") fails json.Error { .. }
-  expect save("shelf", "a", rings(), :nothing) fails Taken { has_notes: false }
+  expect save("shelf", "a", rings()) fails Unasked {
+    consent: Consent { replacing: :anything, drops_notes: false },
+  }
+
   expect io.read_text("shelf/a.json") == text
 }
 
 test "a chart whose design is gone isn't replaced without asking" {
-  save("shelf", "a", rings(), :nothing)
+  save("shelf", "a", rings())
   spoil("a.json", :removed)
-  expect save("shelf", "a", weave(), :nothing) fails Taken { has_notes: true }
+  expect save("shelf", "a", weave()) fails Unasked {
+    consent: Consent { replacing: :anything, drops_notes: true },
+  }
 
   // The window that saved it may put it back.
-  save("shelf", "a", weave(), :only(rings().design))
+  save("shelf", "a", weave(), over(rings()))
   expect holding("a", weave()) is :whole
 }
 
 test "a save that stopped before its chart is finished by the next, which doesn't ask" {
-  save("shelf", "a", rings(), :nothing)
+  save("shelf", "a", rings())
   spoil("a.chart.txt", :removed)
-  save("shelf", "a", rings(), :nothing)
+  save("shelf", "a", rings())
   expect io.read_text("shelf/a.chart.txt") == chart.write("a", rings())
 }
 
 test "a design that's read-only, or is a link, keeps its chart when a save is refused" {
-  save("shelf", "a", rings(), :nothing)
+  save("shelf", "a", rings())
   wall = each(rings(), weave())
   if each(true, false) {
     spoil("a.json", :read_only)
-    expect save("shelf", "a", wall, :only(rings().design)) fails io.Error { reason: :denied, .. }
+    expect save("shelf", "a", wall, over(rings())) fails io.Error { reason: :denied, .. }
   } else {
     io.rename("shelf/a.json", "shelf/approved.json")
     file_details.make_symlink("approved.json", "shelf/a.json")
-    expect save("shelf", "a", wall, :only(rings().design)) fails Linked { file: "a.json" }
+    expect save("shelf", "a", wall, over(rings())) fails Linked { file: "a.json" }
   }
 
   expect io.read_text("shelf/a.chart.txt") == chart.write("a", rings())
 }
 
 test "whichever call fails, a save that leaves the old design leaves its chart as it was" {
-  save("shelf", "a", rings(), :nothing)
+  save("shelf", "a", rings())
   noted = chart.write("a", rings()) + note
   io.save("shelf/a.chart.txt", noted)
 
@@ -180,12 +197,12 @@ test "a rescue keeps the design even if there's no room for its chart" {
 }
 
 test "whatever fails, the design is the old one or the new one, and never has the wrong chart" {
-  save("shelf", "a", rings(), :nothing)
+  save("shelf", "a", rings())
   always(
     () => [rings(), weave()].any(wall => holding("a", wall) is :no_chart | :whole),
     () => {
       simulate(() => sim.with_crashes(() => {
-        save("shelf", "a", weave(), :only(rings().design)) catch _ {}
+        save("shelf", "a", weave(), over(rings())) catch _ {}
       }))
 
       Disk.restart(Sim.below(9))
@@ -194,12 +211,12 @@ test "whatever fails, the design is the old one or the new one, and never has th
 }
 
 fn is_saved_over_rings(wall: Wall, drops_notes: Bool = false) -> Bool {
-  save("shelf", "a", wall, :only(rings().design), drops_notes) catch _ { return false }
+  save("shelf", "a", wall, Consent { ..over(rings()), drops_notes }) catch _ { return false }
   true
 }
 
 test "of two windows that save over the same design at once, only one does" {
-  save("shelf", "a", rings(), :nothing)
+  save("shelf", "a", rings())
   walls = [weave(), stripes()]
   saved = simulate(() => tasks.map(walls, wall => is_saved_over_rings(wall)))
   expect not (saved[0] and saved[1])
@@ -220,7 +237,7 @@ test "a renamed design opens as it did, with the chart that a save would write" 
 ) {
   wall = Wall.new(if real is some(given) { sample.design_for(given) } else { sample.design() })
   long_name: Name = "çini ".repeat(20) + "2"
-  save("shelf", "a", wall, :nothing)
+  save("shelf", "a", wall)
   steps: List<(Name, Name)> = [("a", long_name), (long_name, "b")]
   for (from, to) in steps {
     rename("shelf", from, to)
@@ -229,14 +246,16 @@ test "a renamed design opens as it did, with the chart that a save would write" 
 }
 
 test "a rename gives the design its own chart, whatever it had" {
-  save("shelf", "a", rings(), :nothing)
+  save("shelf", "a", rings())
   spoil("a.chart.txt", :removed)
   if each(none, chart.write("by hand", rings()), chart.write("a", weave())) is some(text) {
     io.save("shelf/a.chart.txt", text)
-    expect rename("shelf", "a", "b") fails HasNotes {}
+    expect rename("shelf", "a", "b") fails Unasked {
+      consent: Consent { replacing: :nothing, drops_notes: true },
+    }
   }
 
-  rename("shelf", "a", "b", drops_notes: true)
+  rename("shelf", "a", "b", Consent { drops_notes: true })
   expect holding("b", rings()) is :whole and file_count() == 2
 }
 
@@ -254,9 +273,9 @@ test "a rename keeps a design's bytes, and a file that's read-only or a link sta
   rename("shelf", "a", "b")
   expect names("shelf") == ["b"] and io.read_text("shelf/b.json") == unmeasured_file + "\n"
   if is_read_only {
-    expect save("shelf", "b", rings(), :anything) fails io.Error { reason: :denied, .. }
+    expect save("shelf", "b", rings(), over_anything) fails io.Error { reason: :denied, .. }
   } else {
-    expect save("shelf", "b", rings(), :anything) fails Linked { file: "b.json" }
+    expect save("shelf", "b", rings(), over_anything) fails Linked { file: "b.json" }
   }
 }
 
@@ -271,7 +290,7 @@ fn try_rename(from: Name, to: Name) -> Outcome {
 }
 
 test "a rename is refused if anything has the new name, and changes nothing" {
-  save("shelf", "a", rings(), :nothing)
+  save("shelf", "a", rings())
   spoil(each("b.json", "b.chart.txt"), each_obstacle())
   before = (copy Fs.files, io.list_names("shelf"))
   expect try_rename("a", "b") == :refused and (Fs.files, io.list_names("shelf")) == before
@@ -279,20 +298,20 @@ test "a rename is refused if anything has the new name, and changes nothing" {
 
 test "on a disk that ignores case, a change of case is refused, and loses nothing" {
   Fs.ignores_case = true
-  save("shelf", "lale", rings(), :nothing)
-  expect rename("shelf", "lale", "Lale") fails Taken { has_notes: false }
+  save("shelf", "lale", rings())
+  expect rename("shelf", "lale", "Lale") fails Taken {}
   expect holding("lale", rings()) is :whole and file_count() == 2
 }
 
 test "a design that's gone or damaged isn't renamed" {
-  save("shelf", "a", rings(), :nothing)
+  save("shelf", "a", rings())
   spoil("a.json", each(:removed, :damaged))
   before = copy Fs.files
   expect try_rename("a", "b") == :refused and Fs.files == before
 }
 
 test "a rename that stopped after the new chart is finished by the next" {
-  save("shelf", "a", rings(), :nothing)
+  save("shelf", "a", rings())
   io.save("shelf/b.chart.txt", chart.write("b", rings()))
   rename("shelf", "a", "b")
   expect holding("b", rings()) is :whole and file_count() == 2
@@ -301,7 +320,7 @@ test "a rename that stopped after the new chart is finished by the next" {
 fn rings_as_a_and_b() -> (Holding, Holding) { (holding("a", rings()), holding("b", rings())) }
 
 test "whichever call fails, a rename says which name the design has" {
-  save("shelf", "a", rings(), :nothing)
+  save("shelf", "a", rings())
   passing_calls = each(0..=80)
   Fs.failing_calls = [passing_calls]
   outcome = try_rename("a", "b")
@@ -321,7 +340,7 @@ test "whichever call fails, a rename says which name the design has" {
 }
 
 test "whatever fails in a rename, the design has just one of the names, and its chart" {
-  save("shelf", "a", rings(), :nothing)
+  save("shelf", "a", rings())
   always(
     () => rings_as_a_and_b() is (:whole, :no_design) | (:no_design, :whole),
     () => {
@@ -333,7 +352,7 @@ test "whatever fails in a rename, the design has just one of the names, and its 
 
 test "of two windows that rename to the same name at once, only one does" {
   (walls, old_names): (List<Wall>, List<Name>) = ([weave(), stripes()], ["a", "b"])
-  for i, wall in walls { save("shelf", old_names[i], wall, :nothing) }
+  for i, wall in walls { save("shelf", old_names[i], wall) }
   outcomes = simulate(only: [], () => tasks.map(old_names, name => try_rename(name, "c")))
   expect outcomes.count(outcome => outcome == :renamed) == 1 and io.list_names("shelf").size == 4
   for i, wall in walls {
@@ -344,7 +363,7 @@ test "of two windows that rename to the same name at once, only one does" {
 }
 
 test "a design that's saved while another window renames it is kept, with its own chart" {
-  save("shelf", "a", rings(), :nothing)
+  save("shelf", "a", rings())
   done = simulate(only: [], () => tasks.map_index(2, i => {
     if i == 0 { try_rename("a", "b") == :renamed } else { is_saved_over_rings(weave()) }
   }))

@@ -1,10 +1,10 @@
 // Painting the tile, arranging the table, and undo.
 import system { FakeDisk, FakeLog }
-import ../app { App }
+import ../app { App, Focus }
 import ../design { Design }
 import ../layout { Layout, Preset }
 import ../tile { Tile }
-import ../window { Screen, down, left, right, up }
+import ../window { Screen, down, left, right, screen_after, up }
 
 with Fs, Disk, FileInfo, FileControl = FakeDisk.new(), Log = FakeLog.new()
 
@@ -20,6 +20,19 @@ test "a cell can be turned, mirrored and erased" {
   var screen = Screen.new()
   _ = screen.press("x--1t{right}3m{down}7t{left}5 ")
   expect screen.app.design().tile == Tile.of("╮╯ ·╂")
+}
+
+test "Backspace and Delete erase a cell, as 0 does" {
+  expect screen_after(each("\x7f", "\x1b[3~")) == screen_after("0")
+  expect screen_after("0") != screen_after("")
+}
+
+test "Shift-Tab goes through the panels backward" {
+  var screen = Screen.new()
+  for panel in [Focus.wall, :layout, :tile] {
+    _ = screen.press("\x1b[Z")
+    expect screen.app.focus == panel
+  }
 }
 
 test "the cursor wraps around, and stays on a tile that shrinks" {

@@ -3,7 +3,7 @@ import io
 import system { FakeDisk, FakeLog }
 import ../app { App }
 import ../design { Design }
-import ../disk { Spoil, is_in_a_file, spoil }
+import ../disk { Spoil, is_in_a_file, note, spoil }
 import ../shelf
 import ../window { Screen, down, rename_to, screen_after, with_deneme }
 
@@ -42,6 +42,21 @@ test "a quit that was called off doesn't follow a later save" {
   _ = screen.press("1qs")
   _ = screen.escape()
   expect screen.press("sa\r").contains("Saved a.json") and not screen.session.has_quit()
+}
+
+test "a quit waits for a yes about the chart's notes, and a no calls it off" {
+  var screen = with_deneme()
+  spoil("deneme.chart.txt", :noted)
+  expect screen.press("o\r5qs\r").contains("deneme.chart.txt")
+  expect screen.press("n").contains("(not saved)") and not screen.session.has_quit()
+  expect is_in_a_file(note)
+  expect screen.press("s\ry").contains("Saved deneme.json") and not screen.session.has_quit()
+
+  spoil("deneme.chart.txt", :noted)
+  _ = screen.press("6qs\r")
+  expect not screen.session.has_quit()
+  _ = screen.press("y")
+  expect screen.session.has_quit() and shelf.load("shelf", "deneme") == screen.app.design()
 }
 
 test "a design that another window is found to have replaced counts as unsaved" {
@@ -122,6 +137,14 @@ test "Enter in the list doesn't ask if the design is in its file, or was discard
   var screen = with_deneme()
   _ = screen.press(each("5slale\ro", "5od", "5od{rename_to("a")}{rename_to("deneme")}"))
   expect screen.press("\r").contains("Wall: deneme") and screen.app.dialog is :closed
+}
+
+test "a discard only covers that visit to the list" {
+  var screen = with_deneme()
+  _ = screen.press("5od\x1b")
+  _ = screen.press("slale\ro")
+  spoil("lale.json", :removed)
+  expect screen.press("\r").contains("Save first?")
 }
 
 test "if the design can't be opened after a discard, the list says why, and mine stays" {

@@ -3,10 +3,10 @@ import io
 import system { FakeDisk, FakeLog }
 import ../app { App }
 import ../chart
-import ../disk { files, note, spoil }
+import ../disk { Spoil, files, is_link, note, spoil }
 import ../shelf
 import ../wall { Wall }
-import ../window { Screen, down, has_words, measure, rename_to, right, screen_after }
+import ../window { Screen, down, has_words, measure, rename_to, right, screen_after, with_deneme }
 
 with Fs, Disk, FileInfo, FileControl = FakeDisk.new(), Log = FakeLog.new()
 
@@ -108,6 +108,26 @@ test "renaming a design and then back leaves every file as it was" {
   expect files() == before
 }
 
+test "a rename removes a chart that's a link, and keeps what it led to" {
+  var screen = with_deneme()
+  (link, target): (Spoil, Path) =
+    each((:near_link, "shelf/orders/deneme.chart.txt"), (:far_link, "setter/deneme.chart.txt"))
+  spoil("deneme.chart.txt", link)
+  before = io.read(target)
+
+  // A link out of the folder can't be read, so it may have notes.
+  var text = screen.press("o{rename_to("lale")}")
+  if link is :far_link {
+    expect text.contains("deneme.chart.txt") and is_link("deneme.chart.txt")
+    text = screen.press("y")
+  }
+
+  expect text.contains("Renamed deneme to lale.")
+  expect not io.exists("shelf/deneme.chart.txt") and not is_link("lale.chart.txt")
+  expect io.read_text("shelf/lale.chart.txt") == chart.write("lale", screen.app.wall)
+  expect io.read(target) == before
+}
+
 test "a rename neither saves nor loses the changes on the wall, or their history" {
   var screen = with_three_designs()
   deneme = shelf.load("shelf", "deneme")
@@ -160,9 +180,7 @@ test "if the old chart can't be removed, the list says so, and the title follows
 }
 
 test "in a long list, a renamed design is in view with the message and the keys, at 80 by 24" {
-  for number in 10..40 {
-    shelf.save("shelf", "design {number}", App.new().wall, :nothing)
-  }
+  for number in 10..40 { shelf.save("shelf", "design {number}", App.new().wall) }
 
   var screen = Screen.new()
   name = "z".repeat(each(4, 40, 240))

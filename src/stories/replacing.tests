@@ -43,6 +43,16 @@ test "saving again doesn't ask, unless another window has saved there since" {
   expect shelf.load("shelf", "a") == second.app.design()
 }
 
+test "a question about just another design doesn't mention notes, and n goes back to the name" {
+  var screen = with_deneme()
+  before = files()
+  box = screen.press("5sdeneme")
+  text = screen.press("\r")
+  expect text.contains("Something else is saved as deneme.")
+  expect not text.contains("chart") and not text.contains("notes")
+  expect screen.press("n") == box and has_words(box, "deneme") and files() == before
+}
+
 test "a save under another name asks, even if that holds a copy of the last design" {
   var screen = Screen.new()
   expect screen.press("1sa\rs\x15b\r2s\x15a\r").contains("Something else is saved as a")

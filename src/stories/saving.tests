@@ -57,6 +57,29 @@ test "a save that fails partway doesn't leave the older design counting as saved
   expect screen.session.has_quit() and shelf.load("shelf", "a") == older
 }
 
+test "the hidden files that a crash leaves aren't listed, and the next save removes them" {
+  var screen = with_deneme()
+  before = files()
+  io.copy_file("shelf/deneme.chart.txt", "shelf/.new-chart")
+  io.rename("shelf/deneme.chart.txt", "shelf/.old-chart")
+  _ = screen.press("o")
+  expect screen.lists(["deneme"], "deneme")
+  expect screen.press("\rs\r").contains("Saved deneme.json") and files() == before
+}
+
+test "a terminal that's resized is filled, and the box keeps what was typed" {
+  var screen = with_deneme()
+  small = screen.frame_after("5slal")
+  screen.session.resize((120, 40))
+  large = screen.press("")
+  expect large.lines()[0].char_count() == 120 and large.lines()[39].contains("q quit")
+  expect has_words(large, "lal")
+
+  screen.session.resize((80, 24))
+  expect screen.frame_after("").runs() == small.runs()
+  expect screen.press("e\r").contains("Saved lale.json")
+}
+
 test "a design whose files are links can only be saved under another name" {
   var screen = with_deneme()
   spoil("deneme.json", :near_link)
