@@ -24,16 +24,20 @@ pub type Focus = tile | layout | wall
 // The steps that may leave a design behind.
 pub type Leaving = to_list | to_open(Name) | to_quit
 
+// What a name is typed for. A save may be a step on the way to leaving the design.
+pub type Purpose = save(then: Leaving?) | rename(from: Name)
+
+// Asks whether something that's saved as `name` may be lost. A yes gives `consent`.
+pub data Question { purpose: Purpose, typed: Text, name: Name, consent: Consent }
+
 pub type Dialog =
   | closed
   | challenges(selected: Size)
   | measurements(form: Form)
   | unsaved(leaving: Leaving)
-  | save(typed: Text)
-  | replace(name: Name, consent: Consent)  // what a yes would allow
+  | name(purpose: Purpose, typed: Text)
+  | replace(Question)
   | open(names: List<Name>, selected: Size)
-  | rename(from: Name, typed: Text)
-  | rename_without_notes(from: Name, typed: Text, consent: Consent)
 
 // It's in doubt once its file has been found not to hold it, or a later save under that name has
 // failed.
@@ -66,8 +70,6 @@ pub type App {
   pub notice: Notice? = none,
   // What was last opened or saved.
   pub readonly saved: Saved? = none,
-  // What to do once the save that's being asked about has succeeded.
-  after_save: Leaving? = none,
   // Whether the painter chose to discard on her way to the list, the last time that she went there.
   is_listed_by_discard: Bool = false,
   pub readonly has_quit: Bool = false,
@@ -289,13 +291,46 @@ fn App.leave(edit self, folder: Path, leaving: Leaving) {
   }
 }
 
-pub fn App.ask_for_name(edit self, after_save: Leaving? = none) {
-  @after_save = after_save
-  @dialog = :save(@saved?.name else "")
+pub fn App.ask_for_name(edit self, then: Leaving? = none) {
+  @dialog = :name(:save(then), @saved?.name else "")
+}
+
+pub fn App.enter_name(edit self, folder: Path, purpose: Purpose, typed: Str) {
+  match purpose {
+    :save(then) => @save_as(folder, typed, then)
+    :rename(from) => @rename(folder, from, typed)
+  }
+}
+
+pub fn App.agree(edit self, folder: Path, question: Question) {
+  match question.purpose {
+    :save(then) => @save(folder, question.name, question.consent, then)
+    :rename(from) => {
+      // If the rename is refused after all, the box is there to say why.
+      @dialog = :name(question.purpose, question.typed)
+      @rename(folder, from, question.typed, question.consent)
+    }
+  }
+}
+
+// Another name would spare another design, but only giving up spares a chart's notes.
+pub fn App.decline(edit self, folder: Path, question: Question) {
+  if question.consent.replaces_another() {
+    @dialog = :name(question.purpose, question.typed)
+  } else {
+    @give_up(folder, question.purpose)
+  }
+}
+
+pub fn App.give_up(edit self, folder: Path, purpose: Purpose) {
+  match purpose {
+    :save(_) => @dialog = :closed
+    :rename(from) => @list_designs(folder, from)
+  }
 }
 
 // Saves under a name that's free, or that holds what this window last saw there. Otherwise it asks.
-pub fn App.save_as(edit self, folder: Path, typed: Str) {
+fn App.save_as(edit self, folder: Path, typed: Str, then: Leaving? = none) {
   name = Name.of(unicode.trim(typed)) else return @complain(bad_name)
   consent = if @saved is some(last) and last.name == name {
     Consent { replacing: :only(last.design) }
@@ -303,10 +338,10 @@ pub fn App.save_as(edit self, folder: Path, typed: Str) {
     Consent {}
   }
 
-  @save(folder, name, consent)
+  @save(folder, name, consent, then)
 }
 
-pub fn App.save(edit self, folder: Path, name: Name, consent: Consent) {
+fn App.save(edit self, folder: Path, name: Name, consent: Consent, then: Leaving? = none) {
   claim @design() == (old self).design()
 
   // Unless the shelf took the design, the program stays open and unsaved changes stay unsaved.
@@ -319,8 +354,8 @@ pub fn App.save(edit self, folder: Path, name: Name, consent: Consent) {
     match e {
       shelf.Linked { file } => @complain("Not saved: {file} is a link. Try another name.")
       shelf.Unasked { consent: needed } => {
-        if needed.replacing is :anything { @doubt_file(name) }
-        @dialog = :replace(name, needed)
+        if needed.replaces_another() { @doubt_file(name) }
+        @dialog = :replace(Question { purpose: :save(then), typed: name, name, consent: needed })
       }
       io.Error(reason) => {
         @doubt_file(name)
@@ -335,7 +370,7 @@ pub fn App.save(edit self, folder: Path, name: Name, consent: Consent) {
   files = "{shelf.design_file(name)} and {shelf.chart_file(name)}"
   @notice = Notice { text: "Saved {files} in {folder.display()}" }
   @dialog = :closed
-  leaving = @after_save.take() else return
+  leaving = then else return
   if leaving is :to_open(selected) {
     @list_designs(folder, selected)
   } else {
@@ -358,7 +393,7 @@ pub fn App.list_designs(edit self, folder: Path, selecting: Name? = none) {
 }
 
 // Goes back to the list, unless the design couldn't be given that name.
-pub fn App.rename(edit self, folder: Path, from: Name, typed: Str, consent: Consent = Consent {}) {
+fn App.rename(edit self, folder: Path, from: Name, typed: Str, consent: Consent = Consent {}) {
   // The wall, its history and whether it counts as saved all stay as they were.
   claim identical(self, App { ..old self, dialog: @dialog, notice: @notice, saved: @saved })
   claim @has_unsaved_changes() == (old self).has_unsaved_changes()
@@ -371,21 +406,26 @@ pub fn App.rename(edit self, folder: Path, from: Name, typed: Str, consent: Cons
   if typed == from or trimmed == from { return @list_designs(folder, from) }
   to = Name.of(trimmed) else return @complain(bad_name)
 
-  @notice = Notice { text: "Renamed {from} to {to}." }
-  shelf.rename(folder, from, to, consent) catch e {
+  notice = {
+    shelf.rename(folder, from, to, consent)
+    Notice { text: "Renamed {from} to {to}." }
+  } catch e {
     match e {
       shelf.Unasked { consent: needed } => {
-        (@dialog, @notice) = (:rename_without_notes(from, typed, needed), none)
+        @dialog = :replace(Question { purpose: :rename(from), typed, name: from, consent: needed })
         return
       }
       shelf.Taken(_) => return @complain("Something else is saved as {to}.")
       json.Error(reason) => return @complain("Not renamed, since it can't be opened: {reason}")
       io.Error(reason) => return @complain("Not renamed: {reason.unquoted()}")
-      shelf.Unfinished { cause } =>
-        @complain("Renamed, but the old chart may be left: {cause.unquoted()}")
+      shelf.Unfinished { cause } => Notice {
+        text: "Renamed, but the old chart may be left: {cause.unquoted()}",
+        is_error: true,
+      }
     }
   }
 
+  @notice = notice
   if edit @saved is some(last) and last.name == from { last.name = to }
   @list_designs(folder, to)
 }

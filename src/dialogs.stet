@@ -1,11 +1,11 @@
 // The boxes that open over the wall. While one is open, it takes every key.
 import extra/term_ui as ui
 import extra/tui { Style }
-import ./app { App, Leaving, Notice }
+import ./app { App, Leaving, Notice, Purpose, Question }
 import ./challenge { Challenge }
 import ./fit { Cut }
 import ./form { Field, Form, Refused }
-import ./shelf { Consent, Name }
+import ./shelf { Name }
 
 pub fn show(edit app: App, folder: Path) {
   match app.dialog {
@@ -13,12 +13,9 @@ pub fn show(edit app: App, folder: Path) {
     :challenges(selected) => challenges(edit app, selected)
     :measurements(form) => measurements(edit app, form)
     :unsaved(leaving) => unsaved(edit app, folder, leaving)
-    :save(typed) => save(edit app, folder, typed)
-    :replace(name, consent) => confirm_replace(edit app, folder, name, consent)
+    :name(purpose, typed) => name_box(edit app, folder, purpose, typed)
+    :replace(question) => confirm(edit app, folder, question)
     :open(names, selected) => open(edit app, folder, names, selected)
-    :rename(from, typed) => rename(edit app, folder, from, typed)
-    :rename_without_notes(from, typed, consent) =>
-      confirm_rename(edit app, folder, from, typed, consent)
   }
 }
 
@@ -113,34 +110,43 @@ fn unsaved(edit app: App, folder: Path, leaving: Leaving) {
   })
 }
 
-fn save(edit app: App, folder: Path, typed: Str) {
-  ui.dialog("save", "Save the design and its chart as", () => {
+table name_title(purpose: Purpose) -> Str {
+  :save(_)   => "Save the design and its chart as"
+  :rename(_) => "Rename the design and its chart to"
+}
+
+fn name_box(edit app: App, folder: Path, purpose: Purpose, typed: Str) {
+  ui.dialog("name", name_title(purpose), () => {
     var name: Text = typed
     is_entered = ui.text_input("name", edit name, placeholder: "type a name, and press Enter")
-    app.dialog = :save(name)
-    if is_entered { app.save_as(folder, name) }
-    footer(edit app)
+    app.dialog = :name(purpose, name)
+    if is_entered { app.enter_name(folder, purpose, name) }
+    footer_for(edit app, folder, purpose)
   })
 }
 
-fn confirm_replace(edit app: App, folder: Path, name: Name, consent: Consent) {
+fn confirm(edit app: App, folder: Path, question: Question) {
   ui.dialog("replace", "Replace it?", () => {
-    is_taken = consent.replacing is :anything
-    if is_taken { ui.text("Something else is saved as {name}.") }
-    if consent.drops_notes { warn_of_notes(name) }
-    if ui.is_pressed(:char('y'), help: "replace") { app.save(folder, name, consent) }
-    if ui.is_pressed(:char('n'), help: if is_taken { "rename" } else { "keep it" }) {
-      app.dialog = if is_taken { :save(name) } else { :closed }
+    is_taken = question.consent.replaces_another()
+    if is_taken { ui.text("Something else is saved as {question.name}.") }
+    if question.consent.drops_notes {
+      file = shelf.chart_file(question.name)
+      ui.text("{file} may have notes in it. They'll be lost if the chart is written afresh.")
     }
 
-    footer(edit app)
+    if ui.is_pressed(:char('y'), help: "replace") { app.agree(folder, question) }
+    if ui.is_pressed(:char('n'), help: if is_taken { "rename" } else { "keep it" }) {
+      app.decline(folder, question)
+    }
+
+    footer_for(edit app, folder, question.purpose)
   })
 }
 
-fn warn_of_notes(name: Name) {
-  ui.text(
-    "{shelf.chart_file(name)} may have notes in it. They'll be lost if the chart is written afresh."
-  )
+// This Esc comes before the footer's, which would close the list too after a rename.
+fn footer_for(edit app: App, folder: Path, purpose: Purpose) {
+  if ui.is_pressed(:escape, help: "back") { app.give_up(folder, purpose) }
+  footer(edit app)
 }
 
 fn open(edit app: App, folder: Path, names: [Name], selected: Size) {
@@ -148,35 +154,8 @@ fn open(edit app: App, folder: Path, names: [Name], selected: Size) {
     row = ui.list("designs", names.size, selected, height: :at_most(12), i => ui.label(names[i]))
     app.dialog = :open(names, row)
     if ui.is_pressed(:enter, help: "open") { app.ask_to_leave(folder, :to_open(names[row])) }
-    if ui.is_pressed(:char('n'), help: "rename") { app.dialog = :rename(names[row], names[row]) }
-    footer(edit app)
-  })
-}
-
-fn rename(edit app: App, folder: Path, from: Name, typed: Str) {
-  ui.dialog("rename", "Rename the design and its chart to", () => {
-    var name: Text = typed
-    is_entered = ui.text_input("name", edit name, placeholder: "type a name, and press Enter")
-    app.dialog = :rename(from, name)
-    if is_entered { app.rename(folder, from, name) }
-
-    // This comes before the footer's Esc, which would close the list too.
-    if ui.is_pressed(:escape, help: "back") { app.list_designs(folder, from) }
-    footer(edit app)
-  })
-}
-
-fn confirm_rename(edit app: App, folder: Path, from: Name, typed: Str, consent: Consent) {
-  ui.dialog("replace", "Replace it?", () => {
-    warn_of_notes(from)
-    if ui.is_pressed(:char('y'), help: "replace") {
-      // If the rename is refused after all, the box is there to say why.
-      app.dialog = :rename(from, typed)
-      app.rename(folder, from, typed, consent)
-    }
-
-    if ui.is_pressed(:char('n'), help: "keep it") or ui.is_pressed(:escape, help: "back") {
-      app.list_designs(folder, from)
+    if ui.is_pressed(:char('n'), help: "rename") {
+      app.dialog = :name(:rename(names[row]), names[row])
     }
 
     footer(edit app)

@@ -23,6 +23,8 @@ pub type Replacing = nothing | only(Design) | anything
 // All that a save or a rename may lose. A rename never replaces a design, whatever this says.
 pub data Consent { replacing: Replacing = :nothing, drops_notes: Bool = false }
 
+pub fn Consent.replaces_another(self) -> Bool { @replacing is :anything }
+
 // More would be lost than the painter has agreed to. This is what to ask her for.
 pub data Unasked { consent: Consent }
 
