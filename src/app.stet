@@ -24,8 +24,12 @@ pub type Focus = tile | layout | wall
 // The steps that may leave a design behind.
 pub type Leaving = to_list | to_open(Name) | to_quit
 
+// The design that's selected in the list. If the painter chose to discard on her way there, she
+// isn't asked again until she leaves the list.
+pub data Pick { name: Name, has_discarded: Bool = false }
+
 // What a name is typed for. A save may be a step on the way to leaving the design.
-pub type Purpose = save(then: Leaving?) | rename(from: Name)
+pub type Purpose = save(then: Leaving?) | rename(Pick)
 
 // Asks whether something that's saved as `name` may be lost. A yes gives `consent`.
 pub data Question { purpose: Purpose, typed: Text, name: Name, consent: Consent }
@@ -37,7 +41,7 @@ pub type Dialog =
   | unsaved(leaving: Leaving)
   | name(purpose: Purpose, typed: Text)
   | replace(Question)
-  | open(names: List<Name>, selected: Size)
+  | open(names: List<Name>, selected: Size, has_discarded: Bool)
 
 // It's in doubt once its file has been found not to hold it, or a later save under that name has
 // failed.
@@ -70,8 +74,6 @@ pub type App {
   pub notice: Notice? = none,
   // What was last opened or saved.
   pub readonly saved: Saved? = none,
-  // Whether the painter chose to discard on her way to the list, the last time that she went there.
-  is_listed_by_discard: Bool = false,
   pub readonly has_quit: Bool = false,
   pub readonly challenge: Challenge? = none,
   pub readonly won: Set<Challenge> = Set(),
@@ -240,54 +242,71 @@ pub fn App.has_unsaved_changes(self) -> Bool {
   last.is_in_doubt or @design() != last.design
 }
 
-// Looks in the design's file too, which may have been replaced or removed since the save.
-pub fn App.would_lose_work(edit self, folder: Path) -> Bool {
-  if @has_unsaved_changes() { return true }
-  edit last = @saved else return false
+// Puts a saved design in doubt if its file has been replaced or removed since the save.
+pub fn App.check_file(edit self, folder: Path) {
+  if @has_unsaved_changes() { return }
+  edit last = @saved else return
   last.is_in_doubt = not shelf.holds(folder, last.name, last.design)
-  last.is_in_doubt
 }
 
 pub fn App.ask_to_leave(edit self, folder: Path, leaving: Leaving) {
-  spec has_answered = leaving is :to_open(_) and (old @is_listed_by_discard)
-
   // With unsaved changes, all that happens is that the painter is asked.
-  claim if (old self).has_unsaved_changes() and not has_answered {
+  claim if (old self).has_unsaved_changes() {
     identical(self, App { ..old self, dialog: :unsaved(leaving) })
   }
 
   // A design that was saved is only left unasked once it has been read back from its file.
-  claim before App.leave(_, _, _) {
-    if not has_answered and (old self).saved is some(last) {
-      any shelf.load(name: name) returned found {
-        name == last.name and found == (old self).design()
-      }
-    }
-  }
+  claim before App.leave(_, _, _, _) { was_read_back(old self) }
 
-  is_discarded = leaving is :to_open(_) and @is_listed_by_discard
-  if not is_discarded and @would_lose_work(folder) {
+  @check_file(folder)
+  if @has_unsaved_changes() {
     @dialog = :unsaved(leaving)
   } else {
-    @leave(folder, leaving)
+    @leave(folder, leaving, :unasked)
+  }
+}
+
+spec fn was_read_back(app: App) -> Bool {
+  if app.saved is some(last) {
+    any shelf.load(name: name) returned found { name == last.name and found == app.design() }
+  } else {
+    true
+  }
+}
+
+// Enter in the list keeps the same two rules, unless the painter has already chosen to discard.
+pub fn App.open_pick(edit self, folder: Path, pick: Pick) {
+  claim if not pick.has_discarded and (old self).has_unsaved_changes() {
+    identical(self, App { ..old self, dialog: :unsaved(:to_open(pick.name)) })
+  }
+
+  claim before App.open(_, _, _) { pick.has_discarded or was_read_back(old self) }
+
+  if pick.has_discarded {
+    @open(folder, pick.name)
+  } else {
+    @ask_to_leave(folder, :to_open(pick.name))
   }
 }
 
 pub fn App.discard(edit self, folder: Path, leaving: Leaving) {
-  // If the design can't be opened, the list is there to say why.
-  if leaving is :to_open(name) { @list_designs(folder, name) }
-  @leave(folder, leaving)
-  @is_listed_by_discard = leaving is :to_list
+  @leave(folder, leaving, :discarded)
 }
 
-fn App.leave(edit self, folder: Path, leaving: Leaving) {
-  match leaving {
-    :to_list => {
-      @is_listed_by_discard = false
-      @list_designs(folder)
+// How the painter answered "Save first?".
+type Answer = unasked | saved | discarded
+
+fn App.leave(edit self, folder: Path, leaving: Leaving, answer: Answer) {
+  match (leaving, answer) {
+    (:to_quit, _) => @has_quit = true
+    (:to_list, _) => @list_designs(folder, has_discarded: answer is :discarded)
+    (:to_open(name), :unasked) => @open(folder, name)
+    (:to_open(name), :saved) => @list_designs(folder, name)
+    (:to_open(name), :discarded) => {
+      // If the design can't be opened, the list is there to say why.
+      @list_designs(folder, name)
+      @open(folder, name)
     }
-    :to_open(name) => @open(folder, name)
-    :to_quit => @has_quit = true
   }
 }
 
@@ -298,17 +317,17 @@ pub fn App.ask_for_name(edit self, then: Leaving? = none) {
 pub fn App.enter_name(edit self, folder: Path, purpose: Purpose, typed: Str) {
   match purpose {
     :save(then) => @save_as(folder, typed, then)
-    :rename(from) => @rename(folder, from, typed)
+    :rename(pick) => @rename(folder, pick, typed)
   }
 }
 
 pub fn App.agree(edit self, folder: Path, question: Question) {
   match question.purpose {
     :save(then) => @save(folder, question.name, question.consent, then)
-    :rename(from) => {
+    :rename(pick) => {
       // If the rename is refused after all, the box is there to say why.
       @dialog = :name(question.purpose, question.typed)
-      @rename(folder, from, question.typed, question.consent)
+      @rename(folder, pick, question.typed, question.consent)
     }
   }
 }
@@ -325,7 +344,7 @@ pub fn App.decline(edit self, folder: Path, question: Question) {
 pub fn App.give_up(edit self, folder: Path, purpose: Purpose) {
   match purpose {
     :save(_) => @dialog = :closed
-    :rename(from) => @list_designs(folder, from)
+    :rename(pick) => @return_to_list(folder, pick)
   }
 }
 
@@ -370,40 +389,39 @@ fn App.save(edit self, folder: Path, name: Name, consent: Consent, then: Leaving
   files = "{shelf.design_file(name)} and {shelf.chart_file(name)}"
   @notice = Notice { text: "Saved {files} in {folder.display()}" }
   @dialog = :closed
-  leaving = then else return
-  if leaving is :to_open(selected) {
-    @list_designs(folder, selected)
-  } else {
-    @leave(folder, leaving)
-  }
+  if then is some(leaving) { @leave(folder, leaving, :saved) }
 }
 
 fn App.doubt_file(edit self, name: Name) {
   if edit @saved is some(last) and last.name == name { last.is_in_doubt = true }
 }
 
-pub fn App.list_designs(edit self, folder: Path, selecting: Name? = none) {
+fn App.list_designs(edit self, folder: Path, selecting: Name? = none, has_discarded: Bool = false) {
   @dialog = :closed
   names = shelf.names(folder) catch e { return @complain("Can't list the designs: {e.unquoted()}") }
   if names.is_empty() {
     return @complain("No designs are saved in {folder.display()} yet.")
   }
 
-  @dialog = :open(names, names.find_where(name => name == selecting) else 0)
+  @dialog = :open(names, names.find_where(name => name == selecting) else 0, has_discarded)
+}
+
+fn App.return_to_list(edit self, folder: Path, pick: Pick) {
+  @list_designs(folder, pick.name, pick.has_discarded)
 }
 
 // Goes back to the list, unless the design couldn't be given that name.
-fn App.rename(edit self, folder: Path, from: Name, typed: Str, consent: Consent = Consent {}) {
+fn App.rename(edit self, folder: Path, pick: Pick, typed: Str, consent: Consent = Consent {}) {
   // The wall, its history and whether it counts as saved all stay as they were.
   claim identical(self, App { ..old self, dialog: @dialog, notice: @notice, saved: @saved })
   claim @has_unsaved_changes() == (old self).has_unsaved_changes()
 
   // Another design's name is left alone.
-  claim if (old self).saved?.name != from { @saved == (old self).saved }
+  claim if (old self).saved?.name != pick.name { @saved == (old self).saved }
 
   // A file that was named by hand may have spaces around its present name.
-  trimmed = unicode.trim(typed)
-  if typed == from or trimmed == from { return @list_designs(folder, from) }
+  (from, trimmed) = (pick.name, unicode.trim(typed))
+  if typed == from or trimmed == from { return @return_to_list(folder, pick) }
   to = Name.of(trimmed) else return @complain(bad_name)
 
   notice = {
@@ -412,7 +430,7 @@ fn App.rename(edit self, folder: Path, from: Name, typed: Str, consent: Consent 
   } catch e {
     match e {
       shelf.Unasked { consent: needed } => {
-        @dialog = :replace(Question { purpose: :rename(from), typed, name: from, consent: needed })
+        @dialog = :replace(Question { purpose: :rename(pick), typed, name: from, consent: needed })
         return
       }
       shelf.Taken(_) => return @complain("Something else is saved as {to}.")
@@ -427,7 +445,7 @@ fn App.rename(edit self, folder: Path, from: Name, typed: Str, consent: Consent 
 
   @notice = notice
   if edit @saved is some(last) and last.name == from { last.name = to }
-  @list_designs(folder, to)
+  @return_to_list(folder, Pick { ..pick, name: to })
 }
 
 fn App.open(edit self, folder: Path, name: Name) {

@@ -78,9 +78,10 @@ test "whichever call fails in a rename, the open design is still saved, under th
   app.paint(:across)
   app.save_as("shelf", "a")
   Fs.failing_calls = [each(0..=80)]
-  app.rename("shelf", "a", "b")
+  app.rename("shelf", Pick { name: "a" }, "b")
   Fs.failing_calls = []
-  expect app.saved?.name == shelf.names("shelf")[0] and not app.would_lose_work("shelf")
+  app.check_file("shelf")
+  expect app.saved?.name == shelf.names("shelf")[0] and not app.has_unsaved_changes()
 }
 
 // The designs in the folder, whatever they're called.
@@ -100,9 +101,9 @@ test "whatever two windows have done, a rename loses no design, and lists what's
 
     before = contents()
     app.dialog = :closed
-    app.rename("shelf", name, other)
+    app.rename("shelf", Pick { name }, other)
     expect contents() == before
-    if app.dialog is :open(listed, row) {
+    if app.dialog is :open(listed, row, _) {
       expect listed == shelf.names("shelf") and listed[row] == other
     }
 

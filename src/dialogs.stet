@@ -1,7 +1,7 @@
 // The boxes that open over the wall. While one is open, it takes every key.
 import extra/term_ui as ui
 import extra/tui { Style }
-import ./app { App, Leaving, Notice, Purpose, Question }
+import ./app { App, Leaving, Notice, Pick, Purpose, Question }
 import ./challenge { Challenge }
 import ./fit { Cut }
 import ./form { Field, Form, Refused }
@@ -15,7 +15,7 @@ pub fn show(edit app: App, folder: Path) {
     :unsaved(leaving) => unsaved(edit app, folder, leaving)
     :name(purpose, typed) => name_box(edit app, folder, purpose, typed)
     :replace(question) => confirm(edit app, folder, question)
-    :open(names, selected) => open(edit app, folder, names, selected)
+    :open(names, selected, has_discarded) => open(edit app, folder, names, selected, has_discarded)
   }
 }
 
@@ -149,14 +149,13 @@ fn footer_for(edit app: App, folder: Path, purpose: Purpose) {
   footer(edit app)
 }
 
-fn open(edit app: App, folder: Path, names: [Name], selected: Size) {
+fn open(edit app: App, folder: Path, names: [Name], selected: Size, has_discarded: Bool) {
   ui.dialog("open", "Open a design", () => {
     row = ui.list("designs", names.size, selected, height: :at_most(12), i => ui.label(names[i]))
-    app.dialog = :open(names, row)
-    if ui.is_pressed(:enter, help: "open") { app.ask_to_leave(folder, :to_open(names[row])) }
-    if ui.is_pressed(:char('n'), help: "rename") {
-      app.dialog = :name(:rename(names[row]), names[row])
-    }
+    app.dialog = :open(names, row, has_discarded)
+    pick = Pick { name: names[row], has_discarded }
+    if ui.is_pressed(:enter, help: "open") { app.open_pick(folder, pick) }
+    if ui.is_pressed(:char('n'), help: "rename") { app.dialog = :name(:rename(pick), pick.name) }
 
     footer(edit app)
   })

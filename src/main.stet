@@ -36,7 +36,8 @@ fn run_view(edit app: App, folder: Path, edit is_lost: Bool) -> ui.Ending {
 
   // Neither the signal that ended the view nor another one can stop this.
   sockets.ignore_signals(stop_signals, () => tasks.uncanceled(forever, () => {
-    is_lost = not app.has_quit and app.would_lose_work(folder) and not rescue(app, folder)
+    if not app.has_quit { app.check_file(folder) }
+    is_lost = not app.has_quit and app.has_unsaved_changes() and not rescue(app, folder)
     _ = outbox.wait_until_sent()
   }))
 

@@ -46,7 +46,7 @@ pub fn Screen.marker(self) -> (Int, Int) { (@app.marker.x, @app.marker.y) }
 // Whether the list is open with just these names, and with that one selected.
 pub fn Screen.lists(edit self, names: [Str], selected: Str) -> Bool {
   text = @press("")
-  :open(listed, row) = @app.dialog else return false
+  :open(listed, row, _) = @app.dialog else return false
   listed.join("/") == names.join("/")
     and listed[row] == selected
     and names.all(name => has_words(text, name))

@@ -1,7 +1,7 @@
 // Renaming a design from the list.
 import io
 import system { FakeDisk, FakeLog }
-import ../app { App }
+import ../app { App, Pick }
 import ../chart
 import ../disk { Spoil, files, is_link, note, spoil }
 import ../shelf
@@ -65,7 +65,8 @@ test "a new name that's not allowed, or is taken, is refused, and what was typed
     ("karanfil", "Something else is saved as karanfil."),
   )
   text = screen.press("o{rename_to(typed)}")
-  expect text.contains(message) and screen.app.dialog == :name(:rename("deneme"), typed)
+  expect text.contains(message)
+    and screen.app.dialog == :name(:rename(Pick { name: "deneme" }), typed)
   expect typed.is_empty() or has_words(text, typed)
   expect not screen.escape().contains(message)
   expect screen.lists(["deneme", "karanfil", "zambak"], "deneme") and files() == before
@@ -166,9 +167,9 @@ test "a rename that fails is explained, and the open design keeps its name" {
   before = files()
   text = screen.press("\x15lale\r")
   expect text.contains("Not renamed") and text.contains("Wall: deneme")
-  expect screen.app.dialog == :name(:rename("deneme"), "lale") and files() == before
+  expect screen.app.dialog == :name(:rename(Pick { name: "deneme" }), "lale") and files() == before
   _ = screen.escape()
-  expect screen.app.dialog == :open(shelf.names("shelf"), 0)
+  expect screen.app.dialog == :open(shelf.names("shelf"), 0, false)
 }
 
 test "if the old chart can't be removed, the list says so, and the title follows the design" {
