@@ -3,10 +3,11 @@ import colors { ColorSupport }
 import io
 import json
 import unicode
+import ./area { Area, Corner, is_on_wall, place_from }
 import ./brush { Zoom }
 import ./cell { Cell, Side }
 import ./challenge { Challenge }
-import ./design { Corner, Design, opening_design }
+import ./design { Design, opening_design }
 import ./form { Form }
 import ./layout { Entry, Layout, LayoutSize }
 import ./pose { Pose }
@@ -81,7 +82,7 @@ pub type App {
   earlier: List<Frozen<Design>> = [],
   undone: List<Frozen<Design>> = [],
 }
-  claim @wall.design.is_on_wall(@marker.x, @marker.y)
+  claim is_on_wall(@wall.design, @marker.x, @marker.y)
 
 pub fn App.new(palette: ColorSupport = :true_color) -> App {
   App { wall: Frozen.of(Wall.new(opening_design)), palette }
@@ -91,13 +92,13 @@ pub fn App.design(self) -> read Design { @wall.design }
 
 // Every change to the design comes through here, so that the wall is never out of date.
 fn App.show(edit self, take design: Design, is_opened: Bool = false) {
-  area = design.area()
+  area = Area.of(design)
   if design.site?.measurements != @design().site?.measurements or (is_opened and area is not none) {
     // An endless wall's middle is where the marker begins.
     @marker = moved_to(@marker, area?.middle() else (0, 0))
     @next_corner = :top_left
   } else if area is some(tiled) {
-    (x, y) = design.place_from(@design(), @marker.x, @marker.y)
+    (x, y) = place_from(design, @design(), @marker.x, @marker.y)
     @marker = moved_to(@marker, tiled.nearest(x, y))
   }
 
@@ -146,13 +147,13 @@ pub fn App.move(edit self, side: Side) {
     :layout => @layout_cursor = @layout_cursor.moved(side, width, height)
     :wall => {
       to = Step { x: @marker.x + side.dx, y: @marker.y + side.dy, entry: side.opposite() }
-      if @design().is_on_wall(to.x, to.y) { @marker = to }
+      if is_on_wall(@design(), to.x, to.y) { @marker = to }
     }
   }
 }
 
 pub fn App.visit_corner(edit self) {
-  area = @design().area() else return
+  area = Area.of(@design()) else return
   @marker = moved_to(@marker, area.corner(@next_corner))
   @next_corner = Corner.all[(Int(@next_corner) + 1) % Corner.all.size]
 }
@@ -172,7 +173,7 @@ pub fn App.marked_ribbon(self) -> Ribbon? {
 // Moves the marker one cell along its ribbon, or turns it around at a loose end or the wall's edge.
 pub fn App.ride(edit self) {
   step = @marked_step() else return
-  @marker = if trail.next(@design(), step) is some(to) and @design().is_on_wall(to.x, to.y) {
+  @marker = if trail.next(@design(), step) is some(to) and is_on_wall(@design(), to.x, to.y) {
     to
   } else {
     trail.reversed(@design(), step)

@@ -1,6 +1,7 @@
 // The tile setter's chart, as text that prints in 80 columns.
+import ./area { Area }
 import ./cell { Cell }
-import ./design { Area, Design }
+import ./design { Design }
 import ./fit { End }
 import ./plan { Border, Face, Plan }
 import ./pose { Pose }
@@ -172,7 +173,7 @@ fn finished_wall(wall: Wall) -> List<Text> {
 }
 
 fn finished_corner(wall: Wall) -> List<Text> {
-  whole = wall.design.area() else panic("a design with a plan has measurements")
+  whole = Area.of(wall.design) else panic("a design with a plan has measurements")
   (width, height) = picture_size(wall.design)
   (right, bottom) = whole.nearest(whole.left + width - 1, whole.top + height - 1)
   shown = Area { ..whole, right, bottom }

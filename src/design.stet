@@ -1,6 +1,6 @@
 // A tile and its table, which together cover a wall with no edge. The *repeat* is the block of
 // tiles that the table describes. Cell (0, 0) of the wall is the top left of a repeat. A design
-// with a site is for a real wall, which is a part of that endless one.
+// with a site is for a real wall, which is a part of that endless one (see area.stet).
 import json { Json }
 import ./cell { Cell }
 import ./layout { Entry, Layout }
@@ -67,59 +67,7 @@ pub fn Design.source_at(self, x: Int, y: Int) -> (Size, Size) {
   @layout.rows[row][column].source(x.floor_mod(size), y.floor_mod(size), size)
 }
 
-// A rectangle of cells, which includes all four of its bounds.
-pub data Area { left: Int, top: Int, right: Int, bottom: Int }
-
-pub fn Area.has(self, x: Int, y: Int) -> Bool { @left <= x <= @right and @top <= y <= @bottom }
-
-pub fn Area.middle(self) -> (Int, Int) { ((@left + @right + 1) / 2, (@top + @bottom + 1) / 2) }
-
-pub fn Area.nearest(self, x: Int, y: Int) -> (Int, Int) {
-  (x.clamp(@left, @right), y.clamp(@top, @bottom))
-}
-
-pub type Corner = top_left | top_right | bottom_right | bottom_left
-
-pub fn Area.corner(self, corner: Corner) -> (Int, Int) {
-  match corner {
-    :top_left => (@left, @top)
-    :top_right => (@right, @top)
-    :bottom_right => (@right, @bottom)
-    :bottom_left => (@left, @bottom)
-  }
-}
-
-// Returns the cells of which anything is left on the real wall. Its top left tile is the first
-// tile's entry in the repeat at (0, 0).
-pub fn Design.area(self) -> Area? {
-  real = try @site
-  size = @tile.size()
-  (left, right) = real.measurements.across().cells(size)
-  (top, bottom) = real.measurements.down().cells(size)
-  (x, y) = (real.first.column * size, real.first.row * size)
-  Area { left: x + left, top: y + top, right: x + right, bottom: y + bottom }
-}
-
-pub fn Design.is_on_wall(self, x: Int, y: Int) -> Bool { @area()?.has(x, y) else true }
-
 pub fn Design.first(self) -> Entry { @site?.first else layout.top_left }
-
-// Returns the column and row of the real wall's tile at a place, counting from 0 as its plan does.
-pub fn Design.plan_tile_at(self, x: Int, y: Int) -> (Int, Int) {
-  (column, row) = @tile_at(x, y)
-  (column - @first().column, row - @first().row)
-}
-
-// Returns the place that's in the same column and row of the plan as (x, y) was in another design,
-// and as near as it can be to the same cell of that tile.
-pub fn Design.place_from(self, other: Design, x: Int, y: Int) -> (Int, Int) {
-  (column, row) = other.plan_tile_at(x, y)
-  size = @tile.size()
-  (
-    (@first().column + column) * size + min(x.floor_mod(other.tile.size()), size - 1),
-    (@first().row + row) * size + min(y.floor_mod(other.tile.size()), size - 1),
-  )
-}
 
 // The first tile outlasts a change of measurements, but goes when they're removed.
 pub fn Design.with_measurements(self, measurements: Measurements?) -> Design {

@@ -1,6 +1,7 @@
 // Chooses the colors of the wall, which are those of İznik ware.
 import colors { ColorSupport }
 import extra/tui { Frame }
+import ./area { Area }
 import ./brush { Ink, Line, Patch, Rgb, Zoom, rgb }
 import ./cell { Cell, Side }
 import ./design { Design }
@@ -147,7 +148,7 @@ pub fn draw_wall(
   colors = trail_colors(wall)
   (column, row) = (frame.columns / 2, frame.rows / 2)
   origin = (column - middle.0 * zoom.cell_size, row - middle.1 * zoom.cell_size / 2)
-  area = wall.design.area()
+  area = Area.of(wall.design)
   brush.paint(edit frame, zoom, origin, (x, y) => {
     if area is some(tiled) and not tiled.has(x, y) { return plaster }
     var patch = wall_patch(wall, colors, x, y)

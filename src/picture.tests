@@ -198,7 +198,7 @@ test "at a real wall's corners, what isn't plaster looks as it does in the endle
   is_far: Bool,
 ) {
   design = sample.design_for(real)
-  area = design.area() else panic("it has no measurements")
+  area = Area.of(design) else panic("it has no measurements")
   (x, y) = if is_far { (area.right, area.bottom) } else { (area.left, area.top) }
   endless = readback.glyphs(drawn(Wall.new(sample.design()), zoom, (x, y), :cell(0, 0)))
   for row, glyphs in readback.glyphs(drawn(Wall.new(design), zoom, (x, y), :cell(0, 0))) {

@@ -2,6 +2,7 @@
 import extra/term_ui as ui
 import extra/tui { Frame, Run, Style }
 import ./app { App, Cursor, Focus }
+import ./area
 import ./brush { Zoom }
 import ./cell { Cell }
 import ./challenge { Challenge }
@@ -142,7 +143,7 @@ fn order_lines(plan: Plan) {
 
 // A ribbon's description can fill the status line, so this has a line of its own.
 fn marker_line(app: App) {
-  (column, row) = app.design().plan_tile_at(app.marker.x, app.marker.y)
+  (column, row) = area.plan_tile_at(app.design(), app.marker.x, app.marker.y)
   style = Style { dim: app.focus is not :wall }
   ui.label("The marker is at column {column + 1}, row {row + 1}.", style: style)
 }

@@ -1,5 +1,6 @@
 // Moving the marker, on the endless wall and on a real one.
 import system { FakeDisk, FakeLog }
+import ../area
 import ../readback
 import ../site { Measurements }
 import ../window { Screen, down, left, measure, right, screen_after, up }
@@ -101,7 +102,7 @@ test "whatever is typed, the marker is never on plaster" (
   _ = screen.press("\t\t")
   for choice in choices.first_items(25) {
     frame = screen.frame_after(keys[choice % keys.size])
-    expect screen.app.design().is_on_wall(screen.marker().0, screen.marker().1)
+    expect area.is_on_wall(screen.app.design(), screen.marker().0, screen.marker().1)
     if frame.cursor is some((x, y)) { expect readback.glyphs(frame)[y][x].0 != '░' }
   }
 }
