@@ -50,15 +50,16 @@ pub data Saved { name: Name, design: Design, is_in_doubt: Bool = false }
 
 pub data Notice { text: Text, is_error: Bool = false }
 
+// A place in the tile.
 pub data Cursor { x: Size = 0, y: Size = 0 }
 
 // A cursor that leaves its grid comes back on the other side, as a ribbon does.
-fn Cursor.moved(self, side: Side, width: Size, height: Size) -> Cursor {
-  Cursor { x: (@x + side.dx).floor_mod(width), y: (@y + side.dy).floor_mod(height) }
+fn Cursor.moved(self, side: Side, size: TileSize) -> Cursor {
+  Cursor { x: (@x + side.dx).floor_mod(size), y: (@y + side.dy).floor_mod(size) }
 }
 
-fn Cursor.kept_within(self, width: Size, height: Size) -> Cursor {
-  Cursor { x: min(@x, width - 1), y: min(@y, height - 1) }
+fn Cursor.kept_within(self, size: TileSize) -> Cursor {
+  Cursor { x: min(@x, size - 1), y: min(@y, size - 1) }
 }
 
 pub type App {
@@ -67,7 +68,7 @@ pub type App {
   pub readonly zoom: Zoom = :near,
   pub readonly focus: Focus = :tile,
   pub readonly tile_cursor: Cursor = Cursor {},
-  pub readonly layout_cursor: Cursor = Cursor {},
+  pub readonly layout_cursor: Entry = layout.top_left,
   // The cell in the middle of the screen, and the side by which the marker came into it.
   pub readonly marker: Step = Step { x: 0, y: 0, entry: :west },
   next_corner: Corner = :top_left,
@@ -102,8 +103,8 @@ fn App.show(edit self, take design: Design, is_opened: Bool = false) {
     @marker = moved_to(@marker, tiled.nearest(x, y))
   }
 
-  @tile_cursor = @tile_cursor.kept_within(design.tile.size(), design.tile.size())
-  @layout_cursor = @layout_cursor.kept_within(design.layout.width(), design.layout.height())
+  @tile_cursor = @tile_cursor.kept_within(design.tile.size())
+  @layout_cursor = design.layout.nearest(@layout_cursor)
   @wall = Frozen.of(Wall.new(design))
   @check_challenge()
 }
@@ -140,11 +141,10 @@ pub fn App.shift_focus(edit self, panels: Int) {
 pub fn App.next_zoom(edit self) { @zoom = Zoom.all[(Int(@zoom) + 1) % Zoom.all.size] }
 
 pub fn App.move(edit self, side: Side) {
-  size = @design().tile.size()
-  (width, height) = (@design().layout.width(), @design().layout.height())
+  Entry { column, row } = @layout_cursor
   match @focus {
-    :tile => @tile_cursor = @tile_cursor.moved(side, size, size)
-    :layout => @layout_cursor = @layout_cursor.moved(side, width, height)
+    :tile => @tile_cursor = @tile_cursor.moved(side, @design().tile.size())
+    :layout => @layout_cursor = @design().layout.entry_for(column + side.dx, row + side.dy)
     :wall => {
       to = Step { x: @marker.x + side.dx, y: @marker.y + side.dy, entry: side.opposite() }
       if is_on_wall(@design(), to.x, to.y) { @marker = to }
@@ -198,8 +198,8 @@ pub fn App.clear_tile(edit self) { @change_tile(Tile.of("·").resized(@design().
 
 // Turns or mirrors the table's tile at the cursor, from the way that it lies now.
 pub fn App.pose_tile(edit self, move: Pose) {
-  Cursor { x, y } = @layout_cursor
-  @change_layout(@design().layout.with_pose(x, y, @design().layout.rows[y][x].then(move)))
+  moved = @design().layout.at(@layout_cursor).then(move)
+  @change_layout(@design().layout.with_pose(@layout_cursor, moved))
 }
 
 pub fn App.grow_layout(edit self, columns: Int, rows: Int) {
@@ -209,9 +209,7 @@ pub fn App.grow_layout(edit self, columns: Int, rows: Int) {
 }
 
 // Starts the real wall from the table's entry at the cursor.
-pub fn App.choose_first(edit self) {
-  @change(@design().starting_from(Entry { column: @layout_cursor.x, row: @layout_cursor.y }))
-}
+pub fn App.choose_first(edit self) { @change(@design().starting_from(@layout_cursor)) }
 
 pub fn App.next_preset(edit self) { @change_layout(@design().layout.next_preset()) }
 

@@ -54,17 +54,16 @@ pub fn Design.tile_at(self, x: Int, y: Int) -> (Int, Int) {
   (x.floor_div(@tile.size()), y.floor_div(@tile.size()))
 }
 
-// Returns the column and row of the table's entry for the tile that covers a place on the wall.
-pub fn Design.entry_at(self, x: Int, y: Int) -> (Size, Size) {
+// Returns the table's entry for the tile that covers a place on the wall.
+pub fn Design.entry_at(self, x: Int, y: Int) -> Entry {
   (column, row) = @tile_at(x, y)
-  (column.floor_mod(@layout.width()), row.floor_mod(@layout.height()))
+  @layout.entry_for(column, row)
 }
 
 // Returns the column and row of the edited tile's cell that a place on the wall is a copy of.
 pub fn Design.source_at(self, x: Int, y: Int) -> (Size, Size) {
-  (column, row) = @entry_at(x, y)
   size = @tile.size()
-  @layout.rows[row][column].source(x.floor_mod(size), y.floor_mod(size), size)
+  @layout.at(@entry_at(x, y)).source(x.floor_mod(size), y.floor_mod(size), size)
 }
 
 pub fn Design.first(self) -> Entry { @site?.first else layout.top_left }

@@ -33,15 +33,30 @@ pub fn Layout.height(self) -> LayoutSize { @rows.size }
 
 pub fn Layout.has(self, entry: Entry) -> Bool { entry.column < @width() and entry.row < @height() }
 
-pub fn Layout.with_pose(self, x: Size, y: Size, pose: Pose) -> Layout {
-  require x < @width() and y < @height()
+// Returns the entry for any column and row of tiles, since the table repeats in every direction.
+pub fn Layout.entry_for(self, column: Int, row: Int) -> Entry {
+  Entry { column: column.floor_mod(@width()), row: row.floor_mod(@height()) }
+}
+
+pub fn Layout.nearest(self, entry: Entry) -> Entry {
+  Entry { column: min(entry.column, @width() - 1), row: min(entry.row, @height() - 1) }
+}
+
+pub fn Layout.at(self, entry: Entry) -> Pose {
+  require @has(entry)
+
+  @rows[entry.row][entry.column]
+}
+
+pub fn Layout.with_pose(self, entry: Entry, pose: Pose) -> Layout {
+  require @has(entry)
 
   var rows = @rows
-  rows[y][x] = pose
+  rows[entry.row][entry.column] = pose
   Layout { rows }
 }
 
-// New rows and columns carry on the pattern, and those that no longer fit are removed.
+// New rows and columns repeat the table as it is now, and those that no longer fit are removed.
 pub fn Layout.resized(self, width: LayoutSize, height: LayoutSize) -> Layout {
   Layout {
     rows: List.filled_by(

@@ -5,6 +5,7 @@ import ./area { Area }
 import ./brush { Ink, Line, Patch, Rgb, Zoom, rgb }
 import ./cell { Cell, Side }
 import ./design { Design }
+import ./layout { Entry }
 import ./tile { Tile }
 import ./trail { Trail }
 import ./wall { Heading, Kind, Ribbon, Wall, heading_of, kind_of }
@@ -98,7 +99,7 @@ fn wall_patch(wall: Wall, colors: [Rgb], x: Int, y: Int) -> Patch {
 
 // What the wall lights up: every copy of one of the tile's cells or of one of the table's entries,
 // or the marker in the middle and the ribbon that it's on.
-pub type Spotlight = cell(x: Size, y: Size) | entry(x: Size, y: Size) | marker(Ribbon?)
+pub type Spotlight = cell(x: Size, y: Size) | entry(Entry) | marker(Ribbon?)
 
 // On a terminal of 16 colors, a mixture may come out as the ground or as another kind. So each kind
 // has a dark color there, for its shadows and faded ribbons.
@@ -156,7 +157,7 @@ pub fn draw_wall(
     lit = patch.ground.halfway_to(glow)
     match spotlight {
       :cell(at_x, at_y) => if wall.design.source_at(x, y) == (at_x, at_y) { patch.ground = lit }
-      :entry(at_x, at_y) => if wall.design.entry_at(x, y) == (at_x, at_y) { patch.ground = lit }
+      :entry(entry) => if wall.design.entry_at(x, y) == entry { patch.ground = lit }
       :marker(marked) => {
         if (x, y) == middle { patch.ground = cursor_ground }
         if marked is some(ribbon) { single_out(edit patch, wall, x, y, ribbon) }

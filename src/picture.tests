@@ -173,7 +173,8 @@ fn lit_cells(wall: Wall, spotlight: Spotlight) -> Text {
 test "the copies of a cell glow where the table puts them, and so do those of an entry" {
   wall = Wall.new(Design.of("─╮ ··", "A↑,A→ B↑,A↓"))
   expect lit_cells(wall, :cell(1, 0)) == ".#...#.. ...#...# #...#... ..#...#."
-  expect lit_cells(wall, :entry(1, 0)) == "..##..## ..##..## ........ ........"
+  expect lit_cells(wall, :entry(Entry { column: 1, row: 0 }))
+    == "..##..## ..##..## ........ ........"
 }
 
 test "a wall of 1850 by 1000 leaves 38 by 20 cells, with plaster all around" {
@@ -183,7 +184,7 @@ test "a wall of 1850 by 1000 leaves 38 by 20 cells, with plaster all around" {
   // The frame has one more cell than the 40 by 20 of the whole tiles, on each side.
   (columns, rows) = (zoom.cell_size, zoom.cell_size / 2)
   var frame = Frame.new((42 * columns, 22 * rows))
-  draw_wall(edit frame, wall, zoom, (20, 10), :entry(0, 0))
+  draw_wall(edit frame, wall, zoom, (20, 10), :entry(layout.top_left))
   for y, row in readback.glyphs(frame) {
     for x, (symbol, _) in row {
       expect (symbol != '░') == (1 <= x / columns - 1 <= 38 and 0 <= y / rows - 1 <= 19)
@@ -315,7 +316,8 @@ test "every ribbon can be told from its ground, and with 16 colors from the othe
 ) {
   wall = Wall.new(sample.design())
   marked = wall.ribbon_at(0, 0, entry)
-  spotlight = [Spotlight.cell(0, 0), :entry(0, 0), :marker(marked), :marker(marked)][focus % 4]
+  spotlight =
+    [Spotlight.cell(0, 0), :entry(layout.top_left), :marker(marked), :marker(marked)][focus % 4]
   for palette in palettes {
     reading = Reading.new(drawn(wall, zoom, (0, 0), spotlight, palette), zoom)
     for row in 0..2 * reach {

@@ -1,7 +1,7 @@
 // What the screen shows.
 import extra/term_ui as ui
 import extra/tui { Frame, Run, Style }
-import ./app { App, Cursor, Focus }
+import ./app { App, Focus }
 import ./area
 import ./brush { Zoom }
 import ./cell { Cell }
@@ -82,8 +82,9 @@ fn layout_panel(app: App) {
     () => for y, row in layout.rows {
       var runs = List<Run>()
       for x, pose in row {
-        is_chosen = app.focus is :layout and app.layout_cursor == Cursor { x, y }
-        is_first = app.design().site?.first == Entry { column: x, row: y }
+        entry = Entry { column: x, row: y }
+        is_chosen = app.focus is :layout and app.layout_cursor == entry
+        is_first = app.design().site?.first == entry
         mark = if is_first { "*" } else { " " }
         runs.push(Run { text: "{mark}{pose.label()} ", style: Style { reverse: is_chosen } })
       }
@@ -96,7 +97,7 @@ fn layout_panel(app: App) {
 fn wall_panel(app: App) {
   spotlight: Spotlight = match app.focus {
     :tile => :cell(app.tile_cursor.x, app.tile_cursor.y)
-    :layout => :entry(app.layout_cursor.x, app.layout_cursor.y)
+    :layout => :entry(app.layout_cursor)
     :wall => :marker(app.marked_ribbon())
   }
 

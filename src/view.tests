@@ -25,7 +25,8 @@ test "the legend shows each kind's own line and color" {
 }
 
 test "the wall's panel is centered on the marker, and lights up what the cursor is on" {
-  (keys, spotlight) = each((right, Spotlight.cell(1, 0)), ("\t{right}", Spotlight.entry(1, 0)))
+  (keys, spotlight) =
+    each((right, Spotlight.cell(1, 0)), ("\t{right}", Spotlight.entry(Entry { column: 1, row: 0 })))
   var screen = Screen.new()
   glyphs = readback.glyphs(screen.frame_after("\t\t{right}{right}{right}{down}\t{keys}"))
   var expected = Frame.new((58, 18))
