@@ -2,9 +2,10 @@
 import ./area { Area }
 import ./cell { Cell }
 import ./design { Design }
-import ./fit { End }
+import ./fit { Cut, End }
 import ./plan { Border, Face, Plan }
 import ./pose { Pose }
+import ./site { Direction, cut_name }
 import ./tile { Tile }
 import ./wall { Kind, Wall }
 
@@ -59,17 +60,20 @@ fn for_real_wall(title: Str, wall: Wall, plan: Plan) -> List<List<Text>> {
 
 fn measurements(plan: Plan) -> List<Text> {
   given = plan.measurements
-  (a, b) = (plan.order(:a).total(), plan.order(:b).total())
-  across = ["the left", "the right", "both left and right"][Int(given.cut_across)]
-  down = ["the top", "the bottom", "both top and bottom"][Int(given.cut_down)]
+  (across, down) = (cut_edges(:across, given.cut_across), cut_edges(:down, given.cut_down))
   [
-    "1. THE WALL, {plan.columns()} across and {plan.rows()} down",
+    "1. THE WALL, {plan.size_text()}",
     "The wall is {given.width} mm wide and {given.height} mm high.",
     "A tile's side is {given.tile_side} mm, and a joint is {given.joint} mm.",
     "Any cuts or gaps are at {across}, and at {down}.",
-    "Paint {a} A and {b} B, with {given.spare_percent}% spares.",
+    "{plan.order_text()}, with {given.spare_percent}% spares.",
     "Columns and rows are numbered from 1 at the top left.",
   ]
+}
+
+fn cut_edges(direction: Direction, cut: Cut) -> Text {
+  if cut is not :both { return "the {cut_name(direction, cut)}" }
+  "both {cut_name(direction, :start)} and {cut_name(direction, :end)}"
 }
 
 // `amount` says how many of a face to paint, or is none if it isn't needed.
@@ -132,7 +136,8 @@ fn edges(plan: Plan) -> List<Text> {
 
 fn edge_line(plan: Plan, border: Border) -> Text {
   fit = plan.fit_at(border)
-  tiles = "{if border.is_across { "column" } else { "row" }} {fit.index_at(border.end) + 1}"
+  tiles =
+    "{if border.direction is :across { "column" } else { "row" }} {fit.index_at(border.end) + 1}"
   is_cut_twice = fit.count() == 1 and End.all.all(end => fit.edge(end) is :cut(_, _))
   when = if is_cut_twice { " after both cuts" } else { "" }
   instruction = match fit.edge(border.end) {

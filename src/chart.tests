@@ -275,6 +275,15 @@ test "the chart gives the measurements, the order and each edge's cut" {
     .contains("Warning! Sliver of 23 mm at the right.")
 }
 
+test "the chart names the edges that were chosen for the cuts" {
+  (cut, words): (Cut, Str) = each(
+    (:start, "the left, and at the top."),
+    (:end, "the right, and at the bottom."),
+    (:both, "both left and right, and at both top and bottom."),
+  )
+  expect chart_for(Measurements { ..site.usual, cut_across: cut, cut_down: cut }).contains(words)
+}
+
 test "the chart gives the gaps, and starts from the first tile" {
   measurements = Measurements { ..site.usual, width: 609, height: 606 }
   design = opening_design.with_measurements(measurements).starting_from(Entry { column: 1, row: 0 })

@@ -6,6 +6,7 @@ import ./challenge { Challenge }
 import ./fit { Cut }
 import ./form { Field, Form, Refused }
 import ./shelf { Name }
+import ./site { Direction }
 
 pub fn show(edit app: App, folder: Path) {
   match app.dialog {
@@ -60,8 +61,8 @@ fn measurements(edit app: App, shown: Form) {
       })
     }
 
-    choose_cut("Cut across", ["left", "right", "both"], edit form.cut_across)
-    choose_cut("Cut down", ["top", "bottom", "both"], edit form.cut_down)
+    choose_cut(:across, edit form.cut_across)
+    choose_cut(:down, edit form.cut_down)
     app.dialog = :measurements(form)
     if app.design().site is not none and ui.button("remove", "Remove the measurements") {
       app.set_measurements(none)
@@ -80,8 +81,9 @@ fn form_row(title: Str, children: fn()) {
   })
 }
 
-// `edges` is in Cut's order.
-fn choose_cut(title: Str, edges: [Str], edit cut: Cut) {
+fn choose_cut(direction: Direction, edit cut: Cut) {
+  title = "Cut {direction.name}"
+  edges = Cut.all.map(each => site.cut_name(direction, each))
   var chosen: Size = Int(cut)
   form_row(title, () => ui.tabs(title, edges, edit chosen))
   cut = Cut.all[chosen]

@@ -3,7 +3,7 @@ import ./design { Design }
 import ./fit { End, Fit }
 import ./layout { Layout }
 import ./pose { Pose }
-import ./site { Measurements }
+import ./site { Direction, Measurements }
 
 // A is the tile as it's painted, and B is its mirror image.
 pub table Face | title: Str                 | is_mirrored: Bool {
@@ -17,11 +17,11 @@ pub data Order { used: Size, spares: Size }
 pub fn Order.total(self) -> Size { @used + @spares }
 
 // The wall's four edges.
-pub table Border | end: End | is_across: Bool {
-  left           | :start   | true
-  right          | :end     | true
-  top            | :start   | false
-  bottom         | :end     | false
+pub table Border | end: End | direction: Direction {
+  left           | :start   | :across
+  right          | :end     | :across
+  top            | :start   | :down
+  bottom         | :end     | :down
 }
 
 pub type Plan {
@@ -115,8 +115,12 @@ proof fn rows_are_covered(plan: Plan, rows: Int) {
 }
 
 pub fn Plan.fit_at(self, border: Border) -> Fit {
-  if border.is_across { @measurements.across() } else { @measurements.down() }
+  if border.direction is :across { @measurements.across() } else { @measurements.down() }
 }
+
+pub fn Plan.size_text(self) -> Text { "{@columns()} across and {@rows()} down" }
+
+pub fn Plan.order_text(self) -> Text { "Paint {@order(:a).total()} A and {@order(:b).total()} B" }
 
 pub fn Plan.sliver_warnings(self) -> List<Text> {
   Border.all.filter_map(border => {

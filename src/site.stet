@@ -33,5 +33,16 @@ pub fn Measurements.down(self) -> Fit {
   Fit { length: @height, side: @tile_side, joint: @joint, cut: @cut_down }
 }
 
+pub type Direction = across | down
+
+// What the painter and the setter call the edge that a cut is at.
+pub table cut_name(direction: Direction, cut: Cut) -> Str {
+  :across | :start => "left"
+  :across | :end   => "right"
+  :down   | :start => "top"
+  :down   | :end   => "bottom"
+  _       | :both  => "both"
+}
+
 // `first` is the table's entry that the wall's top left tile follows.
 pub data Site { measurements: Measurements, first: Entry }

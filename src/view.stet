@@ -136,8 +136,7 @@ fn challenge_line(challenge: Challenge, wall: Wall) {
 }
 
 fn order_lines(plan: Plan) {
-  (a, b) = (plan.order(:a).total(), plan.order(:b).total())
-  ui.text("{plan.columns()} across and {plan.rows()} down. Paint {a} A and {b} B.")
+  ui.text("{plan.size_text()}. {plan.order_text()}.")
   warnings = plan.sliver_warnings()
   if not warnings.is_empty() { ui.text(warnings.join(" "), style: Style { color: :yellow }) }
 }

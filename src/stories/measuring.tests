@@ -13,6 +13,8 @@ test "the box offers the usual measurements, and then the present ones" {
     expect has_words(offered, words)
   }
 
+  expect has_words(offered, "Cut across left right both")
+  expect has_words(offered, "Cut down top bottom both")
   _ = screen.press("\r")
   expect screen.app.design().site?.measurements == site.usual
   expect site.usual.cut_across == :both and site.usual.cut_down == :start
