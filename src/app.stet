@@ -3,19 +3,19 @@ import colors { ColorSupport }
 import io
 import json
 import unicode
-import ./area { Area, Corner, is_on_wall, place_from }
 import ./brush { Zoom }
 import ./cell { Cell, Side }
 import ./challenge { Challenge }
 import ./design { Design, opening_design }
 import ./form { Form }
 import ./layout { Entry, Layout, LayoutSize }
+import ./marker { Marker }
 import ./pose { Pose }
+import ./progress { Progress }
 import ./shelf { Consent, Name }
 import ./site { Measurements }
 import ./tile { Tile, TileSize }
-import ./trail { Step }
-import ./wall { Ribbon, Wall }
+import ./wall { Wall }
 
 const bad_name = "A name can't be empty, begin with a dot or have a slash."
 
@@ -69,21 +69,18 @@ pub type App {
   pub readonly focus: Focus = :tile,
   pub readonly tile_cursor: Cursor = Cursor {},
   pub readonly layout_cursor: Entry = layout.top_left,
-  // The cell in the middle of the screen, and the side by which the marker came into it.
-  pub readonly marker: Step = Step { x: 0, y: 0, entry: :west },
-  next_corner: Corner = :top_left,
+  pub readonly marker: Marker = Marker.new(),
   pub dialog: Dialog = :closed,
   pub notice: Notice? = none,
   // What was last opened or saved.
   pub readonly saved: Saved? = none,
   pub readonly has_quit: Bool = false,
-  pub readonly challenge: Challenge? = none,
-  pub readonly won: Set<Challenge> = Set(),
+  pub readonly progress: Progress = Progress.new(),
   // The whole App is copied for each key, so the designs in its history are shared.
   earlier: List<Frozen<Design>> = [],
   undone: List<Frozen<Design>> = [],
 }
-  claim is_on_wall(@wall.design, @marker.x, @marker.y)
+  claim @marker.is_on(@wall.design)
 
 pub fn App.new(palette: ColorSupport = :true_color) -> App {
   App { wall: Frozen.of(Wall.new(opening_design)), palette }
@@ -93,23 +90,12 @@ pub fn App.design(self) -> read Design { @wall.design }
 
 // Every change to the design comes through here, so that the wall is never out of date.
 fn App.show(edit self, take design: Design, is_opened: Bool = false) {
-  area = Area.of(design)
-  if design.site?.measurements != @design().site?.measurements or (is_opened and area is not none) {
-    // An endless wall's middle is where the marker begins.
-    @marker = moved_to(@marker, area?.middle() else (0, 0))
-    @next_corner = :top_left
-  } else if area is some(tiled) {
-    (x, y) = place_from(design, @design(), @marker.x, @marker.y)
-    @marker = moved_to(@marker, tiled.nearest(x, y))
-  }
-
+  @marker.carry_over(@wall.design, design, is_opened)
   @tile_cursor = @tile_cursor.kept_within(design.tile.size())
   @layout_cursor = design.layout.nearest(@layout_cursor)
   @wall = Frozen.of(Wall.new(design))
-  @check_challenge()
+  @progress.judge(@wall)
 }
-
-fn moved_to(marker: Step, place: (Int, Int)) -> Step { Step { ..marker, x: place.0, y: place.1 } }
 
 fn App.change(edit self, take design: Design) {
   if design == @design() { return }
@@ -145,40 +131,13 @@ pub fn App.move(edit self, side: Side) {
   match @focus {
     :tile => @tile_cursor = @tile_cursor.moved(side, @design().tile.size())
     :layout => @layout_cursor = @design().layout.entry_for(column + side.dx, row + side.dy)
-    :wall => {
-      to = Step { x: @marker.x + side.dx, y: @marker.y + side.dy, entry: side.opposite() }
-      if is_on_wall(@design(), to.x, to.y) { @marker = to }
-    }
+    :wall => @marker.move(@wall.design, side)
   }
 }
 
-pub fn App.visit_corner(edit self) {
-  area = Area.of(@design()) else return
-  @marker = moved_to(@marker, area.corner(@next_corner))
-  @next_corner = Corner.all[(Int(@next_corner) + 1) % Corner.all.size]
-}
+pub fn App.visit_corner(edit self) { @marker.visit_corner(@wall.design) }
 
-// At a crossing, the marker is on the ribbon that runs the way that it was moving.
-fn App.marked_step(self) -> Step? {
-  cell = @design().cell_at(@marker.x, @marker.y)
-  if cell.touches(@marker.entry) { return @marker }
-  Step { ..@marker, entry: try Side.all.first_where(side => cell.touches(side)) }
-}
-
-pub fn App.marked_ribbon(self) -> Ribbon? {
-  step = try @marked_step()
-  @wall.ribbon_at(step.x, step.y, step.entry)
-}
-
-// Moves the marker one cell along its ribbon, or turns it around at a loose end or the wall's edge.
-pub fn App.ride(edit self) {
-  step = @marked_step() else return
-  @marker = if trail.next(@design(), step) is some(to) and is_on_wall(@design(), to.x, to.y) {
-    to
-  } else {
-    trail.reversed(@design(), step)
-  }
-}
+pub fn App.ride(edit self) { @marker.ride(@wall.design) }
 
 pub fn App.paint(edit self, cell: Cell) {
   @change_tile(@design().tile.with_cell(@tile_cursor.x, @tile_cursor.y, cell))
@@ -223,17 +182,12 @@ pub fn App.set_measurements(edit self, measurements: Measurements?) {
 }
 
 pub fn App.list_challenges(edit self) {
-  @dialog = :challenges(if @challenge is some(current) { Int(current) + 1 } else { 1 })
+  @dialog = :challenges(if @progress.chosen is some(current) { Int(current) + 1 } else { 1 })
 }
 
 pub fn App.choose_challenge(edit self, challenge: Challenge?) {
-  @challenge = challenge
+  @progress.choose(challenge, @wall)
   @dialog = :closed
-  @check_challenge()
-}
-
-fn App.check_challenge(edit self) {
-  if @challenge is some(current) and current.is_met(@wall) { @won.add(current) }
 }
 
 pub fn App.has_unsaved_changes(self) -> Bool {

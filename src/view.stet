@@ -98,16 +98,16 @@ fn wall_panel(app: App) {
   spotlight: Spotlight = match app.focus {
     :tile => :cell(app.tile_cursor.x, app.tile_cursor.y)
     :layout => :entry(app.layout_cursor)
-    :wall => :marker(app.marked_ribbon())
+    :wall => :marker(app.marker.ribbon(app.wall))
   }
 
   name = if app.saved is some(saved) { ": {saved.name}" } else { "" }
   title = "Wall{name}{if app.has_unsaved_changes() { " (not saved)" } else { "" }}"
   ui.panel(title, width: :fill, border_style: border(app, :wall), () => {
-    if app.challenge is some(challenge) { challenge_line(challenge, app.wall) }
+    if app.progress.chosen is some(challenge) { challenge_line(challenge, app.wall) }
     if Plan.of(app.design()) is some(plan) { order_lines(plan) }
     ui.canvas((edit frame) => {
-      middle = (app.marker.x, app.marker.y)
+      middle = app.marker.place()
       picture.draw_wall(edit frame, app.wall, app.zoom, middle, spotlight, app.palette)
       keep_even_behind_dialog(edit frame, app)
     })
@@ -143,7 +143,7 @@ fn order_lines(plan: Plan) {
 
 // A ribbon's description can fill the status line, so this has a line of its own.
 fn marker_line(app: App) {
-  (column, row) = area.plan_tile_at(app.design(), app.marker.x, app.marker.y)
+  (column, row) = area.plan_tile_at(app.design(), app.marker.step.x, app.marker.step.y)
   style = Style { dim: app.focus is not :wall }
   ui.label("The marker is at column {column + 1}, row {row + 1}.", style: style)
 }
@@ -162,7 +162,7 @@ fn hint(app: App) -> Text {
     :tile => "A ribbon that reaches the edge may join the next tile. This cell's copies glow."
     :layout => "A is your tile and B its mirror image. The arrow shows where its top goes."
     :wall => {
-      ribbon = app.marked_ribbon() else return "Move onto a ribbon to follow it."
+      ribbon = app.marker.ribbon(app.wall) else return "Move onto a ribbon to follow it."
       app.wall.describe(app.wall.trails[ribbon.index])
     }
   }

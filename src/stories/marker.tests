@@ -24,12 +24,12 @@ test "at a crossing, the marker takes the ribbon that runs its way" {
 test "riding goes around a loop, and turns back at a loose end" {
   var screen = Screen.new()
   _ = screen.press("x4\t\t  ")
-  expect (screen.app.marker.x, screen.app.marker.y) == (-1, -1)
+  expect screen.marker() == (-1, -1)
   _ = screen.press("  ")
-  expect (screen.app.marker.x, screen.app.marker.y) == (0, 0)
+  expect screen.marker() == (0, 0)
 
   expect screen.press("\t5\t\t  ").contains("A broken ribbon, 2 cells from end to end, on 2 tiles")
-  expect (screen.app.marker.x, screen.app.marker.y) == (-1, 0)
+  expect screen.marker() == (-1, 0)
 }
 
 test "e takes the marker to each corner in turn, where the arrows stop" {
