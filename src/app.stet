@@ -4,18 +4,13 @@ import io
 import json
 import unicode
 import ./brush { Zoom }
-import ./cell { Cell, Side }
+import ./cell { Side }
 import ./challenge { Challenge }
 import ./design { Design, opening_design }
+import ./editor { Editor }
 import ./form { Form }
-import ./layout { Entry, Layout, LayoutSize }
-import ./marker { Marker }
-import ./pose { Pose }
-import ./progress { Progress }
 import ./shelf { Consent, Name }
 import ./site { Measurements }
-import ./tile { Tile, TileSize }
-import ./wall { Wall }
 
 const bad_name = "A name can't be empty, begin with a dot or have a slash."
 
@@ -50,75 +45,21 @@ pub data Saved { name: Name, design: Design, is_in_doubt: Bool = false }
 
 pub data Notice { text: Text, is_error: Bool = false }
 
-// A place in the tile.
-pub data Cursor { x: Size = 0, y: Size = 0 }
-
-// A cursor that leaves its grid comes back on the other side, as a ribbon does.
-fn Cursor.moved(self, side: Side, size: TileSize) -> Cursor {
-  Cursor { x: (@x + side.dx).floor_mod(size), y: (@y + side.dy).floor_mod(size) }
-}
-
-fn Cursor.kept_within(self, size: TileSize) -> Cursor {
-  Cursor { x: min(@x, size - 1), y: min(@y, size - 1) }
-}
-
 pub type App {
-  pub readonly wall: Frozen<Wall>,
+  pub editor: Editor,
   pub readonly palette: ColorSupport,
   pub readonly zoom: Zoom = :near,
   pub readonly focus: Focus = :tile,
-  pub readonly tile_cursor: Cursor = Cursor {},
-  pub readonly layout_cursor: Entry = layout.top_left,
-  pub readonly marker: Marker = Marker.new(),
   pub dialog: Dialog = :closed,
   pub notice: Notice? = none,
   // What was last opened or saved.
   pub readonly saved: Saved? = none,
   pub readonly has_quit: Bool = false,
-  pub readonly progress: Progress = Progress.new(),
-  // The whole App is copied for each key, so the designs in its history are shared.
-  earlier: List<Frozen<Design>> = [],
-  undone: List<Frozen<Design>> = [],
-}
-  claim @marker.is_on(@wall.design)
-
-pub fn App.new(palette: ColorSupport = :true_color) -> App {
-  App { wall: Frozen.of(Wall.new(opening_design)), palette }
 }
 
-pub fn App.design(self) -> read Design { @wall.design }
+pub fn App.new(palette: ColorSupport = :true_color) -> App { App { editor: Editor.new(), palette } }
 
-// Every change to the design comes through here, so that the wall is never out of date.
-fn App.show(edit self, take design: Design, is_opened: Bool = false) {
-  @marker.carry_over(@wall.design, design, is_opened)
-  @tile_cursor = @tile_cursor.kept_within(design.tile.size())
-  @layout_cursor = design.layout.nearest(@layout_cursor)
-  @wall = Frozen.of(Wall.new(design))
-  @progress.judge(@wall)
-}
-
-fn App.change(edit self, take design: Design) {
-  if design == @design() { return }
-  @earlier.push(Frozen.of(@design()))
-  @undone.clear()
-  @show(design)
-}
-
-pub fn App.undo(edit self) {
-  design = @earlier.pop() else return
-  @undone.push(Frozen.of(@design()))
-  @show(design.value)
-}
-
-pub fn App.redo(edit self) {
-  design = @undone.pop() else return
-  @earlier.push(Frozen.of(@design()))
-  @show(design.value)
-}
-
-fn App.change_tile(edit self, take tile: Tile) { @change(Design { ..@design(), tile }) }
-
-fn App.change_layout(edit self, take layout: Layout) { @change(@design().with_layout(layout)) }
+pub fn App.design(self) -> read Design { @editor.wall.design }
 
 pub fn App.shift_focus(edit self, panels: Int) {
   @focus = Focus.all[(Int(@focus) + panels).floor_mod(Focus.all.size)]
@@ -127,66 +68,28 @@ pub fn App.shift_focus(edit self, panels: Int) {
 pub fn App.next_zoom(edit self) { @zoom = Zoom.all[(Int(@zoom) + 1) % Zoom.all.size] }
 
 pub fn App.move(edit self, side: Side) {
-  Entry { column, row } = @layout_cursor
   match @focus {
-    :tile => @tile_cursor = @tile_cursor.moved(side, @design().tile.size())
-    :layout => @layout_cursor = @design().layout.entry_for(column + side.dx, row + side.dy)
-    :wall => @marker.move(@wall.design, side)
+    :tile => @editor.move_tile_cursor(side)
+    :layout => @editor.move_layout_cursor(side)
+    :wall => @editor.move_marker(side)
   }
 }
-
-pub fn App.visit_corner(edit self) { @marker.visit_corner(@wall.design) }
-
-pub fn App.ride(edit self) { @marker.ride(@wall.design) }
-
-pub fn App.paint(edit self, cell: Cell) {
-  @change_tile(@design().tile.with_cell(@tile_cursor.x, @tile_cursor.y, cell))
-}
-
-// Turns or mirrors the cell at the cursor.
-pub fn App.pose_cell(edit self, move: Pose) {
-  @paint(move.cell(@design().tile.at(@tile_cursor.x, @tile_cursor.y)))
-}
-
-pub fn App.grow_tile(edit self, cells: Int) {
-  size = TileSize.of(@design().tile.size() + cells) else return
-  @change_tile(@design().tile.resized(size))
-}
-
-pub fn App.clear_tile(edit self) { @change_tile(Tile.of("·").resized(@design().tile.size())) }
-
-// Turns or mirrors the table's tile at the cursor, from the way that it lies now.
-pub fn App.pose_tile(edit self, move: Pose) {
-  moved = @design().layout.at(@layout_cursor).then(move)
-  @change_layout(@design().layout.with_pose(@layout_cursor, moved))
-}
-
-pub fn App.grow_layout(edit self, columns: Int, rows: Int) {
-  width = LayoutSize.of(@design().layout.width() + columns) else return
-  height = LayoutSize.of(@design().layout.height() + rows) else return
-  @change_layout(@design().layout.resized(width, height))
-}
-
-// Starts the real wall from the table's entry at the cursor.
-pub fn App.choose_first(edit self) { @change(@design().starting_from(@layout_cursor)) }
-
-pub fn App.next_preset(edit self) { @change_layout(@design().layout.next_preset()) }
 
 pub fn App.ask_for_measurements(edit self) {
   @dialog = :measurements(Form.of(@design().site?.measurements else site.usual))
 }
 
 pub fn App.set_measurements(edit self, measurements: Measurements?) {
-  @change(@design().with_measurements(measurements))
+  @editor.set_measurements(measurements)
   @dialog = :closed
 }
 
 pub fn App.list_challenges(edit self) {
-  @dialog = :challenges(if @progress.chosen is some(current) { Int(current) + 1 } else { 1 })
+  @dialog = :challenges(if @editor.progress.chosen is some(current) { Int(current) + 1 } else { 1 })
 }
 
 pub fn App.choose_challenge(edit self, challenge: Challenge?) {
-  @progress.choose(challenge, @wall)
+  @editor.choose_challenge(challenge)
   @dialog = :closed
 }
 
@@ -322,7 +225,7 @@ fn App.save(edit self, folder: Path, name: Name, consent: Consent, then: Leaving
       and (@has_unsaved_changes() or not (old self).has_unsaved_changes()))
 
   // A link or a chart's notes say nothing about what the design's file holds, but the rest do.
-  shelf.save(folder, name, @wall, consent) catch e {
+  shelf.save(folder, name, @editor.wall, consent) catch e {
     match e {
       shelf.Linked { file } => @complain("Not saved: {file} is a link. Try another name.")
       shelf.Unasked { consent: needed } => {
@@ -404,9 +307,7 @@ fn App.rename(edit self, folder: Path, pick: Pick, typed: Str, consent: Consent 
 fn App.open(edit self, folder: Path, name: Name) {
   design = shelf.load(folder, name) catch e { return @complain("Can't open {name}: {e}") }
   @saved = Saved { name, design }
-  @earlier.clear()
-  @undone.clear()
-  @show(design, is_opened: true)
+  @editor.open(design)
   @dialog = :closed
 }
 

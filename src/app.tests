@@ -1,5 +1,6 @@
 import sim
 import system { FakeDisk, FakeLog }
+import ./cell { Cell }
 import ./disk { spoil }
 
 with Fs, Disk, FileInfo, FileControl = FakeDisk.new(), Log = FakeLog.new()
@@ -10,20 +11,20 @@ fn is_on_disk(app: App) -> Bool {
 
 test "whatever fails in a save, a design only counts as saved if it's the one in the file" {
   var app = App.new()
-  app.paint(:across)
+  app.editor.paint(:across)
   app.save_as("shelf", "a")
   expect not app.has_unsaved_changes() and is_on_disk(app)
 
-  app.paint(:upright)
+  app.editor.paint(:upright)
   simulate(() => app.save_as("shelf", "a"))
   expect app.has_unsaved_changes() or is_on_disk(app)
-  app.undo()
+  app.editor.undo()
   expect app.has_unsaved_changes() or is_on_disk(app)
 }
 
 test "a failed save under another name leaves the design saved" {
   var app = App.new()
-  app.paint(:across)
+  app.editor.paint(:across)
   app.save_as("shelf", "a")
   Fs.free_bytes = 0
   app.save_as("shelf", "b")
@@ -38,8 +39,8 @@ data Turn { in_second_window: Bool, under_second_name: Bool, act: Act }
 fn play(edit app: App, act: Act, name: Name) {
   file: Literal = if name == "a" { "a.json" } else { "b.json" }
   match act {
-    :paint(cell) => app.paint(cell)
-    :undo => app.undo()
+    :paint(cell) => app.editor.paint(cell)
+    :undo => app.editor.undo()
     :save => app.save_as("shelf", name)
     :replace => app.save("shelf", name, Consent { replacing: :anything })
     :open => app.open("shelf", name)
@@ -59,7 +60,7 @@ test "whatever two windows do, one only leaves unasked if its design can be had 
   leaving: Leaving,
 ) {
   var windows = [App.new(), App.new()]
-  for edit app in windows { app.paint(:across) }
+  for edit app in windows { app.editor.paint(:across) }
   for edit app in windows { app.save_as("shelf", "a") }
   expect windows.all(app => leaves_unasked(app, leaving))
 
@@ -75,7 +76,7 @@ test "whatever two windows do, one only leaves unasked if its design can be had 
 
 test "whichever call fails in a rename, the open design is still saved, under the name in its title" {
   var app = App.new()
-  app.paint(:across)
+  app.editor.paint(:across)
   app.save_as("shelf", "a")
   Fs.failing_calls = [each(0..=80)]
   app.rename("shelf", Pick { name: "a" }, "b")

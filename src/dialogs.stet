@@ -37,7 +37,7 @@ fn challenges(edit app: App, selected: Size) {
     count = Challenge.all.size + 1
     row = ui.list("list", count, selected, height: :fit, i => {
       challenge = Challenge.all.get(i - 1) else return ui.label("  None")
-      is_won = app.progress.won.has(challenge)
+      is_won = app.editor.progress.won.has(challenge)
       line = "{if is_won { "✓" } else { " " }} {challenge.title.pad_end(13)} {challenge.goal}"
       ui.label(line, style: Style { color: if is_won { :green } else { :usual } })
     })

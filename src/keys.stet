@@ -3,6 +3,7 @@ import extra/term_ui as ui
 import extra/tui { Key }
 import ./app { App, Focus }
 import ./cell { Cell, Side }
+import ./editor { Editor }
 import ./pose
 
 // In a line of help, commas separate the keys, and a colon follows each key's name.
@@ -38,48 +39,48 @@ pub fn handle(edit app: App, folder: Path) {
   }
 
   match app.focus {
-    :tile => handle_tile(edit app)
-    :layout => handle_layout(edit app)
-    :wall => handle_wall(edit app)
+    :tile => handle_tile(edit app.editor)
+    :layout => handle_layout(edit app.editor)
+    :wall => handle_wall(edit app.editor)
   }
 
   if ui.is_pressed(:tab) { app.shift_focus(1) }
   if ui.is_pressed(:tab, mods: :shift) { app.shift_focus(-1) }
-  if is_typed('p') { app.next_preset() }
+  if is_typed('p') { app.editor.next_preset() }
   if is_typed('c') { app.list_challenges() }
   if is_typed('w') { app.ask_for_measurements() }
-  if is_typed('u') { app.undo() }
-  if is_typed('r') { app.redo() }
+  if is_typed('u') { app.editor.undo() }
+  if is_typed('r') { app.editor.redo() }
   if is_typed('z') { app.next_zoom() }
   if is_typed('s') { app.ask_for_name() }
   if is_typed('o') { app.ask_to_leave(folder, :to_list) }
   if is_typed('q') { app.ask_to_leave(folder, :to_quit) }
 }
 
-fn handle_tile(edit app: App) {
+fn handle_tile(edit editor: Editor) {
   for cell in Cell.all {
-    if is_typed(Char(u8(Int(cell)) + '0')) { app.paint(cell) }
+    if is_typed(Char(u8(Int(cell)) + '0')) { editor.paint(cell) }
   }
 
-  if is_typed(' ') or ui.is_pressed(:backspace) or ui.is_pressed(:delete) { app.paint(:blank) }
-  if is_typed('t') { app.pose_cell(pose.quarter_turn) }
-  if is_typed('m') { app.pose_cell(pose.mirror) }
-  if is_typed('+') { app.grow_tile(1) }
-  if is_typed('-') { app.grow_tile(-1) }
-  if is_typed('x') { app.clear_tile() }
+  if is_typed(' ') or ui.is_pressed(:backspace) or ui.is_pressed(:delete) { editor.paint(:blank) }
+  if is_typed('t') { editor.pose_cell(pose.quarter_turn) }
+  if is_typed('m') { editor.pose_cell(pose.mirror) }
+  if is_typed('+') { editor.grow_tile(1) }
+  if is_typed('-') { editor.grow_tile(-1) }
+  if is_typed('x') { editor.clear_tile() }
 }
 
-fn handle_layout(edit app: App) {
-  if is_typed('t') { app.pose_tile(pose.quarter_turn) }
-  if is_typed('m') { app.pose_tile(pose.mirror) }
-  if is_typed('+') { app.grow_layout(1, 0) }
-  if is_typed('-') { app.grow_layout(-1, 0) }
-  if is_typed(']') { app.grow_layout(0, 1) }
-  if is_typed('[') { app.grow_layout(0, -1) }
-  if is_typed('f') { app.choose_first() }
+fn handle_layout(edit editor: Editor) {
+  if is_typed('t') { editor.pose_tile(pose.quarter_turn) }
+  if is_typed('m') { editor.pose_tile(pose.mirror) }
+  if is_typed('+') { editor.grow_layout(1, 0) }
+  if is_typed('-') { editor.grow_layout(-1, 0) }
+  if is_typed(']') { editor.grow_layout(0, 1) }
+  if is_typed('[') { editor.grow_layout(0, -1) }
+  if is_typed('f') { editor.choose_first() }
 }
 
-fn handle_wall(edit app: App) {
-  if is_typed(' ') { app.ride() }
-  if is_typed('e') { app.visit_corner() }
+fn handle_wall(edit editor: Editor) {
+  if is_typed(' ') { editor.ride() }
+  if is_typed('e') { editor.visit_corner() }
 }

@@ -46,7 +46,7 @@ fn run_view(edit app: App, folder: Path, edit is_lost: Bool) -> ui.Ending {
 
 // Keeps the work of a painter who was never asked about it. Returns whether it was saved.
 fn rescue(app: App, folder: Path) -> Bool {
-  name = shelf.rescue(folder, app.wall) catch e {
+  name = shelf.rescue(folder, app.editor.wall) catch e {
     Log.line("onetile: can't save your changes, so the design is printed here: {e}")
     return false
   }

@@ -23,11 +23,11 @@ const editor_trim_rows = 6
 
 pub fn show(edit app: App, folder: Path) {
   ui.with_size((columns, rows) => ui.row(height: :fill, () => {
-    editor(app, columns, rows)
+    side_panels(app, columns, rows)
     wall_panel(app)
   }))
 
-  legend(app.wall)
+  legend(app.editor.wall)
   status_line(app)
   help_line(keys.panel_help(app.focus, app.design().site is not none))
   help_line(keys.common_help)
@@ -37,7 +37,7 @@ pub fn show(edit app: App, folder: Path) {
 }
 
 // The tile is glazed if that fits in half of the screen, and otherwise it's drawn in lines.
-fn editor(app: App, columns: Size, rows: Size) {
+fn side_panels(app: App, columns: Size, rows: Size) {
   size = app.design().tile.size()
   glazed_columns = size * Zoom.near.cell_size
   spare_rows = rows - editor_trim_rows - app.design().layout.height()
@@ -56,7 +56,12 @@ fn border(app: App, panel: Focus) -> Style {
 fn tile_panel(app: App, zoom: Zoom) {
   tile = app.design().tile
   columns = tile.size() * zoom.cell_size
-  cursor = if app.focus is :tile { (app.tile_cursor.x, app.tile_cursor.y) } else { none }
+  cursor = if app.focus is :tile {
+    (app.editor.tile_cursor.x, app.editor.tile_cursor.y)
+  } else {
+    none
+  }
+
   ui.panel("Tile {tile.size()}×{tile.size()}", border_style: border(app, :tile), () => {
     ui.row(() => {
       ui.spacer()
@@ -83,7 +88,7 @@ fn layout_panel(app: App) {
       var runs = List<Run>()
       for x, pose in row {
         entry = Entry { column: x, row: y }
-        is_chosen = app.focus is :layout and app.layout_cursor == entry
+        is_chosen = app.focus is :layout and app.editor.layout_cursor == entry
         is_first = app.design().site?.first == entry
         mark = if is_first { "*" } else { " " }
         runs.push(Run { text: "{mark}{pose.label()} ", style: Style { reverse: is_chosen } })
@@ -96,19 +101,19 @@ fn layout_panel(app: App) {
 
 fn wall_panel(app: App) {
   spotlight: Spotlight = match app.focus {
-    :tile => :cell(app.tile_cursor.x, app.tile_cursor.y)
-    :layout => :entry(app.layout_cursor)
-    :wall => :marker(app.marker.ribbon(app.wall))
+    :tile => :cell(app.editor.tile_cursor.x, app.editor.tile_cursor.y)
+    :layout => :entry(app.editor.layout_cursor)
+    :wall => :marker(app.editor.marker.ribbon(app.editor.wall))
   }
 
   name = if app.saved is some(saved) { ": {saved.name}" } else { "" }
   title = "Wall{name}{if app.has_unsaved_changes() { " (not saved)" } else { "" }}"
   ui.panel(title, width: :fill, border_style: border(app, :wall), () => {
-    if app.progress.chosen is some(challenge) { challenge_line(challenge, app.wall) }
+    if app.editor.progress.chosen is some(challenge) { challenge_line(challenge, app.editor.wall) }
     if Plan.of(app.design()) is some(plan) { order_lines(plan) }
     ui.canvas((edit frame) => {
-      middle = app.marker.place()
-      picture.draw_wall(edit frame, app.wall, app.zoom, middle, spotlight, app.palette)
+      middle = app.editor.marker.place()
+      picture.draw_wall(edit frame, app.editor.wall, app.zoom, middle, spotlight, app.palette)
       keep_even_behind_dialog(edit frame, app)
     })
 
@@ -143,7 +148,8 @@ fn order_lines(plan: Plan) {
 
 // A ribbon's description can fill the status line, so this has a line of its own.
 fn marker_line(app: App) {
-  (column, row) = area.plan_tile_at(app.design(), app.marker.step.x, app.marker.step.y)
+  (column, row) =
+    area.plan_tile_at(app.design(), app.editor.marker.step.x, app.editor.marker.step.y)
   style = Style { dim: app.focus is not :wall }
   ui.label("The marker is at column {column + 1}, row {row + 1}.", style: style)
 }
@@ -162,8 +168,9 @@ fn hint(app: App) -> Text {
     :tile => "A ribbon that reaches the edge may join the next tile. This cell's copies glow."
     :layout => "A is your tile and B its mirror image. The arrow shows where its top goes."
     :wall => {
-      ribbon = app.marker.ribbon(app.wall) else return "Move onto a ribbon to follow it."
-      app.wall.describe(app.wall.trails[ribbon.index])
+      ribbon =
+        app.editor.marker.ribbon(app.editor.wall) else return "Move onto a ribbon to follow it."
+      app.editor.wall.describe(app.editor.wall.trails[ribbon.index])
     }
   }
 }

@@ -30,7 +30,7 @@ test "the wall's panel is centered on the marker, and lights up what the cursor 
   var screen = Screen.new()
   glyphs = readback.glyphs(screen.frame_after("\t\t{right}{right}{right}{down}\t{keys}"))
   var expected = Frame.new((58, 18))
-  picture.draw_wall(edit expected, screen.app.wall, :near, (3, 1), spotlight)
+  picture.draw_wall(edit expected, screen.app.editor.wall, :near, (3, 1), spotlight)
   expect glyphs[1..19].map(row => copy row[21..79]) == readback.glyphs(expected)
 }
 

@@ -41,7 +41,7 @@ pub fn Screen.escape(edit self) -> Text {
   @press("")
 }
 
-pub fn Screen.marker(self) -> (Int, Int) { @app.marker.place() }
+pub fn Screen.marker(self) -> (Int, Int) { @app.editor.marker.place() }
 
 // Whether the list is open with just these names, and with that one selected.
 pub fn Screen.lists(edit self, names: [Str], selected: Str) -> Bool {

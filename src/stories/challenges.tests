@@ -19,7 +19,7 @@ test "each challenge in the list can be chosen, and isn't ticked before it's met
   challenge = each(Challenge.all)
   var screen = Screen.new()
   expect screen.press("c{down.repeat(Int(challenge))}\rx").contains(challenge.goal)
-  expect screen.app.progress.chosen == challenge and not screen.press("c").contains("✓")
+  expect screen.app.editor.progress.chosen == challenge and not screen.press("c").contains("✓")
 }
 
 test "a challenge that the wall already meets is ticked when it's chosen, and no other is" {
@@ -30,5 +30,5 @@ test "a challenge that the wall already meets is ticked when it's chosen, and no
 }
 
 test "the opening design leaves every challenge to do" {
-  expect not each(Challenge.all).is_met(App.new().wall)
+  expect not each(Challenge.all).is_met(App.new().editor.wall)
 }

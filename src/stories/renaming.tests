@@ -125,7 +125,7 @@ test "a rename removes a chart that's a link, and keeps what it led to" {
 
   expect text.contains("Renamed deneme to lale.")
   expect not io.exists("shelf/deneme.chart.txt") and not is_link("lale.chart.txt")
-  expect io.read_text("shelf/lale.chart.txt") == chart.write("lale", screen.app.wall)
+  expect io.read_text("shelf/lale.chart.txt") == chart.write("lale", screen.app.editor.wall)
   expect io.read(target) == before
 }
 
@@ -181,7 +181,9 @@ test "if the old chart can't be removed, the list says so, and the title follows
 }
 
 test "in a long list, a renamed design is in view with the message and the keys, at 80 by 24" {
-  for number in 10..40 { shelf.save("shelf", "design {number}", App.new().wall) }
+  for number in 10..40 {
+    shelf.save("shelf", "design {number}", App.new().editor.wall)
+  }
 
   var screen = Screen.new()
   name = "z".repeat(each(4, 40, 240))

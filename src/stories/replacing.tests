@@ -72,7 +72,7 @@ test "a save asks before it drops a chart's notes, even if nothing was painted" 
   expect files() == before and screen.app.has_unsaved_changes() == (painted == "5")
   expect screen.press("s\ry").contains("Saved deneme.json")
   expect shelf.load("shelf", "deneme") == screen.app.design()
-  expect io.read_text("shelf/deneme.chart.txt") == chart.write("deneme", screen.app.wall)
+  expect io.read_text("shelf/deneme.chart.txt") == chart.write("deneme", screen.app.editor.wall)
   expect screen.press("6s\r").contains("Saved deneme.json")
 }
 
@@ -87,7 +87,7 @@ test "a rename asks before it drops a chart's notes" {
   expect files() == before and screen.lists(["deneme"], "deneme")
   expect screen.press("{rename_to("lale")}y").contains("Renamed deneme to lale.")
   expect files().keys() == ["lale.chart.txt", "lale.json"]
-  expect io.read_text("shelf/lale.chart.txt") == chart.write("lale", App.new().wall)
+  expect io.read_text("shelf/lale.chart.txt") == chart.write("lale", App.new().editor.wall)
 }
 
 test "neither a save nor a rename asks about a chart that's untouched or missing" {
