@@ -7,7 +7,7 @@ import ./wall { Ribbon, Wall }
 
 pub type Marker {
   // Its cell, and the side by which it came into that.
-  pub readonly step: Step = Step { x: 0, y: 0, entry: :west },
+  step: Step = Step { x: 0, y: 0, entry: :west },
   next_corner: Corner = :top_left,
 }
 

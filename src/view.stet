@@ -7,6 +7,7 @@ import ./brush { Zoom }
 import ./cell { Cell }
 import ./challenge { Challenge }
 import ./dialogs
+import ./editor { Cursor, Editor }
 import ./keys
 import ./layout { Entry }
 import ./picture { Spotlight }
@@ -56,12 +57,8 @@ fn border(app: App, panel: Focus) -> Style {
 fn tile_panel(app: App, zoom: Zoom) {
   tile = app.design().tile
   columns = tile.size() * zoom.cell_size
-  cursor = if app.focus is :tile {
-    (app.editor.tile_cursor.x, app.editor.tile_cursor.y)
-  } else {
-    none
-  }
-
+  Cursor { x, y } = app.editor.tile_cursor
+  cursor = if app.focus is :tile { (x, y) } else { none }
   ui.panel("Tile {tile.size()}×{tile.size()}", border_style: border(app, :tile), () => {
     ui.row(() => {
       ui.spacer()
@@ -100,20 +97,20 @@ fn layout_panel(app: App) {
 }
 
 fn wall_panel(app: App) {
+  Editor { wall, tile_cursor, layout_cursor, marker, progress, .. } = app.editor
   spotlight: Spotlight = match app.focus {
-    :tile => :cell(app.editor.tile_cursor.x, app.editor.tile_cursor.y)
-    :layout => :entry(app.editor.layout_cursor)
-    :wall => :marker(app.editor.marker.ribbon(app.editor.wall))
+    :tile => :cell(tile_cursor.x, tile_cursor.y)
+    :layout => :entry(layout_cursor)
+    :wall => :marker(marker.ribbon(wall))
   }
 
   name = if app.saved is some(saved) { ": {saved.name}" } else { "" }
   title = "Wall{name}{if app.has_unsaved_changes() { " (not saved)" } else { "" }}"
   ui.panel(title, width: :fill, border_style: border(app, :wall), () => {
-    if app.editor.progress.chosen is some(challenge) { challenge_line(challenge, app.editor.wall) }
+    if progress.chosen is some(challenge) { challenge_line(challenge, wall) }
     if Plan.of(app.design()) is some(plan) { order_lines(plan) }
     ui.canvas((edit frame) => {
-      middle = app.editor.marker.place()
-      picture.draw_wall(edit frame, app.editor.wall, app.zoom, middle, spotlight, app.palette)
+      picture.draw_wall(edit frame, wall, app.zoom, marker.place(), spotlight, app.palette)
       keep_even_behind_dialog(edit frame, app)
     })
 
@@ -148,8 +145,8 @@ fn order_lines(plan: Plan) {
 
 // A ribbon's description can fill the status line, so this has a line of its own.
 fn marker_line(app: App) {
-  (column, row) =
-    area.plan_tile_at(app.design(), app.editor.marker.step.x, app.editor.marker.step.y)
+  (x, y) = app.editor.marker.place()
+  (column, row) = area.plan_tile_at(app.design(), x, y)
   style = Style { dim: app.focus is not :wall }
   ui.label("The marker is at column {column + 1}, row {row + 1}.", style: style)
 }
@@ -168,9 +165,9 @@ fn hint(app: App) -> Text {
     :tile => "A ribbon that reaches the edge may join the next tile. This cell's copies glow."
     :layout => "A is your tile and B its mirror image. The arrow shows where its top goes."
     :wall => {
-      ribbon =
-        app.editor.marker.ribbon(app.editor.wall) else return "Move onto a ribbon to follow it."
-      app.editor.wall.describe(app.editor.wall.trails[ribbon.index])
+      Editor { wall, marker, .. } = app.editor
+      ribbon = marker.ribbon(wall) else return "Move onto a ribbon to follow it."
+      wall.describe(wall.trails[ribbon.index])
     }
   }
 }
