@@ -41,7 +41,7 @@ pub type App {
   pub readonly has_quit: Bool = false,
 }
 
-pub fn App.new(palette: ColorSupport = :true_color) -> App { App { editor: Editor.new(), palette } }
+pub fn App.new(palette: ColorSupport) -> App { App { editor: Editor.new(), palette } }
 
 pub fn App.design(self) -> read Design { @editor.wall.design }
 

@@ -11,7 +11,7 @@ fn is_on_disk(app: App) -> Bool {
 }
 
 test "whatever fails in a save, a design only counts as saved if it's the one in the file" {
-  var app = App.new()
+  var app = App.new(:true_color)
   app.editor.paint(:across)
   app.save_as("shelf", "a")
   expect not app.has_unsaved_changes() and is_on_disk(app)
@@ -24,7 +24,7 @@ test "whatever fails in a save, a design only counts as saved if it's the one in
 }
 
 test "a failed save under another name leaves the design saved" {
-  var app = App.new()
+  var app = App.new(:true_color)
   app.editor.paint(:across)
   app.save_as("shelf", "a")
   Fs.free_bytes = 0
@@ -60,7 +60,7 @@ test "whatever two windows do, one only leaves unasked if its design can be had 
   turns: List<Turn>,
   leaving: Leaving,
 ) {
-  var windows = [App.new(), App.new()]
+  var windows = [App.new(:true_color), App.new(:true_color)]
   for edit app in windows { app.editor.paint(:across) }
   for edit app in windows { app.save_as("shelf", "a") }
   expect windows.all(app => leaves_unasked(app, leaving))
@@ -76,7 +76,7 @@ test "whatever two windows do, one only leaves unasked if its design can be had 
 }
 
 test "whichever call fails in a rename, the open design is still saved, under the name in its title" {
-  var app = App.new()
+  var app = App.new(:true_color)
   app.editor.paint(:across)
   app.save_as("shelf", "a")
   Fs.failing_calls = [each(0..=80)]
@@ -94,7 +94,7 @@ fn contents() -> List<Text> {
 test "whatever two windows have done, a rename loses no design, and lists what's there" (
   turns: List<Turn>,
 ) {
-  var windows = [App.new(), App.new()]
+  var windows = [App.new(:true_color), App.new(:true_color)]
   for edit app in windows { app.save_as("shelf", "a") }
   for turn in turns.first_items(12) {
     (name, other): (Name, Name) = if turn.under_second_name { ("b", "a") } else { ("a", "b") }

@@ -1,29 +1,7 @@
 // Draws a grid of cells on a terminal, as lines or as glazed ribbons of half-block pixels.
 import extra/tui { Frame, Style }
 import ./cell { Cell, Side }
-
-pub data Rgb { red: u8, green: u8, blue: u8 }
-
-pub fn rgb(red: u8, green: u8, blue: u8) -> Rgb { Rgb { red, green, blue } }
-pub fn Rgb.color(self) -> tui.Color { :rgb(@red, @green, @blue) }
-
-pub fn Rgb.halfway_to(self, other: Rgb) -> Rgb {
-  rgb(mean(@red, other.red), mean(@green, other.green), mean(@blue, other.blue))
-}
-
-fn mean(a: u8, b: u8) -> u8 { u8((Int(a) + b) / 2) }
-
-// The symbols are for the four bends, in Cell's order, and then for across and upright.
-pub table Line | symbols: [Str; 6] {
-  round        | ["╭", "╮", "╰", "╯", "─", "│"]
-  double       | ["╔", "╗", "╚", "╝", "═", "║"]
-  dashed       | ["┌", "┐", "└", "┘", "╌", "╎"]
-  heavy        | ["┏", "┓", "┗", "┛", "━", "┃"]
-}
-
-// How to draw the ribbon at one side of a cell. `tip` is the color of its last pixels there.
-// If there's a `dark`, it's used where a color would otherwise be mixed with the ground.
-pub data Ink { color: Rgb, tip: Rgb, line: Line, dark: Rgb? = none }
+import ./ink { Ink, Rgb }
 
 // `inks` is in Side's order, and has an ink for each side that the cell touches.
 pub data Patch {
@@ -152,10 +130,10 @@ fn pixel(patch: Patch, zoom: Zoom, x: Int, y: Int) -> Rgb? {
     // Each side paints its own half of the ribbon.
     if not is_on_ribbon or toward_side < toward_exit { continue }
     ink = patch.ink(side)
-    color = if toward_side == size - 1 { ink.tip } else { ink.color }
-    if not patch.cell.passes_under(side) { return color }
+    is_tip = toward_side == size - 1
+    if not patch.cell.passes_under(side) { return ink.color_at(is_tip) }
     is_in_shadow = toward_side == zoom.ribbon_width + 1
-    found = if is_in_shadow { ink.dark else color.halfway_to(patch.ground) } else { color }
+    found = if is_in_shadow { ink.shadow_at(is_tip, patch.ground) } else { ink.color_at(is_tip) }
   }
 
   found

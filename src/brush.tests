@@ -1,8 +1,7 @@
+import ./ink { rgb, white }
 import ./pose { Pose }
 import ./readback
 import ./tile { Tile }
-
-const white = rgb(255, 255, 255)
 
 fn plain(cell: Cell) -> Patch {
   Patch.in_one_ink(cell, rgb(0, 0, 0), Ink { color: white, tip: white, line: :round })

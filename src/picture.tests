@@ -7,19 +7,19 @@ test "a ribbon keeps one color across cells and seams, and the color tells its k
   sample: Sample,
 ) {
   wall = Wall.new(sample.design())
-  colors = trail_colors(wall)
+  inks = trail_inks(wall, :true_color)
   for y in -8..8 {
     for x in -8..8 {
-      patch = wall_patch(wall, colors, x, y)
+      patch = wall_patch(wall, inks, x, y)
       for side in Side.all {
         exit = patch.cell.exit(side) else continue
         ink = patch.inks[Int(side)] else panic("a ribbon has no ink")
         ribbon = wall.ribbon_at(x, y, side) else panic("a ribbon wasn't followed")
-        expect Kind.all.filter(kind => shades(kind).has(ink.color)) == [wall.kind(ribbon)]
+        expect Kind.all.filter(kind => colors_of(kind).has(ink.color)) == [wall.kind(ribbon)]
         expect patch.inks[Int(exit)]?.color == ink.color
 
         // A loose end is marked, and only a broken ribbon has one.
-        beyond = wall_patch(wall, colors, x + side.dx, y + side.dy).inks[Int(side.opposite())]
+        beyond = wall_patch(wall, inks, x + side.dx, y + side.dy).inks[Int(side.opposite())]
         match beyond {
           some(joined) => { expect joined.color == ink.color and ink.tip == ink.color }
           none => { expect ink.tip != ink.color and wall.kind(ribbon) == :broken }
@@ -31,7 +31,7 @@ test "a ribbon keeps one color across cells and seams, and the color tells its k
 
 test "bands that run different ways get different shades" {
   weave = Wall.new(Design.of("┿", "A↑,A→ A→,A↑"))
-  expect Set.of(trail_colors(weave)).size == 2
+  expect Set.of(trail_inks(weave, :true_color).map(ink => ink.color)).size == 2
 }
 
 // Returns the color that the terminal is asked for.
@@ -48,8 +48,8 @@ fn in_256_colors(color: Rgb) -> Rgb {
 }
 
 test "bands are gold on a terminal of 256 colors" {
-  for shade in trail_colors(Wall.new(Design.of("─── ─── ───", "A↑"))) {
-    seen = in_256_colors(shade)
+  for ink in trail_inks(Wall.new(Design.of("─── ─── ───", "A↑")), :ansi256) {
+    seen = in_256_colors(ink.color)
 
     // Its hue is nearer to yellow than to red.
     expect 2 * Int(seen.green) > Int(seen.red) + seen.blue
@@ -65,15 +65,16 @@ test "on every terminal with color, a shade looks more like its own kind than li
   if kind == other { return }
 
   // The legend shows each kind's first shade.
-  (own_key, other_key) = (shades(kind)[0], shades(other)[0])
-  for shade in shades(kind) {
+  (own_key, other_key) = (colors_of(kind)[0], colors_of(other)[0])
+  for shade in colors_of(kind) {
     expect distance(shade, own_key) < distance(shade, other_key)
 
     seen = in_256_colors(shade)
     expect distance(seen, in_256_colors(own_key)) < distance(seen, in_256_colors(other_key))
 
     // Terminals choose their own 16 colors, so all that's known is that two of them differ.
-    expect shades(other).all(each => shown(each.color(), :ansi16) != shown(shade.color(), :ansi16))
+    expect colors_of(other)
+      .all(each => shown(each.color(), :ansi16) != shown(shade.color(), :ansi16))
   }
 }
 
@@ -118,7 +119,7 @@ test "zoomed out, each cell is in its place, in the line and a color of its kind
         else continue
       kind = wall.kind(wall.ribbon_at(at_x, at_y, top) else panic("a ribbon wasn't followed"))
       expect symbols_for(kind).words().list()[Int(cell)].contains("{symbol}")
-      expect shades(kind).any(shade => shade.color() == style.color)
+      expect colors_of(kind).any(shade => shade.color() == style.color)
     }
   }
 }
@@ -151,7 +152,7 @@ test "glaze reaches each side that a cell touches, in a color of its kind" (
           continue
         }
 
-        expect shades(wall.kind(ribbon)).any(shade => shade.color() == color)
+        expect colors_of(wall.kind(ribbon)).any(shade => shade.color() == color)
       }
     }
   }
@@ -184,7 +185,7 @@ test "a wall of 1850 by 1000 leaves 38 by 20 cells, with plaster all around" {
   // The frame has one more cell than the 40 by 20 of the whole tiles, on each side.
   (columns, rows) = (zoom.cell_size, zoom.cell_size / 2)
   var frame = Frame.new((42 * columns, 22 * rows))
-  draw_wall(edit frame, wall, zoom, (20, 10), :entry(layout.top_left))
+  draw_wall(edit frame, wall, zoom, (20, 10), :entry(layout.top_left), :true_color)
   for y, row in readback.glyphs(frame) {
     for x, (symbol, _) in row {
       expect (symbol != '░') == (1 <= x / columns - 1 <= 38 and 0 <= y / rows - 1 <= 19)
@@ -225,13 +226,13 @@ test "the marker's ribbon keeps its color, and its copies fade" {
   wall = Wall.new(Design.of("─", "A↑"))
   rows = readback.glyphs(drawn(wall, :lines, (0, 0), :marker(wall.ribbon_at(0, 0, :west))))
   for y, row in rows {
-    expect row.all(((_, style)) => (style.color == shades(:endless)[0].color()) == (y == reach))
+    expect row.all(((_, style)) => (style.color == colors_of(:endless)[0].color()) == (y == reach))
   }
 }
 
 test "the editor shows the tile as it's painted, with the cursor on its cell" {
   var frame = Frame.new((6, 3))
-  draw_tile(edit frame, Tile.of("─╮· ·╰─ ···"), :lines, (2, 1))
+  draw_tile(edit frame, Tile.of("─╮· ·╰─ ···"), :lines, (2, 1), :true_color)
   expect frame.text().lines().first_items(2).map(line => "{line.trim_end()}") == ["──╮", "  ╰───"]
   expect frame.cursor == (4, 1)
   expect readback.glyphs(frame)[1][4].1.background == cursor_ground.color()
@@ -239,7 +240,7 @@ test "the editor shows the tile as it's painted, with the cursor on its cell" {
 
 fn in_editor(tile: Tile, zoom: Zoom) -> List<List<(Char, tui.Style)>> {
   var frame = Frame.new((tile.size() * zoom.cell_size, tile.size() * zoom.cell_size / 2))
-  draw_tile(edit frame, tile, zoom, none)
+  draw_tile(edit frame, tile, zoom, none, :true_color)
   readback.glyphs(frame)
 }
 
@@ -282,7 +283,7 @@ fn Reading.specks(self, column: Int, row: Int, cell: Cell) -> List<Speck> {
 
   size = @zoom.cell_size
   var frame = Frame.new((size, size / 2))
-  ink = Ink { color: white, tip: white, line: :round }
+  ink = Ink.new(:white, :round, :true_color)
   brush.paint(edit frame, @zoom, (0, 0), (_, _) => Patch.in_one_ink(cell, rgb(0, 0, 0), ink))
   shape = readback.pixels(frame)
   lower = Side.all.first_where(side => cell.touches(side) and cell.passes_under(side)) else top

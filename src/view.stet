@@ -16,10 +16,10 @@ import ./wall { Kind, Wall }
 
 const muted = Style { dim: true }
 
-// The palette is the narrowest that the editor can be.
-const palette_columns = 18
+// The row of the cells' symbols is the narrowest that the editor can be.
+const symbols_columns = 18
 
-// The palette, and the borders of the tile and the table.
+// The cells' keys and symbols, and the borders of the tile and the table.
 const editor_trim_rows = 6
 
 pub fn show(edit app: App, folder: Path) {
@@ -44,7 +44,7 @@ fn side_panels(app: App, columns: Size, rows: Size) {
   spare_rows = rows - editor_trim_rows - app.design().layout.height()
   fits = glazed_columns <= columns / 2 and glazed_columns / 2 <= spare_rows
   zoom = if fits { Zoom.near } else { Zoom.lines }
-  ui.column(width: :fixed(max(size * zoom.cell_size, palette_columns) + 2), () => {
+  ui.column(width: :fixed(max(size * zoom.cell_size, symbols_columns) + 2), () => {
     tile_panel(app, zoom)
     layout_panel(app)
   })
@@ -176,7 +176,11 @@ fn legend(wall: Wall) {
   var runs: List<Run> = [Run { text: "Each repeat:" }]
   for kind in Kind.all {
     swatch = picture.line_for(kind).symbols[4].repeat(2)
-    runs.push(Run { text: "  {swatch} ", style: Style { color: picture.shades(kind)[0].color() } })
+    runs.push(Run {
+      text: "  {swatch} ",
+      style: Style { color: picture.colors_of(kind)[0].color() },
+    })
+
     runs.push(Run { text: wall.count_text(kind), style: Style { dim: wall.count(kind) == 0 } })
   }
 

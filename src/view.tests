@@ -21,7 +21,7 @@ test "the legend shows each kind's own line and color" {
   expect frame.text().contains("── 5 closed loops  ══ 2 endless bands  ╌╌ 0 broken ribbons")
   colors =
     frame.runs()[20].filter(run => run.style.color is :rgb(_, _, _)).map(run => run.style.color)
-  expect colors == Kind.all.map(kind => picture.shades(kind)[0].color())
+  expect colors == Kind.all.map(kind => picture.colors_of(kind)[0].color())
 }
 
 test "the wall's panel is centered on the marker, and lights up what the cursor is on" {
@@ -30,7 +30,7 @@ test "the wall's panel is centered on the marker, and lights up what the cursor 
   var screen = Screen.new()
   glyphs = readback.glyphs(screen.frame_after("\t\t{right}{right}{right}{down}\t{keys}"))
   var expected = Frame.new((58, 18))
-  picture.draw_wall(edit expected, screen.app.editor.wall, :near, (3, 1), spotlight)
+  picture.draw_wall(edit expected, screen.app.editor.wall, :near, (3, 1), spotlight, :true_color)
   expect glyphs[1..19].map(row => copy row[21..79]) == readback.glyphs(expected)
 }
 

@@ -25,7 +25,7 @@ pub fn rename_to(typed: Str) -> Text { "n\x15{typed}\r" }
 pub data Screen { app: App, session: ui.Session }
 
 pub fn Screen.new(size: (Int, Int) = (80, 24)) -> Screen {
-  Screen { app: App.new(), session: ui.Session.new(size) }
+  Screen { app: App.new(:true_color), session: ui.Session.new(size) }
 }
 
 pub fn Screen.frame_after(edit self, keys: Str) -> Frame {

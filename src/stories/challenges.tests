@@ -1,7 +1,8 @@
 // Choosing a challenge, and meeting it.
 import system { FakeDisk, FakeLog }
-import ../app { App }
 import ../challenge { Challenge }
+import ../design { opening_design }
+import ../wall { Wall }
 import ../window { Screen, down, left, right, up }
 
 with Fs, Disk, FileInfo, FileControl = FakeDisk.new(), Log = FakeLog.new()
@@ -30,5 +31,5 @@ test "a challenge that the wall already meets is ticked when it's chosen, and no
 }
 
 test "the opening design leaves every challenge to do" {
-  expect not each(Challenge.all).is_met(App.new().editor.wall)
+  expect not each(Challenge.all).is_met(Wall.new(opening_design))
 }

@@ -1,7 +1,7 @@
 // Painting the tile, arranging the table, and undo.
 import system { FakeDisk, FakeLog }
-import ../app { App, Focus }
-import ../design { Design }
+import ../app { Focus }
+import ../design { Design, opening_design }
 import ../layout { Layout, Preset }
 import ../tile { Tile }
 import ../window { Screen, down, left, right, screen_after, up }
@@ -63,7 +63,7 @@ test "p goes through every preset" {
 test "keys don't reach the tile while a dialog is open" {
   var screen = Screen.new()
   _ = screen.press("cx7p")
-  expect screen.app.design() == App.new().design()
+  expect screen.app.design() == opening_design
 }
 
 test "a key that changes nothing isn't a step to undo, and a new change ends redo" {

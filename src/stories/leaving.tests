@@ -1,8 +1,7 @@
 // Leaving a design, by quitting or by opening another.
 import io
 import system { FakeDisk, FakeLog }
-import ../app { App }
-import ../design { Design }
+import ../design { Design, opening_design }
 import ../disk { Spoil, is_in_a_file, note, spoil }
 import ../shelf
 import ../window { Screen, down, rename_to, screen_after, with_deneme }
@@ -129,7 +128,7 @@ test "Enter in the list asks if the design's file was removed, and Esc keeps it 
     expect screen.press("q").contains("Save first?")
   } else {
     expect screen.press("d").contains("Wall: deneme") and screen.app.dialog is :closed
-    expect screen.app.design() == App.new().design()
+    expect screen.app.design() == opening_design
   }
 }
 
@@ -166,7 +165,7 @@ test "no run of keys panics, or quits with unsaved work that wasn't discarded" (
     _ = screen.press("")
     if screen.session.has_quit() {
       expect event == :key(:char('d'), :plain)
-        or screen.app.design() == App.new().design()
+        or screen.app.design() == opening_design
         or shelf.names("shelf").any(name => shelf.load("shelf", name) == screen.app.design())
       return
     }

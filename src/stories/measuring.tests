@@ -1,6 +1,6 @@
 // Giving a real wall's measurements and its first tile.
 import system { FakeDisk, FakeLog }
-import ../app { App }
+import ../design { opening_design }
 import ../site { Measurements }
 import ../window { Screen, down, has_words, left, measure, right, screen_after }
 
@@ -38,7 +38,7 @@ test "a bad value is refused with its field and range, and what was typed stays"
   text = screen.press("w\x15{typed}\t\x15777\r")
   expect text.contains("Width must be a whole number from 100 to 20000 mm.")
   expect has_words(text, "Width {typed}".trim()) and has_words(text, "Height 777")
-  expect screen.app.design() == App.new().design()
+  expect screen.app.design() == opening_design
 
   // The cursor is back in the bad field.
   _ = screen.press("\x15555\r")

@@ -1,8 +1,9 @@
 // Renaming a design from the list.
 import io
 import system { FakeDisk, FakeLog }
-import ../app { App, Pick }
+import ../app { Pick }
 import ../chart
+import ../design { opening_design }
 import ../disk { Spoil, files, is_link, note, spoil }
 import ../shelf
 import ../wall { Wall }
@@ -29,7 +30,7 @@ test "n renames the selected design, without opening it" {
   expect files().size == 6 and others.all(file => files()[file] == before[file])
   expect files().has("lale.json")
   expect io.read_text("shelf/lale.chart.txt").starts_with("Setter's chart: lale\n")
-  expect screen.app.design() == App.new().design() and not text.contains("Wall:")
+  expect screen.app.design() == opening_design and not text.contains("Wall:")
   expect screen.press("\r").contains("Wall: lale") and screen.app.design() == deneme
 }
 
@@ -182,7 +183,7 @@ test "if the old chart can't be removed, the list says so, and the title follows
 
 test "in a long list, a renamed design is in view with the message and the keys, at 80 by 24" {
   for number in 10..40 {
-    shelf.save("shelf", "design {number}", App.new().editor.wall)
+    shelf.save("shelf", "design {number}", Wall.new(opening_design))
   }
 
   var screen = Screen.new()

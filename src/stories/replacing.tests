@@ -1,11 +1,11 @@
 // The question before a save or a rename loses another design or a chart's notes.
 import io
 import system { FakeDisk, FakeLog }
-import ../app { App }
 import ../chart
-import ../design { Design }
+import ../design { Design, opening_design }
 import ../disk { Spoil, files, is_in_a_file, note, spoil }
 import ../shelf
+import ../wall { Wall }
 import ../window { Screen, has_words, rename_to, screen_after, with_deneme }
 
 with Fs, Disk, FileInfo, FileControl = FakeDisk.new(), Log = FakeLog.new()
@@ -87,7 +87,7 @@ test "a rename asks before it drops a chart's notes" {
   expect files() == before and screen.lists(["deneme"], "deneme")
   expect screen.press("{rename_to("lale")}y").contains("Renamed deneme to lale.")
   expect files().keys() == ["lale.chart.txt", "lale.json"]
-  expect io.read_text("shelf/lale.chart.txt") == chart.write("lale", App.new().editor.wall)
+  expect io.read_text("shelf/lale.chart.txt") == chart.write("lale", Wall.new(opening_design))
 }
 
 test "neither a save nor a rename asks about a chart that's untouched or missing" {
