@@ -1,48 +1,51 @@
 // Holds what the view draws until the terminal takes it. A view that drew on the terminal itself
 // couldn't return while that's frozen, so its work couldn't be rescued.
+//
+// The view draws on a ScreenViaOutbox, which adds to the Outbox, which `send_during` empties.
 import screen_io { ScreenIo }
 import tasks
 
-pub type Backlog { unsent: Text = "", is_closed: Bool = false, notify: tasks.Notify }
+// The text that has been drawn, but that the terminal hasn't taken yet.
+pub shared port Outbox = OutboxState { text, is_empty, is_open, changes, add, drop_first, close }
 
-pub shared port Unsent = Backlog { text, is_empty, is_open, changes, add, drop_first, close }
+type OutboxState { unsent: Text = "", is_closed: Bool = false, notify: tasks.Notify }
 
-pub fn Backlog.new() -> Backlog { Backlog { notify: tasks.Notify.new() } }
+pub fn new() -> OutboxState { OutboxState { notify: tasks.Notify.new() } }
 
-fn Backlog.text(self) -> Text { @unsent }
-fn Backlog.is_empty(self) -> Bool { @unsent.is_empty() }
-fn Backlog.is_open(self) -> Bool { not @is_closed }
-fn Backlog.changes(self) -> tasks.Notify { @notify }
+fn OutboxState.text(self) -> Text { @unsent }
+fn OutboxState.is_empty(self) -> Bool { @unsent.is_empty() }
+fn OutboxState.is_open(self) -> Bool { not @is_closed }
+fn OutboxState.changes(self) -> tasks.Notify { @notify }
 
-fn Backlog.add(edit self, more: Str) {
+fn OutboxState.add(edit self, more: Str) {
   @unsent.add(more)
   @notify.wake_all()
 }
 
-fn Backlog.drop_first(edit self, size: Size) {
+fn OutboxState.drop_first(edit self, size: Size) {
   @unsent = copy @unsent[size..]
   @notify.wake_all()
 }
 
-fn Backlog.close(edit self) {
+fn OutboxState.close(edit self) {
   @is_closed = true
   @notify.wake_all()
 }
 
-// A screen whose every wait for the terminal can be canceled.
-pub data Outbox {}
+// Stands in for the real screen. Its every wait for the terminal can be canceled.
+pub data ScreenViaOutbox {}
 
-pub Outbox is ScreenIo {
+pub ScreenViaOutbox is ScreenIo {
   forward size, palette, is_full_screen, hold, release, read, wait_for_resize
 
   // This waits for the last frame, so that frames don't pile up behind a slow terminal.
   fn draw(self, text: Str) -> ScreenIo.draw {
     if not wait_until_sent() { return :canceled }
-    Unsent.add(text)
+    Outbox.add(text)
     :done
   }
 
-  fn write(self, text: Str) { Unsent.add(text) }
+  fn write(self, text: Str) { Outbox.add(text) }
 
   fn suspend(self) -> ScreenIo.suspend {
     if wait_until_sent() { ScreenIo.suspend() } else { :canceled }
@@ -50,14 +53,14 @@ pub Outbox is ScreenIo {
 }
 
 // Returns false if the wait is canceled.
-pub fn wait_until_sent() -> Bool { Unsent.changes().wait_until(() => Unsent.is_empty()) }
+pub fn wait_until_sent() -> Bool { Outbox.changes().wait_until(() => Outbox.is_empty()) }
 
 // Runs `work`, while another task sends all that it draws to the terminal, even after a signal.
 pub fn send_during<R: Plain>(work: fn() -> R) -> R {
   (outcome, _) = tasks.all(
     () => {
       finished = work()
-      Unsent.close()
+      Outbox.close()
       finished
     },
     () => tasks.uncanceled(forever, send),
@@ -67,10 +70,10 @@ pub fn send_during<R: Plain>(work: fn() -> R) -> R {
 }
 
 fn send() {
-  while Unsent.is_open() or not Unsent.is_empty() {
-    _ = Unsent.changes().wait_until(() => not (Unsent.is_open() and Unsent.is_empty()))
-    text = Unsent.text()
+  while Outbox.is_open() or not Outbox.is_empty() {
+    _ = Outbox.changes().wait_until(() => not (Outbox.is_open() and Outbox.is_empty()))
+    text = Outbox.text()
     _ = ScreenIo.draw(text)
-    Unsent.drop_first(text.size)
+    Outbox.drop_first(text.size)
   }
 }

@@ -48,6 +48,9 @@ class Window:
             assert select.select([self.terminal], [], [], 30)[0], f"it didn't show {text}"
             output += os.read(self.terminal, 65536)
 
+    def keep_going(self):
+        pass
+
     def stop_output(self):
         termios.tcflow(self.device, termios.TCOOFF)
 
@@ -113,7 +116,8 @@ def check_rescue(freeze, signals, thaw, is_painted=True):
         assert window.files() == expected
 
 
-# If the design can't be saved, the program has to live until it can print it.
+# If the design can't be saved, as when its folder is locked, the program has to live until it can
+# print it.
 def check_print(freeze, signals):
     with Window() as window:
         fcntl.flock(os.open(window.folder, os.O_RDONLY), fcntl.LOCK_EX)
@@ -133,6 +137,7 @@ if __name__ == "__main__":
         *product([check_rescue], freezes, endings, thaws),
         *product([check_rescue], [Window.stop_output], endings, thaws, [False]),
         *product([check_print], freezes, endings),
+        (check_print, Window.keep_going, [SIGTERM]),
     ]
 
     with ProcessPoolExecutor(len(cases)) as pool:

@@ -17,7 +17,7 @@ pub fn App.has_unsaved_changes(self) -> Bool {
 }
 
 // Puts a saved design in doubt if its file has been replaced or removed since the save.
-pub fn App.check_file(edit self, folder: Path) {
+fn App.check_file(edit self, folder: Path) {
   if @has_unsaved_changes() { return }
   edit last = @saved else return
   last.is_in_doubt = not shelf.holds(folder, last.name, last.design)
@@ -100,4 +100,16 @@ fn App.open(edit self, folder: Path, name: Name) {
   @saved = Saved { name, design }
   @editor.open(design)
   @dialog = :closed
+}
+
+// Whether there's unsaved work that the painter was never asked about.
+pub fn App.needs_rescue(self) -> Bool { not @has_quit and @has_unsaved_changes() }
+
+// Saves any such work under a free name, and returns that name.
+pub fn App.rescue(edit self, folder: Path) -> Name? {
+  if not @has_quit { @check_file(folder) }
+  if not @needs_rescue() { return none }
+  name = shelf.rescue(folder, @editor.wall)
+  @saved = Saved { name, design: @design() }
+  name
 }
