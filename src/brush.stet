@@ -130,10 +130,10 @@ fn pixel(patch: Patch, zoom: Zoom, x: Int, y: Int) -> Rgb? {
     // Each side paints its own half of the ribbon.
     if not is_on_ribbon or toward_side < toward_exit { continue }
     ink = patch.ink(side)
-    is_tip = toward_side == size - 1
-    if not patch.cell.passes_under(side) { return ink.color_at(is_tip) }
+    color = if toward_side == size - 1 { ink.tip } else { ink.color }
+    if not patch.cell.passes_under(side) { return color }
     is_in_shadow = toward_side == zoom.ribbon_width + 1
-    found = if is_in_shadow { ink.shadow_at(is_tip, patch.ground) } else { ink.color_at(is_tip) }
+    found = if is_in_shadow { ink.in_shadow(color, patch.ground) } else { color }
   }
 
   found

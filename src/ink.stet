@@ -72,10 +72,5 @@ fn fade(color: Rgb, ground: Rgb) -> Rgb {
   color.halfway_to(color.halfway_to(ground)).halfway_to(ground)
 }
 
-pub fn Ink.color_at(self, is_tip: Bool) -> Rgb {
-  if is_tip { @tip } else { @color }
-}
-
-pub fn Ink.shadow_at(self, is_tip: Bool, ground: Rgb) -> Rgb {
-  @dark else @color_at(is_tip).halfway_to(ground)
-}
+// Returns what one of its colors becomes under another ribbon.
+pub fn Ink.in_shadow(self, color: Rgb, ground: Rgb) -> Rgb { @dark else color.halfway_to(ground) }
