@@ -1,4 +1,5 @@
 // Giving a real wall's measurements and its first tile.
+import io
 import system { FakeDisk, FakeLog }
 import ../design { opening_design }
 import ../site { Measurements }
@@ -127,4 +128,21 @@ test "the wall that's drawn is the plan, tile by tile" {
     rows.map(row => row[21..79].map(char => "{char}").join("")).filter(row => row.contains("░"))
   expect drawn.map(row => row.replace("░", "")).filter(row => not row.is_empty())
     == ["╮ ╭─╮ ", "╯ ╰─╯ ", "╮ ╭─╮ "]
+}
+
+test "README.md's example goes from a tile to the chart that it shows" {
+  var screen = Screen.new()
+  _ = screen.press("x--4{right}3{down}1{left}2")
+  expect screen.press("w\x151850\r").contains("10 across and 5 down. Paint 55 A and 0 B.")
+  _ = screen.press("slale\rq")
+  expect screen.session.has_quit()
+  expect io.read_text("shelf/lale.chart.txt").lines()[..7] == [
+    "Setter's chart: lale",
+    "",
+    "1. THE WALL, 10 across and 5 down",
+    "The wall is 1850 mm wide and 1000 mm high.",
+    "A tile's side is 200 mm, and a joint is 3 mm.",
+    "Any cuts or gaps are at both left and right, and at the top.",
+    "Paint 55 A and 0 B, with 10% spares.",
+  ]
 }
