@@ -38,7 +38,7 @@
 ### Saving
 - A save asks before it replaces anything but the same design, or the one that this window last opened or saved under that name. No earlier version is kept.
 - A save or a rename asks about a chart that can't be read, or isn't what the program would write for the design now in its file, even if an earlier version of the program wrote it. If this window's own design file is gone, the chart is compared with the design that was there. A missing chart asks nothing.
-- One question covers both another design and a chart's notes, and a yes covers only what was asked, so whatever comes to be at stake meanwhile is asked about in turn. `n` goes back to the name if the question was about another design, and otherwise to the wall, or to the list after a rename.
+- One question covers both another design and a chart's notes, and a yes covers only what was asked, so whatever comes to be at stake meanwhile is asked about in turn. `n` goes back to the name if the question was about another design, and otherwise to the wall, or to the list after a rename, as Esc always does.
 - A save is refused, before any question, if either file is a symbolic link, even a broken one. It names that file, or the design's if both are. It's also refused if the design's file is read-only, if the chart's name is a folder's, or if there's no room for both new files beside the old ones.
 - A save or a rename gives the chart a new file's permissions, so a private one becomes readable.
 - A signal doesn't stop a save halfway. A crash or a failing disk may leave a design with no chart, and the hidden files `.new-chart` and `.old-chart`. Saving again writes the chart and removes those.

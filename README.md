@@ -42,19 +42,19 @@ Tab and Shift-Tab move among the three panels, and the arrows move inside one.
 ## What's proved
 The proofs cover what the program works out, for every design and every measured wall. None of them rules out a crash.
 
-- **The wall.** Every tile is yours, turned or mirrored as the table says. Ribbons join exactly where their ends meet, and never at a crossing.
+- **The wall.** Every tile is yours, turned or mirrored as the table says. Ribbons join exactly where their ends meet, and a crossing never joins them.
 - **The ribbons.** Each is found, counted once and measured in full. A loop closes, a broken ribbon stops, and a band does neither. Each gets one color, which only its kind has.
 - **The challenges.** One is met exactly when the wall has the loops that its rule asks for.
 - **The fit.** Pieces, joints and gaps add up to the wall's width and height, with the fewest tiles and with cuts only at the chosen edges. The marker stays on the wall.
 - **The order.** Each tile of the plan looks as the table says. The order is exactly those tiles, and the fewest spares that make up the percentage.
-- **Saving.** A design's saved text holds all of it. A save changes files only after its checks for links, another design and a chart's notes. If it reports a failure, the program stays open and your changes stay unsaved.
+- **Saving.** A design's saved text holds all of it. A save changes files only after its checks for links, another design and a chart's notes. If it reports a failure, the program stays open and your changes count as unsaved, though the files may have changed.
 - **Renaming.** It writes only to free names, removes nothing but a chart, after the check for notes, and leaves your work on the screen alone.
 - **Leaving.** Quitting or opening asks first if there are unsaved changes, or if the design's file no longer holds it. Only Enter in the list is let off, after you've chosen to discard.
 
 ## What's only tested
-- **All that you see and type.** That includes the keys, undo, the symbols, the challenges' wording, tints and shadows, and how colors come out on a terminal. The drawn wall is read back at each zoom, and the ribbons are compared with a separate flood fill.
+- **All that you see and type.** That includes the keys, undo, the symbols, the challenges' wording, lining the wall up with its first tile, tints and shadows, and how colors come out on a terminal. The drawn wall is read back at each zoom, and the ribbons are compared with a separate flood fill.
 - **The chart.** A simulated setter lays the wall from its text. That also covers slivers, adding in the spares, and using the width across and the height down. That a turn always replaces a mirror image when it can is tested too.
-- **The files.** Writing and opening them, picking the chart to remove and rescuing your work are tried with crashes, a failing disk, two windows at once and a frozen terminal.
+- **The files.** That covers writing and opening them, and picking the chart to remove. Saves and renames are tried with crashes, a failing disk and two windows at once, and the rescue with a frozen terminal.
 - **The checks and the questions.** It's only tested that the checks above give the right answers, that unsaved changes are noticed, that only your `y` lets a design or notes go, and that an earlier discard doesn't count.
 
 A file's contents are checked each time that it's opened, and a name or a measurement each time that it's entered.
