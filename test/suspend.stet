@@ -28,13 +28,13 @@ fn main() {
   wait_for(terminal, edit screen, "Stopped")
   if screen.frame(0).text().contains("Tile") { panic("the terminal wasn't put back") }
 
-  terminal.add("fg\r".bytes)
+  // The shell will end with the program's exit code.
+  terminal.add("fg; exit\r".bytes)
   wait_for(terminal, edit screen, "q quit")
   if screen.frame(0).runs() != before { panic("the screen changed to {screen.frame(0).text()}") }
 
   terminal.add("uq".bytes)
-  wait_for(terminal, edit screen, "Stopped")
-  terminal.add("exit\r".bytes)
+  wait_for(terminal, edit screen, "Stopped")  // The shell's screen is back.
   if not exec.wait_for_end(shell) is :exited(0) { panic("it didn't end cleanly") }
   if io.exists("designs") { panic("something was written") }
 }
